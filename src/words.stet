@@ -1,0 +1,74 @@
+// Everything that a tile can mean. A language gives each of these a spelling of its own.
+
+// A `figurative` noun has no foreign word, and only an idiom can name it.
+pub type Sort = traveler | cargo | marvel | figurative
+
+pub table Noun | plural: Str | sort: Sort  | is_alive: Bool {
+  baker        | "bakers"    | :traveler   | true
+  king         | "kings"     | :traveler   | true
+  pirate       | "pirates"   | :traveler   | true
+  poet         | "poets"     | :traveler   | true
+  spy          | "spies"     | :traveler   | true
+  witch        | "witches"   | :traveler   | true
+  cat          | "cats"      | :cargo      | true
+  goat         | "goats"     | :cargo      | true
+  goose        | "geese"     | :cargo      | true
+  snail        | "snails"    | :cargo      | true
+  clock        | "clocks"    | :cargo      | false
+  drum         | "drums"     | :cargo      | false
+  hat          | "hats"      | :cargo      | false
+  teapot       | "teapots"   | :cargo      | false
+  cloud        | "clouds"    | :marvel     | false
+  dragon       | "dragons"   | :marvel     | true
+  moon         | "moons"     | :marvel     | false
+  volcano      | "volcanoes" | :marvel     | false
+  whale        | "whales"    | :marvel     | true
+  bicycle      | "bicycles"  | :figurative | false
+  cheese       | "cheeses"   | :figurative | false
+  curry        | "curries"   | :figurative | false
+  pancake      | "pancakes"  | :figurative | false
+  pillow       | "pillows"   | :figurative | false
+  snowman      | "snowmen"   | :figurative | false
+  sofa         | "sofas"     | :figurative | false
+  stove        | "stoves"    | :figurative | false
+  toddler      | "toddlers"  | :figurative | true
+  tuba         | "tubas"     | :figurative | false
+}
+
+pub type Verb = bring | hide | sell | want
+pub type Color = blue | gold | green | red
+pub type Number = two | three
+
+// A language has either one plural ending for all nouns, or one each for what's alive and what
+// isn't.
+pub table Ending | label: Str {
+  all_nouns      | "-s"
+  living         | "-s alive"
+  lifeless       | "-s thing"
+}
+
+pub type Word =
+  | noun(Noun)
+  | verb(Verb)
+  | color(Color)
+  | number(Number)
+  | ending(Ending)
+  | conjunction
+  | negation
+
+// Returns what's printed on the English tile.
+pub fn Word.label(self) -> Text {
+  match self {
+    :noun(noun) => noun.name
+    :verb(verb) => verb.name
+    :color(color) => color.name
+    :number(number) => number.name
+    :ending(ending) => ending.label
+    :conjunction => "and"
+    :negation => "not"
+  }
+}
+
+test "no two meanings have the same label" (a: Word, b: Word) {
+  expect (a.label() == b.label()) == (a == b)
+}
