@@ -38,3 +38,85 @@ pub fn Statement.english(self) -> Text {
 
   "The {@who.bare()} {verb} {@all_goods().map(phrase => phrase.english()).join(" and ")}."
 }
+
+// The number of things that an amount counts. "Several" counts none of them.
+table counted(amount: Amount) -> Int {
+  :several         => 0
+  :one             => 1
+  :exactly(:two)   => 2
+  :exactly(:three) => 3
+}
+
+// How much of one kind of thing is declared. `has_more` is for a plural with no number.
+data Tally { count: Int = 0, has_more: Bool = false }
+
+fn Statement.tally(self, kind: Phrase) -> Tally {
+  first = @goods.tally(kind)
+  more = @more_goods else return first
+  second = more.tally(kind)
+  Tally { count: first.count + second.count, has_more: first.has_more or second.has_more }
+}
+
+fn Phrase.tally(self, kind: Phrase) -> Tally {
+  if @noun != kind.noun or @color != kind.color { return Tally {} }
+  Tally { count: counted(@amount), has_more: @amount is :several }
+}
+
+// Goods can be listed in either order, and "a goat and a goat" are two goats.
+pub fn Statement.has_same_goods(self, other: Statement) -> Bool {
+  claim result == lists_same_goods(self, other)
+
+  (@all_goods() + other.all_goods()).all(kind => @tally(kind) == other.tally(kind))
+}
+
+pub fn Statement.means_same(self, other: Statement) -> Bool {
+  claim result == has_same_meaning(self, other)
+
+  @who == other.who
+    and @verb == other.verb
+    and @is_denied == other.is_denied
+    and @has_same_goods(other)
+}
+
+// Two statements mean the same if the same people do the same thing to the same goods.
+pub spec fn has_same_meaning(a: Statement, b: Statement) -> Bool {
+  a.who == b.who and a.verb == b.verb and a.is_denied == b.is_denied and lists_same_goods(a, b)
+}
+
+pub spec fn lists_same_goods(a: Statement, b: Statement) -> Bool {
+  every noun: Noun {
+    every color: Color? {
+      number_of(a.goods, noun, color) + number_of(a.more_goods, noun, color)
+          == number_of(b.goods, noun, color) + number_of(b.more_goods, noun, color)
+        and has_several(a, noun, color) == has_several(b, noun, color)
+    }
+  }
+}
+
+spec fn number_of(goods: Phrase?, noun: Noun, color: Color?) -> Int {
+  if goods == Phrase { noun, color, amount: :one } { return 1 }
+  if goods == Phrase { noun, color, amount: :exactly(:two) } { return 2 }
+  if goods == Phrase { noun, color, amount: :exactly(:three) } { return 3 }
+  0
+}
+
+spec fn has_several(statement: Statement, noun: Noun, color: Color?) -> Bool {
+  several = Phrase { noun, color, amount: :several }
+  statement.goods == several or statement.more_goods == several
+}
+
+// Nobody loses a stamp for naming the goods in the other order.
+pub proof fn order_of_goods_is_ignored(statement: Statement, first: Phrase, second: Phrase) {
+  claim Statement { ..statement, goods: first, more_goods: second }.means_same(Statement {
+    ..statement,
+    goods: second,
+    more_goods: first,
+  })
+}
+
+// Nothing is smuggled in on a statement that passes for one that doesn't name it.
+pub proof fn nothing_is_smuggled(a: Statement, b: Statement) {
+  claim if a.means_same(b) {
+    every phrase in a.all_goods() { b.all_goods().any(other => other.noun == phrase.noun) }
+  }
+}

@@ -20,3 +20,27 @@ test "no noun or color needs the article an" {
   names = Noun.all.map(noun => noun.name) + Color.all.map(color => color.name)
   expect names.all(name => not "aeiou".has(name[0]))
 }
+
+fn bringing(goods: Phrase, more_goods: Phrase? = none) -> Statement {
+  Statement { who: baker, verb: :bring, goods, more_goods }
+}
+
+test "goods mean the same in either order, or counted one by one" {
+  expect bringing(goat, geese).means_same(bringing(geese, goat))
+  expect bringing(goat, goat).means_same(bringing(Phrase { noun: :goat, amount: :exactly(:two) }))
+}
+
+test "any other change is a change of meaning" {
+  right = bringing(two_red_hats, geese)
+  wrong = each(
+    bringing(two_red_hats),
+    bringing(two_red_hats, Phrase { noun: :goose }),
+    bringing(two_red_hats, Phrase { ..geese, amount: :exactly(:three) }),
+    bringing(Phrase { ..two_red_hats, color: none }, geese),
+    bringing(two_red_hats, two_red_hats),
+    Statement { ..right, verb: :sell },
+    Statement { ..right, is_denied: true },
+    Statement { ..right, who: geese, more_goods: baker },
+  )
+  expect not right.means_same(wrong) and not wrong.means_same(right)
+}
