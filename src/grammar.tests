@@ -1,0 +1,55 @@
+const backward = Grammar {
+  order: :goods_who_verb,
+  numbers: :after,
+  colors: :after,
+  negation: :after,
+  has_two_endings: true,
+}
+
+const denial = Statement {
+  who: Phrase { noun: :spy, amount: :several },
+  verb: :hide,
+  goods: Phrase { noun: :hat, amount: :exactly(:two), color: :red },
+  more_goods: Phrase { noun: :goat },
+  is_denied: true,
+}
+
+fn labels(tiles: [Word]) -> Text { tiles.map(word => word.label()).join(" ") }
+
+test "each grammar has its own order and endings" {
+  expect labels(english.write(denial)) == "spy -s not hide two red hat -s and goat"
+  expect labels(backward.write(denial)) == "hat -s thing red two and goat spy -s alive hide not"
+}
+
+test "an order puts the parts where its name says" {
+  order = each(Order.all)
+  statement = Statement { who: Phrase { noun: :spy }, verb: :hide, goods: Phrase { noun: :hat } }
+  expect labels(Grammar { ..english, order }.write(statement))
+    == order.name
+      .replace("who", "spy")
+      .replace("verb", "hide")
+      .replace("goods", "hat")
+      .replace("_", " ")
+}
+
+test "a number needs the plural ending, and the ending has to suit the noun" {
+  expect backward.read([
+    :noun(:hat),
+    :number(:two),
+    :noun(:spy),
+    :verb(:hide),
+  ]) fails :missing_ending(:hat)
+  expect backward.read([
+    :noun(:hat),
+    :ending(:living),
+    :noun(:spy),
+    :verb(:hide),
+  ]) fails :wrong_ending(:hat)
+}
+
+test "tiles that are missing, left over or out of order are no sentence" {
+  expect english.read([]) fails :jumbled
+  expect english.read([:noun(:spy), :verb(:hide)]) fails :jumbled
+  expect english.read([:noun(:spy), :verb(:hide), :noun(:hat), :noun(:hat)]) fails :jumbled
+  expect backward.read([:noun(:spy), :verb(:hide), :noun(:hat)]) fails :jumbled
+}

@@ -1,0 +1,95 @@
+// What a grammar's sentences are, for the claims in grammar.stet, and why each has one reading.
+part of grammar
+
+pub spec fn sentence_tiles(grammar: Grammar, statement: Statement) -> [Word] {
+  part_tiles(grammar, grammar.order.first, statement)
+    + part_tiles(grammar, grammar.order.second, statement)
+    + part_tiles(grammar, grammar.order.third, statement)
+}
+
+spec fn part_tiles(grammar: Grammar, role: Role, statement: Statement) -> [Word] {
+  match role {
+    :who => phrase_tiles(grammar, statement.who)
+    :verb => beside(
+      [:verb(statement.verb)],
+      grammar.negation,
+      if statement.is_denied { [:negation] } else { [] },
+    )
+    :goods => if statement.more_goods is some(more) {
+      phrase_tiles(grammar, statement.goods) + [:conjunction] + phrase_tiles(grammar, more)
+    } else {
+      phrase_tiles(grammar, statement.goods)
+    }
+  }
+}
+
+pub spec fn phrase_tiles(grammar: Grammar, phrase: Phrase) -> [Word] {
+  ending: [Word] = if phrase.amount is :one {
+    []
+  } else {
+    [:ending(grammar.ending_for(phrase.noun))]
+  }
+
+  color: [Word] = if phrase.color is some(shade) { [:color(shade)] } else { [] }
+  number: [Word] = if phrase.amount is :exactly(count) { [:number(count)] } else { [] }
+  noun = beside([:noun(phrase.noun)], :after, ending)
+  beside(beside(noun, grammar.colors, color), grammar.numbers, number)
+}
+
+spec fn beside(core: [Word], side: Side, extra: [Word]) -> [Word] {
+  if side is :before { extra + core } else { core + extra }
+}
+
+spec fn with_part(base: Statement, role: Role, source: Statement) -> Statement {
+  match role {
+    :who => Statement { ..base, who: source.who }
+    :verb => Statement { ..base, verb: source.verb, is_denied: source.is_denied }
+    :goods => Statement { ..base, goods: source.goods, more_goods: source.more_goods }
+  }
+}
+
+// Says that `part` is at this position, and that the tile after it can't be taken for more of it.
+spec fn is_next(grammar: Grammar, tiles: [Word], at: Int, part: [Word], role: Role) -> Bool {
+  end = at + part.size
+  0 <= at
+    and end <= tiles.size
+    and tiles[at..end] == part
+    and (end == tiles.size or not continues(grammar, role, tiles[end]))
+}
+
+spec fn continues(grammar: Grammar, role: Role, word: Word) -> Bool {
+  match word {
+    :ending(_) => true
+    :color(_) => grammar.colors is :after
+    :number(_) => grammar.numbers is :after
+    :negation => grammar.negation is :after
+    :conjunction => role is :goods
+    :noun(_) | :verb(_) => false
+  }
+}
+
+spec fn has_parts(grammar: Grammar, tiles: [Word], statement: Statement) -> Bool {
+  order = grammar.order
+  first = part_tiles(grammar, order.first, statement)
+  second = part_tiles(grammar, order.second, statement)
+  third = part_tiles(grammar, order.third, statement)
+  is_next(grammar, tiles, 0, first, order.first)
+    and is_next(grammar, tiles, first.size, second, order.second)
+    and is_next(grammar, tiles, first.size + second.size, third, order.third)
+    and tiles.size == first.size + second.size + third.size
+}
+
+// No part begins with a tile that could belong to the part before it.
+proof fn starts_afresh(grammar: Grammar, role: Role, previous: Role, statement: Statement) {
+  claim part_tiles(grammar, role, statement).size > 0
+  claim not continues(grammar, previous, part_tiles(grammar, role, statement)[0])
+}
+
+proof fn parts_are_apart(grammar: Grammar, tiles: [Word], statement: Statement) {
+  require sentence_tiles(grammar, statement) == tiles
+
+  claim has_parts(grammar, tiles, statement)
+
+  starts_afresh(grammar, grammar.order.second, grammar.order.first, statement)
+  starts_afresh(grammar, grammar.order.third, grammar.order.second, statement)
+}
