@@ -93,3 +93,13 @@ proof fn parts_are_apart(grammar: Grammar, tiles: [Word], statement: Statement) 
   starts_afresh(grammar, grammar.order.second, grammar.order.first, statement)
   starts_afresh(grammar, grammar.order.third, grammar.order.second, statement)
 }
+
+pub proof fn nouns_have_tiles(grammar: Grammar, statement: Statement, phrase: Phrase) {
+  claim if statement.mentions(phrase) { sentence_tiles(grammar, statement).has(:noun(phrase.noun)) }
+
+  spec has_number_first = grammar.numbers is :before and phrase.amount is :exactly(_)
+  spec has_color_first = grammar.colors is :before and phrase.color is not none
+  spec at = (if has_number_first { 1 } else { 0 }) + (if has_color_first { 1 } else { 0 })
+  prove phrase_tiles(grammar, phrase)[at] == :noun(phrase.noun)
+  prove phrase_tiles(grammar, phrase).has(:noun(phrase.noun))
+}

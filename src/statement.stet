@@ -16,6 +16,19 @@ pub fn Statement.all_goods(self) -> List<Phrase> {
   if @more_goods is some(more) { [@goods, more] } else { [@goods] }
 }
 
+pub fn Statement.mentions(self, phrase: Phrase) -> Bool {
+  @who == phrase or @goods == phrase or @more_goods == phrase
+}
+
+pub fn Statement.replacing(self, from: Phrase, to: Phrase) -> Statement {
+  Statement {
+    ..self,
+    who: if @who == from { to } else { @who },
+    goods: if @goods == from { to } else { @goods },
+    more_goods: if @more_goods == from { to } else { @more_goods },
+  }
+}
+
 // Returns the phrase with no article, as in "two red goats" or "goat".
 pub fn Phrase.bare(self) -> Text {
   number = if @amount is :exactly(count) { "{count.name} " } else { "" }
