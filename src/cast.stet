@@ -1,0 +1,106 @@
+// Invents a language for a posting, and draws statements that it can make.
+import random { Rng }
+import ./grammar { Grammar, Order, Side }
+import ./idiom { Idiom }
+import ./language { Language }
+import ./posting { Posting }
+import ./spelling
+import ./statement { Amount, Phrase, Statement }
+import ./words { Color, Noun, Verb, Word }
+
+// A longer sentence wouldn't fit across 80 columns.
+const max_tiles = 8
+
+// Who and what turns up in one game. `animal` is one of the goods.
+pub data Cast {
+  posting: Posting,
+  language: Language,
+  travelers: List<Noun>,
+  goods: List<Noun>,
+  animal: Noun,
+  verbs: List<Verb>,
+  colors: List<Color>,
+}
+
+fn pick<T: Copy>(choices: [T], edit rng: Rng) -> T {
+  rng.choice(choices) else panic("there's always something to choose from")
+}
+
+// The order is never English's, so there's always one to work out.
+fn invent_grammar(posting: Posting, edit rng: Rng) -> Grammar {
+  Grammar {
+    order: pick(Order.all.filter(order => order != grammar.english.order), edit rng),
+    numbers: pick(Side.all, edit rng),
+    colors: pick(Side.all, edit rng),
+    negation: pick(Side.all, edit rng),
+    has_two_endings: posting.has_two_endings(),
+  }
+}
+
+fn pick_idiom(posting: Posting, edit rng: Rng) -> Idiom {
+  three_moons = Phrase { noun: :moon, amount: :exactly(:three) }
+  pick(
+    Idiom.all.filter(each => (each.literal() == three_moons) == (posting is :footbridge)),
+    edit rng,
+  )
+}
+
+pub fn Cast.new(posting: Posting, edit rng: Rng) -> Cast {
+  idiom = pick_idiom(posting, edit rng)
+  travelers = rng.sample(Noun.all.filter(noun => noun.sort is :traveler), posting.travelers)
+  animal = pick(Noun.all.filter(noun => noun.sort is :cargo and noun.is_alive), edit rng)
+  thing = pick(Noun.all.filter(noun => noun.sort is :cargo and not noun.is_alive), edit rng)
+  other_marvels = Noun.all.filter(noun => noun.sort is :marvel and noun != idiom.noun)
+  goods = [animal, thing, idiom.noun] + rng.sample(other_marvels, posting.marvels - 1)
+  verbs = [Verb.bring] + rng.sample(Verb.all.filter(verb => verb != :bring), posting.verbs - 1)
+  colors = rng.sample(Color.all, posting.colors)
+
+  var vocabulary: List<Word> = [:number(:two), :number(:three), :conjunction]
+  for noun in travelers + goods { vocabulary.push(:noun(noun)) }
+  for verb in verbs { vocabulary.push(:verb(verb)) }
+  for color in colors { vocabulary.push(:color(color)) }
+  if posting.has_negation() { vocabulary.push(:negation) }
+  rules = invent_grammar(posting, edit rng)
+  for noun in [animal, thing] { _ = vocabulary.push_unique(:ending(rules.ending_for(noun))) }
+
+  language = Language { grammar: rules, idiom, spellings: spelling.invent(vocabulary, edit rng) }
+  Cast { posting, language, travelers, goods, animal, verbs, colors }
+}
+
+const goods_amounts: [Amount] = [:one, :one, :several, :exactly(:two), :exactly(:three)]
+const traveler_amounts: [Amount] = [:one, :one, :one, :one, :several]
+
+fn Cast.draw_goods(self, nouns: [Noun], edit rng: Rng) -> Phrase {
+  color = if rng.chance(0.4) { rng.choice(@colors) } else { none }
+  Phrase { noun: pick(nouns, edit rng), amount: pick(goods_amounts, edit rng), color }
+}
+
+// Nobody could tell from the examples whether three red moons are still the idiom, so nothing
+// that's meant literally has both the idiom's number and its noun.
+fn Cast.resembles_idiom(self, phrase: Phrase) -> Bool {
+  Phrase { ..phrase, color: none } == @language.idiom.literal()
+}
+
+// Returns a statement in which a traveler does something with goods, and which is meant literally.
+pub fn Cast.draw_literal(self, edit rng: Rng) -> Statement {
+  loop {
+    who = Phrase { noun: pick(@travelers, edit rng), amount: pick(traveler_amounts, edit rng) }
+    goods = @draw_goods(@goods, edit rng)
+    others = @goods.filter(noun => noun != goods.noun)
+    drawn = Statement {
+      who,
+      verb: pick(@verbs, edit rng),
+      goods,
+      more_goods: if rng.chance(0.3) { @draw_goods(others, edit rng) } else { none },
+      is_denied: @posting.has_negation() and rng.chance(0.25),
+    }
+
+    if drawn.all_goods().any(phrase => @resembles_idiom(phrase)) { continue }
+    if @language.say(drawn).size <= max_tiles { return drawn }
+  }
+}
+
+// Returns a statement whose only goods are what the idiom means.
+pub fn Cast.draw_idiomatic(self, edit rng: Rng) -> Statement {
+  Statement { ..@draw_literal(edit rng), goods: @language.idiom.meaning(), more_goods: none }
+}
