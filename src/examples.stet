@@ -1,0 +1,46 @@
+// Chooses the translated declarations that the player learns from.
+import random { Rng }
+import ./cast { Cast }
+import ./statement { Statement }
+
+// Counts what these literal examples would leave the player to guess.
+fn count_gaps(cast: Cast, examples: [Statement]) -> Int {
+  sentences = examples.map(example => cast.language.say(example))
+
+  // Two words that are always seen together can't be told apart.
+  var gaps = 0, patterns = Set<List<Bool>>()
+  for word in cast.language.vocabulary() {
+    pattern = sentences.map(tiles => tiles.has(word))
+    if not pattern.has(true) or not patterns.add(pattern) { gaps += 1 }
+  }
+
+  // One phrase has to show how a number and a color go together.
+  goods = examples.flat_map(example => example.all_goods())
+  shows_both = goods.any(phrase => phrase.color is not none and phrase.amount is :exactly(_))
+  if not cast.colors.is_empty() and not shows_both { gaps += 1 }
+
+  // If only travelers had the living ending, it could be one for people, or for subjects.
+  if not goods.any(phrase => phrase.noun == cast.animal and phrase.amount is not :one) { gaps += 1 }
+
+  gaps
+}
+
+// Returns examples that leave nothing to guess, with the idiom somewhere among them.
+pub fn choose(cast: Cast, edit rng: Rng) -> List<Statement> {
+  var examples = List<Statement>()
+  for _ in 1..cast.posting.examples { examples.push(cast.draw_literal(edit rng)) }
+
+  // Redraw one at a time. Now and then a worse draw is kept, so the search can leave a dead end.
+  var gaps = count_gaps(cast, examples)
+  while gaps > 0 {
+    var changed = copy examples
+    changed[rng.below(changed.size)] = cast.draw_literal(edit rng)
+    changed_gaps = count_gaps(cast, changed)
+    if changed_gaps <= gaps or rng.chance(0.02) { (examples, gaps) = (changed, changed_gaps) }
+  }
+
+  // The shortest come first, as a way in. The idiom never does.
+  examples.sort_by(example => cast.language.say(example).size)
+  examples.insert(rng.between(1, examples.size), cast.draw_idiomatic(edit rng))
+  examples
+}
