@@ -26,7 +26,13 @@ pub fn Language.vocabulary(self) -> List<Word> {
 }
 
 pub fn Language.say(self, statement: Statement) -> List<Word> {
+  claim result == @sentence(statement)
+
   @grammar.write(@idiom.apply(statement))
+}
+
+pub spec fn Language.sentence(self, statement: Statement) -> [Word] {
+  grammar.sentence_tiles(@grammar, @idiom.apply(statement))
 }
 
 // Fails with a Garble if the tiles aren't a sentence.

@@ -69,6 +69,18 @@ pub fn Word.label(self) -> Text {
   }
 }
 
+// Tiles are laid out in the order of these groups.
+pub fn Word.group(self) -> Int {
+  match self {
+    :noun(noun) => if noun.sort is :traveler { 0 } else { 2 }
+    :verb(_) => 1
+    :color(_) => 3
+    :number(_) => 4
+    :ending(_) => 5
+    :conjunction | :negation => 6
+  }
+}
+
 test "no two meanings have the same label" (a: Word, b: Word) {
   expect (a.label() == b.label()) == (a == b)
 }
