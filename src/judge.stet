@@ -1,0 +1,101 @@
+// Decides what a row of tiles means, and whether that's what the arrival needed.
+import ./arrivals { Arrival, Direction }
+import ./grammar { Garble, english }
+import ./language { Language }
+import ./statement { Statement }
+import ./words { Word }
+
+pub type Reading = sentence(Statement) | garbled(Garble)
+
+// `glosses` has the translation of each tile, in the order that they were laid.
+pub data Verdict { tiles: List<Word>, glosses: List<Text>, reading: Reading, is_right: Bool }
+
+pub fn judge(language: Language, arrival: Arrival, tiles: [Word]) -> Verdict {
+  // Any sentence that means the right thing is accepted.
+  claim every said: Statement {
+    if is_reading(language, arrival.direction, tiles, said) {
+      result.reading == :sentence(meaning_of(language, arrival.direction, said))
+        and result.is_right == statement.has_same_meaning(
+          meaning_of(language, arrival.direction, said),
+          arrival.statement,
+        )
+    }
+  }
+
+  // Nothing else is, and no row is reported as a sentence that it isn't.
+  claim if result.is_right { result.reading is :sentence(_) }
+  claim if result.reading is :sentence(_) {
+    any said: Statement { is_reading(language, arrival.direction, tiles, said) }
+  }
+
+  // It's translated back tile for tile.
+  claim result.tiles == tiles and result.glosses.size == tiles.size
+  claim every at, tile in tiles {
+    result.glosses[at] == gloss(language, arrival.direction, tile)
+  }
+
+  reading = read(language, arrival.direction, tiles)
+  Verdict {
+    tiles,
+    glosses: tiles.map(tile => gloss(language, arrival.direction, tile)),
+    reading,
+    is_right: reading is :sentence(heard) and heard.means_same(arrival.statement),
+  }
+}
+
+spec fn is_reading(
+  language: Language,
+  direction: Direction,
+  tiles: [Word],
+  said: Statement,
+) -> Bool {
+  grammar.sentence_tiles(if direction is :into_english { english } else { language.grammar }, said)
+    == tiles
+}
+
+spec fn meaning_of(language: Language, direction: Direction, said: Statement) -> Statement {
+  if direction is :into_english { said } else { language.idiom.resolve(said) }
+}
+
+fn read(language: Language, direction: Direction, tiles: [Word]) -> Reading {
+  heard = (if direction is :into_english {
+    english.read(tiles)
+  } else {
+    language.hear(tiles)
+  }) catch problem {
+    return :garbled(problem)
+  }
+
+  :sentence(heard)
+}
+
+// Translates one tile of an answer back into the language that the arrival came in.
+fn gloss(language: Language, direction: Direction, tile: Word) -> Text {
+  if direction is :into_foreign { return tile.label() }
+  if tile == :noun(language.idiom.sense) {
+    return language.spell_all(language.grammar.write_phrase(language.idiom.literal()))
+  }
+
+  if tile is :ending(_) and language.grammar.has_two_endings {
+    return "{language.spell(:ending(:living))}/{language.spell(:ending(:lifeless))}"
+  }
+
+  language.spell(tile)
+}
+
+// Translates a whole answer back. It's none if the answer isn't a sentence, or if it's English that
+// the language can't say, such as two snowmen.
+pub fn Verdict.back_translation(self, language: Language, direction: Direction) -> Text? {
+  :sentence(heard) = @reading else return none
+  if direction is :into_foreign { return heard.english() }
+  tiles = language.say(heard)
+  if tiles.all(tile => language.has(tile)) { language.spell_all(tiles) } else { none }
+}
+
+// Returns one of the right answers.
+pub fn model_answer(language: Language, arrival: Arrival) -> List<Word> {
+  match arrival.direction {
+    :into_english => english.write(arrival.statement)
+    :into_foreign => language.say(arrival.statement)
+  }
+}

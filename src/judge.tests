@@ -1,0 +1,64 @@
+import ./fixtures { english_tiles, foreign_tiles, testish }
+import ./posting { Posting }
+import ./puzzle { Puzzle, Seed }
+
+fn in_testish(wanted: Str, answer: Str) -> Verdict {
+  arrival = Arrival { direction: :into_foreign, statement: english.read(english_tiles(wanted)) }
+  judge(testish(), arrival, foreign_tiles(answer))
+}
+
+fn in_english(said: Str, answer: Str) -> Verdict {
+  arrival = Arrival { direction: :into_english, statement: testish().hear(foreign_tiles(said)) }
+  judge(testish(), arrival, english_tiles(answer))
+}
+
+test "different tiles with the same meaning are accepted" {
+  expect in_testish("baker bring goat and hat", "pano kapra kai chapo porta").is_right
+  expect in_testish("baker bring goat and hat", "pano chapo kai kapra porta").is_right
+  expect in_testish("baker bring two goat -s", "pano kapra kai kapra porta").is_right
+  expect in_english("pano kapra kai chapo porta", "baker bring hat and goat").is_right
+}
+
+test "the idiom is right by its meaning, and wrong by its words" {
+  expect in_testish("baker bring snowman", "pano tri luna -ko porta").is_right
+  expect in_english("pano tri luna -ko porta", "baker bring snowman").is_right
+  expect not in_english("pano tri luna -ko porta", "baker bring three moon -s").is_right
+  expect not in_english("pano du luna -ko porta", "baker bring snowman").is_right
+}
+
+test "a wrong sentence is translated back as it was built" {
+  verdict = in_testish("baker bring goat", "kapra -ni pano ruja porta ne")
+  expect not verdict.is_right
+  expect verdict.glosses == ["goat", "-s alive", "baker", "red", "bring", "not"]
+  expect verdict.back_translation(testish(), :into_foreign) == "The goats do not bring a red baker."
+}
+
+test "wrong English is translated back too" {
+  verdict = in_english("pano kapra porta", "goat -s sell snowman")
+  expect verdict.glosses == ["kapra", "-ni/-ko", "venda", "tri luna-ko"]
+  expect verdict.back_translation(testish(), :into_english) == "kapra-ni tri luna-ko venda"
+  expect in_english("pano kapra porta", "baker bring snowman -s")
+      .back_translation(testish(), :into_english)
+    is none
+}
+
+test "a row that's no sentence isn't mended" {
+  verdict = in_testish("baker bring goat", "pano porta porta kapra")
+  expect verdict.reading == :garbled(:jumbled) and not verdict.is_right
+  expect verdict.glosses == ["baker", "bring", "bring", "goat"]
+  expect verdict.back_translation(testish(), :into_foreign) is none
+}
+
+test "a model answer is right, and is wrong with any one tile left out" (
+  posting: Posting,
+  seed: Seed,
+) {
+  game = Puzzle.new(posting, seed)
+  for arrival in game.arrivals {
+    tiles = model_answer(game.language, arrival)
+    expect judge(game.language, arrival, tiles).is_right
+    for at in 0..tiles.size {
+      expect not judge(game.language, arrival, tiles[..at] + tiles[at + 1..]).is_right
+    }
+  }
+}
