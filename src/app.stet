@@ -1,9 +1,12 @@
 // The state of the game. This module knows nothing about the screen.
-import ./statement { Phrase, Statement }
+import ./casebook { Cursor, Step }
+import ./posting { Posting }
+import ./puzzle { Puzzle, Seed }
+import ./words { Word }
 
-pub type App { pub readonly declaration: Statement }
+pub type App { pub readonly puzzle: Puzzle, pub readonly cursor: Cursor = Cursor {} }
 
-pub fn App.new() -> App {
-  moons = Phrase { noun: :moon, amount: :exactly(:three) }
-  App { declaration: Statement { who: Phrase { noun: :baker }, verb: :bring, goods: moons } }
-}
+pub fn App.new(posting: Posting, seed: Seed) -> App { App { puzzle: Puzzle.new(posting, seed) } }
+
+pub fn App.move_cursor(edit self, step: Step) { @cursor = @cursor.moved(@puzzle, step) }
+pub fn App.chosen_tile(self) -> Word { @cursor.word(@puzzle) }

@@ -1,0 +1,92 @@
+// Lays out text and tiles as rows of a given width, and puts those rows on the screen.
+import extra/term_ui as ui
+import extra/tui { Color, Run, Style }
+
+pub const plain = Style {}
+pub const strong = Style { bold: true }
+pub const faint = Style { dim: true }
+pub const accent = Style { color: :cyan, bold: true }
+
+// A tile is drawn in reverse, so that it's still a tile on a terminal with no colors.
+pub fn tile_style(face: Color) -> Style {
+  Style { color: face, background: :numbered(16), reverse: true }
+}
+
+pub const foreign_tile = tile_style(:numbered(223))
+pub const twin_tile = Style { ..tile_style(:numbered(152)), underline: true }
+pub const chosen_tile = Style { ..tile_style(:numbered(51)), bold: true }
+
+pub fn run(text: Str, style: Style = plain) -> Run { Run { text, style } }
+
+// A few rows that stay together, such as a tile and the note under it.
+pub data Block { rows: List<List<Run>>, has_focus: Bool = false }
+
+fn Block.width(self) -> Size { @rows.map(row => tui.row_width(row)).max() else 0 }
+
+// `focus` is the row that has to stay in sight.
+pub type Page { width: Size, rows: List<List<Run>> = [], focus: Size = 0 }
+
+pub fn Page.new(width: Size) -> Page { Page { width } }
+pub fn Page.height(self) -> Size { @rows.size }
+pub fn Page.blank(edit self) { @rows.push([]) }
+
+pub fn Page.paragraph(edit self, runs: [Run], indent: Size = 1) {
+  for row in tui.wrap(runs, max(@width - indent - 1, 1)) {
+    @rows.push([run(" ".repeat(indent))] + row)
+  }
+}
+
+pub fn Page.text(edit self, text: Str, style: Style = plain, indent: Size = 1) {
+  @paragraph([run(text, style)], indent)
+}
+
+// Puts blocks side by side, and starts a new line of them when one doesn't fit.
+pub fn Page.flow(edit self, blocks: [Block], indent: Size = 4) {
+  var top = @rows.size, column = indent
+  for block in blocks {
+    if column > indent and column + block.width() > @width { (top, column) = (@rows.size, indent) }
+    if block.has_focus { @focus = top }
+    for offset, runs in block.rows {
+      if top + offset == @rows.size { @blank() }
+      edit row = @rows[top + offset]
+      row.push(run(" ".repeat(column - tui.row_width(row))))
+      row.extend(runs)
+    }
+
+    column += block.width() + 1
+  }
+}
+
+// Takes as many rows as the page has.
+pub fn Page.show(self) {
+  ui.canvas(height: :fixed(@rows.size), (edit frame) => {
+    for at, row in @rows { frame.put_row(0, at, row) }
+  })
+}
+
+// Takes the rows that are left, and keeps the focus near their middle if the page is taller.
+pub fn Page.show_around_focus(self) {
+  ui.canvas((edit frame) => {
+    first = (@focus - frame.rows / 2).clamp(0, max(@rows.size - frame.rows, 0))
+    for at, row in @rows[first..] { frame.put_row(0, at, row) }
+    if first > 0 { frame.put(frame.columns - 1, 0, "▲", accent) }
+    if first + frame.rows < @rows.size { frame.put(frame.columns - 1, frame.rows - 1, "▼", accent) }
+  })
+}
+
+// Adds a line of help, from pairs of a key and what it does.
+pub fn Page.keys(edit self, keys: [(Str, Str)]) {
+  blocks =
+    keys.map(((key, action)) => Block { rows: [[run(key, accent), run(" {action} ", faint)]] })
+  @flow(blocks, indent: 1)
+}
+
+test "blocks that don't fit go on a new line, and keep their rows together" {
+  var sheet = Page.new(12)
+  sheet.flow(
+    ["one", "three", "five"].map(word => Block { rows: [[run(word)], [run("^")]] }),
+    indent: 1,
+  )
+  expect sheet.rows.map(row => row.map(piece => piece.text).join(""))
+    == [" one three", " ^   ^", " five", " ^"]
+}

@@ -1,0 +1,32 @@
+// Plays the game by its keys, with no terminal.
+import extra/term_ui as ui
+import ./app { App }
+import ./posting { Posting }
+import ./puzzle { Seed }
+import ./view
+
+pub const up = "\x1b[A"
+pub const down = "\x1b[B"
+pub const right = "\x1b[C"
+pub const left = "\x1b[D"
+
+pub data Player { state: App, session: ui.Session, screen: Text = "" }
+
+pub fn Player.new(
+  posting: Posting = :footbridge,
+  seed: Seed = 1,
+  size: (Int, Int) = (80, 24),
+) -> Player {
+  var player = Player { state: App.new(posting, seed), session: ui.Session.new(size) }
+  player.press("")
+  player
+}
+
+pub fn Player.press(edit self, keys: Str) {
+  @session.send_keys(keys, uses_alt: false)
+  frame =
+    @session.render((edit provider) => with ui.View = edit provider { view.show(edit @state) })
+  @screen = frame.text()
+}
+
+pub fn Player.sees(self, text: Str) -> Bool { @screen.contains(text) }

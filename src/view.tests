@@ -1,13 +1,0 @@
-// A Session runs the view with no terminal.
-
-// Returns the text on the screen after these keys are typed.
-fn screen_after(keys: Str) -> Text {
-  var app = App.new(), session = ui.Session.new((40, 10))
-  session.send_keys(keys)
-  frame = session.render((edit provider) => with ui.View = edit provider { show(edit app) })
-  frame.text()
-}
-
-test "the screen shows a declaration" {
-  expect screen_after("").contains("The baker brings three moons.")
-}
