@@ -1,12 +1,23 @@
 // The state of the game. This module knows nothing about the screen.
 import ./casebook { Cursor, Step }
+import ./notebook { Notebook }
 import ./posting { Posting }
 import ./puzzle { Puzzle, Seed }
 import ./words { Word }
 
-pub type App { pub readonly puzzle: Puzzle, pub readonly cursor: Cursor = Cursor {} }
+pub type App {
+  pub readonly puzzle: Puzzle,
+  pub readonly cursor: Cursor = Cursor {},
+  pub notes: Notebook = Notebook.new(),
+  pub is_linking: Bool = false,
+}
 
 pub fn App.new(posting: Posting, seed: Seed) -> App { App { puzzle: Puzzle.new(posting, seed) } }
 
 pub fn App.move_cursor(edit self, step: Step) { @cursor = @cursor.moved(@puzzle, step) }
 pub fn App.chosen_tile(self) -> Word { @cursor.word(@puzzle) }
+
+pub fn App.link_chosen_tile(edit self, meaning: Word) {
+  @notes.link(@chosen_tile(), meaning)
+  @is_linking = false
+}

@@ -1,13 +1,24 @@
 // The screen of translated examples.
 import extra/term_ui as ui
+import extra/tui { Style }
 import ./app { App }
 import ./casebook { Cursor }
+import ./notebook
 import ./page { Block, Page, faint, run, strong }
+import ./tiles_view
+import ./words { Word }
+
+const clash_style = Style { color: :red, bold: true }
+const likely_style = Style { bold: true, underline: true }
 
 pub fn show(edit state: App, columns: Size, rows: Size) {
   var footer = Page.new(columns)
-  describe_chosen_tile(state, edit footer)
-  footer.keys([("←↑↓→", "move"), ("q", "quit")])
+  if state.is_linking {
+    list_meanings(state, edit footer)
+  } else {
+    describe_chosen_tile(state, edit footer)
+    footer.keys([("←↑↓→", "move"), ("Enter", "link"), ("Bksp", "unlink"), ("q", "quit")])
+  }
 
   roomy = examples_page(state, columns, has_gaps: true)
   body = if roomy.height() + footer.height() <= rows {
@@ -18,7 +29,20 @@ pub fn show(edit state: App, columns: Size, rows: Size) {
 
   body.show_around_focus()
   footer.show()
+  if state.is_linking { linking_keys(edit state) } else { browsing_keys(edit state) }
+}
 
+fn linking_keys(edit state: App) {
+  if tiles_view.pressed_choice(state.puzzle.meanings()) is some(meaning) {
+    state.link_chosen_tile(meaning)
+  }
+
+  if ui.is_pressed(:escape) or ui.is_pressed(:enter) { state.is_linking = false }
+}
+
+fn browsing_keys(edit state: App) {
+  if ui.is_pressed(:enter) or ui.is_pressed(:char(' ')) { state.is_linking = true }
+  if ui.is_pressed(:backspace) or ui.is_pressed(:delete) { state.notes.unlink(state.chosen_tile()) }
   if ui.is_pressed(:left) { state.move_cursor(:left) }
   if ui.is_pressed(:right) { state.move_cursor(:right) }
   if ui.is_pressed(:up) { state.move_cursor(:up) }
@@ -50,7 +74,46 @@ fn tile_block(state: App, place: Cursor) -> Block {
     run(" {spelled} ", if word == state.chosen_tile() { page.twin_tile } else { page.foreign_tile })
   }
 
-  Block { rows: [[face]], has_focus: place == state.cursor }
+  note = if clash(state, place) is some(meaning) {
+    run(" {meaning.label()}?", clash_style)
+  } else {
+    tiles_view.note(state.notes, word)
+  }
+
+  Block { rows: [[face], [note]], has_focus: place == state.cursor }
+}
+
+// Returns the meaning that this tile is linked to, if the example's translation doesn't have it.
+fn clash(state: App, place: Cursor) -> Word? {
+  meaning = try state.notes.links.get(place.word(state.puzzle))
+  if notebook.is_in_translation(state.puzzle, place.example, meaning) { none } else { meaning }
+}
+
+// The meanings that are in the chosen example's translation, and still free, stand out.
+fn list_meanings(state: App, edit footer: Page) {
+  var blocks = List<Block>()
+  for position, meaning in state.puzzle.meanings() {
+    is_likely = notebook.is_in_translation(state.puzzle, state.cursor.example, meaning)
+    style = if state.notes.is_taken(meaning) {
+      faint
+    } else if is_likely {
+      likely_style
+    } else {
+      page.plain
+    }
+
+    blocks.push(Block {
+      rows: [[run(tiles_view.letter(position), page.accent), run(" {meaning.label()} ", style)]],
+    })
+  }
+
+  footer.paragraph([
+    run("What does "),
+    run(state.puzzle.language.spell(state.chosen_tile()), page.accent),
+    run(" mean? "),
+    run("Press its letter, or Esc.", faint),
+  ])
+  footer.flow(blocks, indent: 1)
 }
 
 fn describe_chosen_tile(state: App, edit footer: Page) {
@@ -63,5 +126,13 @@ fn describe_chosen_tile(state: App, edit footer: Page) {
   footer.paragraph([
     run(state.puzzle.language.spell(word), page.accent),
     run(" is in {if numbers.size == 1 { "example" } else { "examples" }} {numbers.join(", ")}."),
+    run(
+      if clash(state, state.cursor) is some(meaning) {
+        " But this translation has no \"{meaning.label()}\"."
+      } else {
+        ""
+      },
+      clash_style,
+    ),
   ])
 }

@@ -23,3 +23,38 @@ test "a short screen scrolls to the cursor" {
   officer.press(up)
   expect officer.sees(last) and officer.sees("▲")
 }
+
+test "a link is shown under every copy of its tile, until it's removed" {
+  var officer = Player.new()
+  game = officer.state.puzzle
+  copies =
+    game.examples.sum(example => game.language.say(example).count(word => word == :number(:two)))
+  before = officer.screen.count(" three")
+  officer.link(:number(:two), :number(:three))
+  expect officer.screen.count(" three") == before + copies
+  officer.press("\x7f")
+  expect officer.screen.count(" three") == before
+}
+
+test "Esc leaves a tile as it was" {
+  var officer = Player.new()
+  officer.press("\r")
+  expect officer.sees("mean?")
+  officer.press("\x1b")
+  expect not officer.sees("mean?") and officer.state.notes.links.is_empty()
+}
+
+test "with every link right, only the idiom's tiles clash" {
+  var officer = Player.new()
+  officer.link_every_tile()
+  expect officer.screen.count("three?") == 1 and officer.screen.count("moon?") == 1
+  expect officer.screen.lines().count(line => line.contains("? ") and not line.contains("help"))
+    == 1
+}
+
+test "a wrong link looks just like a right one while the translation allows it" {
+  var officer = Player.new()
+  tiles = casebook.tiles_of(officer.state.puzzle, 0)
+  officer.link(tiles[0], tiles[1])
+  expect clash(officer.state, Cursor {}) is none and not officer.sees("But this translation")
+}

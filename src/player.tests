@@ -3,7 +3,9 @@ import extra/term_ui as ui
 import ./app { App }
 import ./posting { Posting }
 import ./puzzle { Seed }
+import ./tiles_view
 import ./view
+import ./words { Word }
 
 pub const up = "\x1b[A"
 pub const down = "\x1b[B"
@@ -30,3 +32,18 @@ pub fn Player.press(edit self, keys: Str) {
 }
 
 pub fn Player.sees(self, text: Str) -> Bool { @screen.contains(text) }
+
+// Moves the casebook's cursor to a tile.
+pub fn Player.go_to(edit self, tile: Word) {
+  while @state.chosen_tile() != tile { @press(right) }
+}
+
+pub fn Player.link(edit self, tile: Word, meaning: Word) {
+  @go_to(tile)
+  position = @state.puzzle.meanings().find(meaning) else panic("that meaning isn't offered")
+  @press("\r{tiles_view.letter(position)}")
+}
+
+pub fn Player.link_every_tile(edit self) {
+  for word in @state.puzzle.language.vocabulary() { @link(word, word) }
+}

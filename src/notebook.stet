@@ -1,0 +1,37 @@
+// The player's own theory of the language, right or wrong.
+import ./puzzle { Puzzle }
+import ./words { Word }
+
+// A foreign tile is known by what it really means, which the player can't see. So a link is right
+// if it goes from a word to itself.
+pub type Notebook { pub readonly links: Map<Word, Word> = Map() }
+
+pub fn Notebook.new() -> Notebook { Notebook {} }
+
+// A meaning belongs to one tile, so it's taken from any other tile that has it.
+pub fn Notebook.link(edit self, tile: Word, meaning: Word) {
+  @links.retain((_, linked) => linked != meaning)
+  @links[tile] = meaning
+}
+
+pub fn Notebook.unlink(edit self, tile: Word) { _ = @links.swap_remove(tile) }
+
+pub fn Notebook.is_taken(self, meaning: Word) -> Bool {
+  @links.any((_, linked) => linked == meaning)
+}
+
+// Returns whether an example's English has this meaning. It says nothing about which tile does, so
+// the screen can show it without giving anything away.
+pub fn is_in_translation(game: Puzzle, example: Size, meaning: Word) -> Bool {
+  game.language.grammar.write(game.examples[example]).has(meaning)
+}
+
+test "a meaning moves to the tile that it was last linked to" {
+  var notes = Notebook.new()
+  notes.link(:noun(:goat), :noun(:hat))
+  notes.link(:noun(:moon), :noun(:moon))
+  notes.link(:noun(:hat), :noun(:hat))
+  expect notes.links.get(:noun(:goat)) is none and notes.links.size == 2
+  notes.unlink(:noun(:hat))
+  expect not notes.is_taken(:noun(:hat)) and notes.is_taken(:noun(:moon))
+}
