@@ -9,6 +9,7 @@ import ./tiles_view
 import ./words { Word }
 
 const clash_style = Style { color: :red, bold: true }
+const idiom_style = Style { color: :magenta, bold: true }
 const likely_style = Style { bold: true, underline: true }
 
 pub fn show(edit state: App, columns: Size, rows: Size) {
@@ -17,7 +18,14 @@ pub fn show(edit state: App, columns: Size, rows: Size) {
     list_meanings(state, edit footer)
   } else {
     describe_chosen_tile(state, edit footer)
-    footer.keys([("←↑↓→", "move"), ("Enter", "link"), ("Bksp", "unlink"), ("q", "quit")])
+    footer.keys([
+      ("←↑↓→", "move"),
+      ("Enter", "link"),
+      ("Bksp", "unlink"),
+      ("i", "idiom"),
+      ("h", "hint"),
+      ("q", "quit"),
+    ])
   }
 
   roomy = examples_page(state, columns, has_gaps: true)
@@ -43,6 +51,8 @@ fn linking_keys(edit state: App) {
 fn browsing_keys(edit state: App) {
   if ui.is_pressed(:enter) or ui.is_pressed(:char(' ')) { state.is_linking = true }
   if ui.is_pressed(:backspace) or ui.is_pressed(:delete) { state.notes.unlink(state.chosen_tile()) }
+  if ui.is_pressed(:char('i')) { state.notes.toggle_suspect(state.cursor.example) }
+  if ui.is_pressed(:char('h')) { state.notes.take_hint(state.chosen_tile()) }
   if ui.is_pressed(:left) { state.move_cursor(:left) }
   if ui.is_pressed(:right) { state.move_cursor(:right) }
   if ui.is_pressed(:up) { state.move_cursor(:up) }
@@ -53,7 +63,8 @@ fn examples_page(state: App, columns: Size, has_gaps: Bool) -> Page {
   var body = Page.new(columns)
   for example, meaning in state.puzzle.examples {
     if has_gaps { body.blank() }
-    body.paragraph([run("{example + 1}  ", faint), run(meaning.english(), strong)])
+    mark = run(if state.notes.suspect == example { "  ★ idiom" } else { "" }, idiom_style)
+    body.paragraph([run("{example + 1}  ", faint), run(meaning.english(), strong), mark])
     var blocks = List<Block>()
     for tile in 0..casebook.tiles_of(state.puzzle, example).size {
       blocks.push(tile_block(state, Cursor { example, tile }))
@@ -75,7 +86,8 @@ fn tile_block(state: App, place: Cursor) -> Block {
   }
 
   note = if clash(state, place) is some(meaning) {
-    run(" {meaning.label()}?", clash_style)
+    is_excused = state.notes.suspect == place.example
+    run(" {meaning.label()}?", if is_excused { idiom_style } else { clash_style })
   } else {
     tiles_view.note(state.notes, word)
   }

@@ -58,3 +58,19 @@ test "a wrong link looks just like a right one while the translation allows it" 
   officer.link(tiles[0], tiles[1])
   expect clash(officer.state, Cursor {}) is none and not officer.sees("But this translation")
 }
+
+test "one example at a time can be marked as the idiom" {
+  var officer = Player.new()
+  officer.press("i{down}i")
+  expect officer.screen.count("★") == 1
+  expect officer.sees("{officer.state.puzzle.examples[1].english()}  ★ idiom")
+  officer.press("i")
+  expect not officer.sees("★")
+}
+
+test "a hint links the chosen tile rightly, and is counted once" {
+  var officer = Player.new()
+  officer.press("hh")
+  tile = officer.state.chosen_tile()
+  expect officer.state.notes.links.get(tile) == tile and officer.state.notes.hinted.size == 1
+}

@@ -4,7 +4,11 @@ import ./words { Word }
 
 // A foreign tile is known by what it really means, which the player can't see. So a link is right
 // if it goes from a word to itself.
-pub type Notebook { pub readonly links: Map<Word, Word> = Map() }
+pub type Notebook {
+  pub readonly links: Map<Word, Word> = Map(),
+  pub readonly suspect: Size? = none,  // the example that's marked as the idiom
+  pub readonly hinted: Set<Word> = Set(),
+}
 
 pub fn Notebook.new() -> Notebook { Notebook {} }
 
@@ -15,6 +19,15 @@ pub fn Notebook.link(edit self, tile: Word, meaning: Word) {
 }
 
 pub fn Notebook.unlink(edit self, tile: Word) { _ = @links.swap_remove(tile) }
+
+pub fn Notebook.take_hint(edit self, tile: Word) {
+  @link(tile, tile)
+  _ = @hinted.add(tile)
+}
+
+pub fn Notebook.toggle_suspect(edit self, example: Size) {
+  @suspect = if @suspect == example { none } else { example }
+}
 
 pub fn Notebook.is_taken(self, meaning: Word) -> Bool {
   @links.any((_, linked) => linked == meaning)
