@@ -1,15 +1,19 @@
 // The state of the game. This module knows nothing about the screen.
 import ./casebook { Cursor, Step }
+import ./desk { Desk }
 import ./notebook { Notebook }
 import ./posting { Posting }
 import ./puzzle { Puzzle, Seed }
 import ./words { Word }
 
+pub type Screen = casebook | linking | desk
+
 pub type App {
   pub readonly puzzle: Puzzle,
   pub readonly cursor: Cursor = Cursor {},
   pub notes: Notebook = Notebook.new(),
-  pub is_linking: Bool = false,
+  pub desk: Desk = Desk.new(),
+  pub screen: Screen = :casebook,
 }
 
 pub fn App.new(posting: Posting, seed: Seed) -> App { App { puzzle: Puzzle.new(posting, seed) } }
@@ -19,5 +23,5 @@ pub fn App.chosen_tile(self) -> Word { @cursor.word(@puzzle) }
 
 pub fn App.link_chosen_tile(edit self, meaning: Word) {
   @notes.link(@chosen_tile(), meaning)
-  @is_linking = false
+  @screen = :casebook
 }

@@ -14,7 +14,7 @@ const likely_style = Style { bold: true, underline: true }
 
 pub fn show(edit state: App, columns: Size, rows: Size) {
   var footer = Page.new(columns)
-  if state.is_linking {
+  if state.screen is :linking {
     list_meanings(state, edit footer)
   } else {
     describe_chosen_tile(state, edit footer)
@@ -24,7 +24,7 @@ pub fn show(edit state: App, columns: Size, rows: Size) {
       ("Bksp", "unlink"),
       ("i", "idiom"),
       ("h", "hint"),
-      ("q", "quit"),
+      ("Tab", "desk"),
     ])
   }
 
@@ -37,7 +37,7 @@ pub fn show(edit state: App, columns: Size, rows: Size) {
 
   body.show_around_focus()
   footer.show()
-  if state.is_linking { linking_keys(edit state) } else { browsing_keys(edit state) }
+  if state.screen is :linking { linking_keys(edit state) } else { browsing_keys(edit state) }
 }
 
 fn linking_keys(edit state: App) {
@@ -45,11 +45,11 @@ fn linking_keys(edit state: App) {
     state.link_chosen_tile(meaning)
   }
 
-  if ui.is_pressed(:escape) or ui.is_pressed(:enter) { state.is_linking = false }
+  if ui.is_pressed(:escape) or ui.is_pressed(:enter) { state.screen = :casebook }
 }
 
 fn browsing_keys(edit state: App) {
-  if ui.is_pressed(:enter) or ui.is_pressed(:char(' ')) { state.is_linking = true }
+  if ui.is_pressed(:enter) or ui.is_pressed(:char(' ')) { state.screen = :linking }
   if ui.is_pressed(:backspace) or ui.is_pressed(:delete) { state.notes.unlink(state.chosen_tile()) }
   if ui.is_pressed(:char('i')) { state.notes.toggle_suspect(state.cursor.example) }
   if ui.is_pressed(:char('h')) { state.notes.take_hint(state.chosen_tile()) }

@@ -13,6 +13,7 @@ pub fn tile_style(face: Color) -> Style {
 }
 
 pub const foreign_tile = tile_style(:numbered(223))
+pub const english_tile = tile_style(:numbered(253))
 pub const twin_tile = Style { ..tile_style(:numbered(152)), underline: true }
 pub const chosen_tile = Style { ..tile_style(:numbered(51)), bold: true }
 
@@ -22,6 +23,15 @@ pub fn run(text: Str, style: Style = plain) -> Run { Run { text, style } }
 pub data Block { rows: List<List<Run>>, has_focus: Bool = false }
 
 fn Block.width(self) -> Size { @rows.map(row => tui.row_width(row)).max() else 0 }
+
+// Puts the key that picks this block to its left.
+pub fn Block.with_key(take self, key: Str) -> Block {
+  for at, edit row in @rows {
+    row.insert(0, run(if at == 0 { key } else { " " }, accent))
+  }
+
+  self
+}
 
 // `focus` is the row that has to stay in sight.
 pub type Page { width: Size, rows: List<List<Run>> = [], focus: Size = 0 }
@@ -72,6 +82,14 @@ pub fn Page.show_around_focus(self) {
     if first > 0 { frame.put(frame.columns - 1, 0, "▲", accent) }
     if first + frame.rows < @rows.size { frame.put(frame.columns - 1, frame.rows - 1, "▼", accent) }
   })
+}
+
+// Shows a page that has no cursor, so the arrows scroll it, above a line of help.
+pub fn Page.show_to_read(self, keys: [(Str, Str)]) {
+  ui.scroll("page", () => @show())
+  var footer = Page.new(@width)
+  footer.keys(keys)
+  footer.show()
 }
 
 // Adds a line of help, from pairs of a key and what it does.

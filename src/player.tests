@@ -1,6 +1,9 @@
 // Plays the game by its keys, with no terminal.
 import extra/term_ui as ui
 import ./app { App }
+import ./arrivals { Arrival }
+import ./desk
+import ./judge
 import ./posting { Posting }
 import ./puzzle { Seed }
 import ./tiles_view
@@ -46,4 +49,27 @@ pub fn Player.link(edit self, tile: Word, meaning: Word) {
 
 pub fn Player.link_every_tile(edit self) {
   for word in @state.puzzle.language.vocabulary() { @link(word, word) }
+}
+
+pub fn Player.arrival(self) -> Arrival {
+  @state.desk.arrival(@state.puzzle) else panic("the queue is empty")
+}
+
+pub fn Player.model_answer(self) -> List<Word> {
+  judge.model_answer(@state.puzzle.language, @arrival())
+}
+
+pub fn Player.lay(edit self, tiles: [Word]) {
+  tray = desk.tray(@state.puzzle, @arrival())
+  for tile in tiles {
+    @press(tiles_view.letter(tray.find(tile) else panic("it's not in the tray")))
+  }
+}
+
+// Answers the arrival at the desk rightly, and calls the next.
+pub fn Player.clear_arrival(edit self) {
+  @lay(@model_answer())
+  @press("\r")
+  expect @sees("CLEARED")
+  @press("\r")
 }

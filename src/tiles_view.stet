@@ -1,6 +1,7 @@
 // How tiles look and how they're picked, on every screen that has them.
 import extra/term_ui as ui
 import extra/tui { Run, Style }
+import ./language { Language }
 import ./notebook { Notebook }
 import ./page { faint, run }
 import ./words { Word }
@@ -21,6 +22,12 @@ pub fn pressed_choice(choices: [Word]) -> Word? {
   }
 
   picked
+}
+
+pub fn english(tile: Word) -> Run { run(" {tile.label()} ", page.english_tile) }
+
+pub fn foreign(tongue: Language, tile: Word) -> Run {
+  run(" {tongue.spell(tile)} ", page.foreign_tile)
 }
 
 // Returns what goes under a foreign tile: the meaning that the player has linked it to.

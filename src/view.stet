@@ -3,7 +3,9 @@ import extra/term_ui as ui
 import extra/tui { Style }
 import ./app { App }
 import ./casebook_view
+import ./desk_view
 import ./page { run }
+import ./verdict_view
 
 const banner = Style { color: :numbered(24), background: :numbered(231), reverse: true }
 
@@ -11,8 +13,25 @@ const banner = Style { color: :numbered(24), background: :numbered(231), reverse
 // `if ui.is_pressed(…)`.
 pub fn show(edit state: App) {
   header(state)
-  ui.with_size((columns, rows) => casebook_view.show(edit state, columns, rows))
+  ui.with_size((columns, rows) => match state.screen {
+    :casebook | :linking => casebook_view.show(edit state, columns, rows)
+    :desk => show_desk(edit state, columns)
+  })
+
+  if ui.is_pressed(:tab) {
+    state.screen = if state.screen is :desk { :casebook } else { :desk }
+  }
+
   if ui.is_pressed(:char('q')) { ui.quit() }
+}
+
+fn show_desk(edit state: App, columns: Size) {
+  current = state.desk.arrival(state.puzzle) else return ui.text("The queue is empty.")
+  match copy state.desk.phase {
+    :building => desk_view.show(edit state, current, columns)
+    :judged(verdict) => verdict_view.show(edit state, current, verdict, columns)
+    :shown_answer => verdict_view.show_answer(edit state, current, columns)
+  }
 }
 
 fn header(state: App) {

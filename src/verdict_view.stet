@@ -1,0 +1,73 @@
+// The screens that follow an answer.
+import extra/term_ui as ui
+import extra/tui { Style }
+import ./app { App }
+import ./arrivals { Arrival }
+import ./judge { Verdict }
+import ./page { Block, Page, faint, run, strong }
+import ./tiles_view
+
+const approved = Style { color: :green, bold: true, reverse: true }
+const refused = Style { color: :red, bold: true, reverse: true }
+
+pub fn show(edit state: App, current: Arrival, verdict: Verdict, columns: Size) {
+  var body = Page.new(columns)
+  body.blank()
+  stamp = if verdict.is_right { run(" CLEARED ", approved) } else { run(" MIX-UP ", refused) }
+  body.paragraph([stamp, run("  You were given: ", faint), run(source_text(state, current))])
+  body.blank()
+  translate_back(state, current, verdict, edit body)
+
+  if verdict.is_right {
+    body.show_to_read([("Enter", "next"), ("Tab", "casebook")])
+  } else {
+    body.show_to_read([("Enter", "try again"), ("s", "show the answer"), ("Tab", "casebook")])
+  }
+
+  if ui.is_pressed(:char('s')) { state.desk.give_up() }
+  if ui.is_pressed(:enter) { state.desk.go_on() }
+}
+
+pub fn show_answer(edit state: App, current: Arrival, columns: Size) {
+  language = state.puzzle.language
+  var body = Page.new(columns)
+  body.blank()
+  body.text("The chief inspector sighs, and does it for you.", page.accent)
+  body.paragraph([run("You were given: ", faint), run(source_text(state, current))])
+  body.blank()
+  model = judge.judge(language, current, judge.model_answer(language, current))
+  translate_back(state, current, model, edit body)
+  body.show_to_read([("Enter", "next"), ("Tab", "casebook")])
+  if ui.is_pressed(:enter) { state.desk.go_on() }
+}
+
+fn source_text(state: App, current: Arrival) -> Text {
+  language = state.puzzle.language
+  match current.direction {
+    :into_english => language.spell_all(language.say(current.statement))
+    :into_foreign => current.statement.english()
+  }
+}
+
+// The notes under these tiles are the truth, and not the player's links.
+fn translate_back(state: App, current: Arrival, verdict: Verdict, edit body: Page) {
+  language = state.puzzle.language
+  var blocks = List<Block>()
+  for position, tile in verdict.tiles {
+    face = match current.direction {
+      :into_english => tiles_view.english(tile)
+      :into_foreign => tiles_view.foreign(language, tile)
+    }
+
+    blocks.push(Block { rows: [[face], [run(" {verdict.glosses[position]}")]] })
+  }
+
+  body.flow(blocks)
+  body.blank()
+  whole = verdict.back_translation(language, current.direction) else match verdict.reading {
+    :sentence(_) => "there's no way to say that in {language.name()}"
+    :garbled(_) => "{verdict.glosses.join(" ")} (not a sentence)"
+  }
+
+  body.paragraph([run("Translated back: ", faint), run(whole, strong)])
+}
