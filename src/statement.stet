@@ -16,6 +16,10 @@ pub fn Statement.all_goods(self) -> List<Phrase> {
   if @more_goods is some(more) { [@goods, more] } else { [@goods] }
 }
 
+pub fn Statement.has_goods(self, noun: Noun) -> Bool {
+  @goods.noun == noun or @more_goods?.noun == noun
+}
+
 pub fn Statement.mentions(self, phrase: Phrase) -> Bool {
   @who == phrase or @goods == phrase or @more_goods == phrase
 }

@@ -1,0 +1,85 @@
+// Works out how a wrong answer differs from what was meant.
+import ./arrivals { Arrival }
+import ./judge { Verdict }
+import ./language { Language }
+import ./statement { Phrase, Statement }
+import ./words { Noun, Verb }
+
+pub type Mixup =
+  // The answer isn't a sentence.
+  | missing_ending(Noun)
+  | wrong_ending(Noun)
+  | out_of_order
+  | gibberish
+  // It's a sentence that means something else. Where there are two phrases, the first is what was
+  // meant and the second is what was said.
+  | swapped(Phrase, Phrase)
+  | wrong_traveler(Phrase, Phrase)
+  | wrong_verb(Verb)
+  | denied
+  | not_denied
+  | taken_literally
+  | accidental_idiom
+  | unwanted(Phrase)
+  | left_out(Phrase)
+  | miscounted(Phrase, Phrase)
+  | miscolored(Phrase, Phrase)
+
+// Returns everything that's wrong with an answer, which for a right one is nothing.
+pub fn find(language: Language, arrival: Arrival, verdict: Verdict) -> List<Mixup> {
+  match verdict.reading {
+    :sentence(heard) => differences(language, arrival.statement, heard)
+    :garbled(:missing_ending(noun)) => [:missing_ending(noun)]
+    :garbled(:wrong_ending(noun)) => [:wrong_ending(noun)]
+    :garbled(:jumbled) => {
+      model = judge.model_answer(language, arrival)
+      has_right_tiles =
+        model.sorted_by(tile => tile.label()) == verdict.tiles.sorted_by(tile => tile.label())
+      [if has_right_tiles { :out_of_order } else { :gibberish }]
+    }
+  }
+}
+
+fn differences(language: Language, meant: Statement, heard: Statement) -> List<Mixup> {
+  var found = List<Mixup>()
+  is_swapped = heard.who.noun != meant.who.noun
+    and meant.has_goods(heard.who.noun)
+    and heard.has_goods(meant.who.noun)
+  if is_swapped {
+    found.push(:swapped(meant.who, heard.who))
+  } else {
+    if heard.who != meant.who { found.push(:wrong_traveler(meant.who, heard.who)) }
+    if not heard.has_same_goods(meant) { found.append(goods_differences(language, meant, heard)) }
+  }
+
+  if heard.verb != meant.verb { found.push(:wrong_verb(heard.verb)) }
+  if heard.is_denied != meant.is_denied {
+    found.push(if heard.is_denied { :denied } else { :not_denied })
+  }
+
+  found
+}
+
+fn goods_differences(language: Language, meant: Statement, heard: Statement) -> List<Mixup> {
+  idiom = language.idiom
+  var found = List<Mixup>(), unclaimed = meant.all_goods(), unmatched = List<Phrase>()
+  for said in heard.all_goods() {
+    if unclaimed.find(said) is some(at) { _ = unclaimed.remove(at) } else { unmatched.push(said) }
+  }
+
+  for said in unmatched {
+    if said == idiom.literal() and unclaimed.find(idiom.meaning()) is some(at) {
+      _ = unclaimed.remove(at)
+      found.push(:taken_literally)
+    } else if unclaimed.find_where(phrase => phrase.noun == said.noun) is some(at) {
+      wanted = unclaimed.remove(at)
+      if said.amount != wanted.amount { found.push(:miscounted(wanted, said)) }
+      if said.color != wanted.color { found.push(:miscolored(wanted, said)) }
+    } else {
+      found.push(if said == idiom.meaning() { :accidental_idiom } else { :unwanted(said) })
+    }
+  }
+
+  for wanted in unclaimed { found.push(:left_out(wanted)) }
+  found
+}

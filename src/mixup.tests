@@ -1,0 +1,68 @@
+import ./fixtures { english_tiles, foreign_tiles, testish }
+import ./grammar { english }
+
+const goat = Phrase { noun: :goat }
+const hat = Phrase { noun: :hat }
+const baker = Phrase { noun: :baker }
+
+fn mixups(wanted: Str, answer: Str) -> List<Mixup> {
+  arrival = Arrival { direction: :into_foreign, statement: english.read(english_tiles(wanted)) }
+  find(testish(), arrival, judge.judge(testish(), arrival, foreign_tiles(answer)))
+}
+
+test "a row that's no sentence says why" {
+  expect mixups("baker bring goat", "pano porta kapra") == [:out_of_order]
+  expect mixups("baker bring goat", "pano porta") == [:gibberish]
+  expect mixups("baker bring two goat -s", "pano du kapra porta") == [:missing_ending(:goat)]
+  expect mixups("baker bring goat -s", "pano kapra -ko porta") == [:wrong_ending(:goat)]
+}
+
+test "each difference in meaning is a mix-up" {
+  expect mixups("baker bring goat", "kapra pano porta") == [:swapped(baker, goat)]
+  expect mixups("baker bring goat", "hexa chapo venda ne") == [
+    :wrong_traveler(baker, Phrase { noun: :witch }),
+    :unwanted(hat),
+    :left_out(goat),
+    :wrong_verb(:sell),
+    :denied,
+  ]
+  red_goats = Phrase { noun: :goat, amount: :several, color: :red }
+  expect mixups("baker not bring goat and hat", "pano chapo kai kapra -ni ruja porta")
+    == [:miscounted(goat, red_goats), :miscolored(goat, red_goats), :not_denied]
+}
+
+test "the idiom can be missed, or said by accident" {
+  expect mixups("baker bring hat", "pano tri luna -ko porta") == [:accidental_idiom, :left_out(hat)]
+  arrival = Arrival {
+    direction: :into_english,
+    statement: english.read(english_tiles("baker bring snowman")),
+  }
+
+  verdict = judge.judge(testish(), arrival, english_tiles("baker bring three moon -s"))
+  expect find(testish(), arrival, verdict) == [:taken_literally]
+}
+
+// With few nouns, the two statements often overlap.
+type Few = Int where 0 <= it <= 2
+
+fn with_nouns(shape: Statement, nouns: (Few, Few, Few)) -> Statement {
+  few: [Noun; 3] = [:goat, :moon, :snowman]
+  Statement {
+    ..shape,
+    who: Phrase { ..shape.who, noun: few[nouns.0] },
+    goods: Phrase { ..shape.goods, noun: few[nouns.1] },
+    more_goods: shape.more_goods.map(more => Phrase { ..more, noun: few[nouns.2] }),
+  }
+}
+
+test "there's a mix-up exactly when the meaning differs" (
+  shape: Statement,
+  goods: Phrase,
+  more_goods: Phrase?,
+  a: (Few, Few, Few),
+  b: (Few, Few, Few),
+) {
+  meant = with_nouns(shape, a)
+  heard = with_nouns(Statement { ..shape, goods, more_goods }, b)
+  expect differences(testish(), meant, heard).is_empty() == heard.means_same(meant)
+}
