@@ -4,11 +4,14 @@ import extra/tui { Style }
 import ./app { App }
 import ./arrivals { Arrival }
 import ./judge { Verdict }
+import ./mixup
 import ./page { Block, Page, faint, run, strong }
+import ./stories
 import ./tiles_view
 
 const approved = Style { color: :green, bold: true, reverse: true }
 const refused = Style { color: :red, bold: true, reverse: true }
+const story_style = Style { color: :yellow }
 
 pub fn show(edit state: App, current: Arrival, verdict: Verdict, columns: Size) {
   var body = Page.new(columns)
@@ -17,6 +20,10 @@ pub fn show(edit state: App, current: Arrival, verdict: Verdict, columns: Size) 
   body.paragraph([stamp, run("  You were given: ", faint), run(source_text(state, current))])
   body.blank()
   translate_back(state, current, verdict, edit body)
+  for what in mixup.find(state.puzzle.language, current, verdict) {
+    body.blank()
+    body.text(stories.tell(what, state.puzzle.language.idiom), story_style)
+  }
 
   if verdict.is_right {
     body.show_to_read([("Enter", "next"), ("Tab", "casebook")])

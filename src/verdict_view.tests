@@ -15,6 +15,7 @@ test "a wrong answer is translated back, and can be mended" {
   officer.lay(officer.state.puzzle.language.say(swapped))
   officer.press("\r")
   expect officer.sees("MIX-UP") and officer.sees("Translated back: {swapped.english()}")
+  expect officer.sees("Passport control warmly welcomes the {meant.goods.bare()}.")
 
   officer.press("\r{"\x7f".repeat(8)}")
   officer.clear_arrival()
