@@ -6,6 +6,7 @@ import ./arrivals { Arrival }
 import ./judge { Verdict }
 import ./mixup
 import ./page { Block, Page, faint, run, strong }
+import ./pictures
 import ./stories
 import ./tiles_view
 
@@ -77,4 +78,8 @@ fn translate_back(state: App, current: Arrival, verdict: Verdict, edit body: Pag
   }
 
   body.paragraph([run("Translated back: ", faint), run(whole, strong)])
+  body.blank()
+  body.flow(
+    if verdict.reading is :sentence(heard) { pictures.scene(heard) } else { pictures.bafflement() }
+  )
 }
