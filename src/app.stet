@@ -18,6 +18,15 @@ pub type App {
 
 pub fn App.new(posting: Posting, seed: Seed) -> App { App { puzzle: Puzzle.new(posting, seed) } }
 
+fn App.is_shift_over(self) -> Bool { @desk.arrival(@puzzle) is none }
+
+// The report gives every answer away, so the notebook is closed once that's been seen.
+pub fn App.switch_screen(edit self) {
+  if not @is_shift_over() {
+    @screen = if @screen is :desk { :casebook } else { :desk }
+  }
+}
+
 pub fn App.move_cursor(edit self, step: Step) { @cursor = @cursor.moved(@puzzle, step) }
 pub fn App.chosen_tile(self) -> Word { @cursor.word(@puzzle) }
 

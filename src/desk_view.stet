@@ -15,6 +15,12 @@ pub fn show(edit state: App, current: Arrival, columns: Size) {
   body.blank()
   body.text("Your translation", faint)
   body.flow(answer_blocks(state, current))
+  if state.desk.stamps.size + 1 == state.puzzle.arrivals.size and state.notes.suspect is none {
+    body.text(
+      "This is the last arrival, and you have yet to mark the idiom in the casebook.",
+      faint,
+    )
+  }
 
   footer.text("Press a letter to lay its tile", faint)
   var blocks = List<Block>()

@@ -3,8 +3,10 @@ import extra/term_ui as ui
 import extra/tui { Style }
 import ./app { App }
 import ./casebook_view
+import ./desk { Stamp }
 import ./desk_view
 import ./page { run }
+import ./report_view
 import ./verdict_view
 
 const banner = Style { color: :numbered(24), background: :numbered(231), reverse: true }
@@ -18,20 +20,24 @@ pub fn show(edit state: App) {
     :desk => show_desk(edit state, columns)
   })
 
-  if ui.is_pressed(:tab) {
-    state.screen = if state.screen is :desk { :casebook } else { :desk }
-  }
+  if ui.is_pressed(:tab) { state.switch_screen() }
 
   if ui.is_pressed(:char('q')) { ui.quit() }
 }
 
 fn show_desk(edit state: App, columns: Size) {
-  current = state.desk.arrival(state.puzzle) else return ui.text("The queue is empty.")
+  current = state.desk.arrival(state.puzzle) else return report_view.show(state, columns)
   match copy state.desk.phase {
     :building => desk_view.show(edit state, current, columns)
     :judged(verdict) => verdict_view.show(edit state, current, verdict, columns)
     :shown_answer => verdict_view.show_answer(edit state, current, columns)
   }
+}
+
+table stamp_mark(stamp: Stamp) -> Str {
+  :first_try => "●"
+  :corrected => "◐"
+  :given_up  => "✗"
 }
 
 fn header(state: App) {
@@ -41,5 +47,9 @@ fn header(state: App) {
       run("CUSTOMS", Style { ..banner, bold: true }),
       run(" · {state.puzzle.posting.title} · {state.puzzle.language.name()}", banner),
     ])
+
+    waiting = state.puzzle.arrivals.size - state.desk.stamps.size
+    queue = state.desk.stamps.map(stamp => stamp_mark(stamp)).join("") + "○".repeat(waiting)
+    frame.put(frame.columns - queue.char_count() - 2, 0, " {queue} ", banner)
   })
 }
