@@ -1,4 +1,5 @@
 // The state of the game. This module knows nothing about the screen.
+import random
 import ./casebook { Cursor, Step }
 import ./desk { Desk }
 import ./notebook { Notebook }
@@ -6,23 +7,37 @@ import ./posting { Posting }
 import ./puzzle { Puzzle, Seed }
 import ./words { Word }
 
-pub type Screen = casebook | linking | desk
+// A fresh seed is short enough to pass on to a friend.
+pub const fresh_seeds = 1_000_000
+
+pub type Screen = title | casebook | linking | desk
 
 pub type App {
   pub readonly puzzle: Puzzle,
   pub readonly cursor: Cursor = Cursor {},
   pub notes: Notebook = Notebook.new(),
   pub desk: Desk = Desk.new(),
-  pub screen: Screen = :casebook,
+  pub screen: Screen = :title,
+  pub is_reading_help: Bool = false,
+  pub is_confirming_quit: Bool = false,
 }
 
 pub fn App.new(posting: Posting, seed: Seed) -> App { App { puzzle: Puzzle.new(posting, seed) } }
 
-fn App.is_shift_over(self) -> Bool { @desk.arrival(@puzzle) is none }
+pub fn App.is_on_shift(self) -> Bool {
+  @screen is not :title and @desk.arrival(@puzzle) is not none
+}
+
+pub fn App.choose_posting(edit self, posting: Posting) { self = App.new(posting, @puzzle.seed) }
+
+pub fn App.offer_next_shift(edit self) {
+  var rng = random.new(@puzzle.seed)
+  self = App.new(@puzzle.posting.harder(), rng.below(fresh_seeds))
+}
 
 // The report gives every answer away, so the notebook is closed once that's been seen.
 pub fn App.switch_screen(edit self) {
-  if not @is_shift_over() {
+  if @is_on_shift() {
     @screen = if @screen is :desk { :casebook } else { :desk }
   }
 }

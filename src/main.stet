@@ -6,7 +6,7 @@ import io
 import screen_io { ScreenIo }
 import terminal
 import extra/term_ui as ui
-import ./app { App }
+import ./app { App, fresh_seeds }
 import ./posting { Posting }
 import ./puzzle { Seed }
 import ./view
@@ -18,9 +18,6 @@ data Options {
 }
 
 Options is cli.Cli { posting as "--posting" }
-
-// A fresh seed is short enough to pass on to a friend.
-const fresh_seeds = 1_000_000
 
 // How long the program has to finish after a signal such as SIGTERM.
 const time_to_stop = 5s

@@ -17,13 +17,24 @@ pub const left = "\x1b[D"
 
 pub data Player { state: App, session: ui.Session, screen: Text = "" }
 
-pub fn Player.new(
+pub fn Player.at_title(
   posting: Posting = :footbridge,
   seed: Seed = 1,
   size: (Int, Int) = (80, 24),
 ) -> Player {
   var player = Player { state: App.new(posting, seed), session: ui.Session.new(size) }
   player.press("")
+  player
+}
+
+// Starts a shift, which opens at the casebook.
+pub fn Player.new(
+  posting: Posting = :footbridge,
+  seed: Seed = 1,
+  size: (Int, Int) = (80, 24),
+) -> Player {
+  var player = Player.at_title(posting, seed, size)
+  player.press("\r")
   player
 }
 

@@ -9,3 +9,11 @@ pub table Posting | title: Str | travelers: Size | marvels: Size | verbs: Size |
 
 pub fn Posting.has_two_endings(self) -> Bool { self is not :footbridge }
 pub fn Posting.has_negation(self) -> Bool { self is :terminal }
+
+pub fn Posting.easier(self) -> Posting {
+  if self is :terminal { :harbor } else { :footbridge }
+}
+
+pub fn Posting.harder(self) -> Posting {
+  if self is :footbridge { :harbor } else { :terminal }
+}

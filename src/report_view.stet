@@ -1,4 +1,5 @@
 // The screen at the end of a shift: how it went, and how the language really works.
+import extra/term_ui as ui
 import extra/tui { Style }
 import ./app { App }
 import ./grammar { Role }
@@ -9,7 +10,7 @@ import ./words { Word }
 const good = Style { color: :green }
 const bad = Style { color: :red }
 
-pub fn show(state: App, columns: Size) {
+pub fn show(edit state: App, columns: Size) {
   var body = Page.new(columns)
   body.blank()
   summarize(state, edit body)
@@ -24,7 +25,8 @@ pub fn show(state: App, columns: Size) {
     "To play this language again: --posting {state.puzzle.posting.name} --seed {state.puzzle.seed}",
     faint,
   )
-  body.show_to_read([("q", "quit")])
+  body.show_to_read([("Enter", "another shift"), ("q", "quit")])
+  if ui.is_pressed(:enter) { state.offer_next_shift() }
 }
 
 fn has_spotted_idiom(state: App) -> Bool { state.notes.suspect == state.puzzle.idiom_example() }

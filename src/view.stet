@@ -7,6 +7,7 @@ import ./desk { Stamp }
 import ./desk_view
 import ./page { run }
 import ./report_view
+import ./title_view
 import ./verdict_view
 
 const banner = Style { color: :numbered(24), background: :numbered(231), reverse: true }
@@ -15,18 +16,40 @@ const banner = Style { color: :numbered(24), background: :numbered(231), reverse
 // `if ui.is_pressed(…)`.
 pub fn show(edit state: App) {
   header(state)
-  ui.with_size((columns, rows) => match state.screen {
+  ui.with_size((columns, rows) => show_screen(edit state, columns, rows))
+  if ui.is_pressed(:char('?')) { state.is_reading_help = not state.is_reading_help }
+  if ui.is_pressed(:char('q')) {
+    if state.is_on_shift() { state.is_confirming_quit = true } else { ui.quit() }
+  }
+
+  if state.is_confirming_quit { confirm_quit(edit state) }
+}
+
+fn show_screen(edit state: App, columns: Size, rows: Size) {
+  if state.is_reading_help { return title_view.show_help(edit state, columns) }
+  match state.screen {
+    :title => title_view.show(edit state, columns)
     :casebook | :linking => casebook_view.show(edit state, columns, rows)
     :desk => show_desk(edit state, columns)
-  })
+  }
 
   if ui.is_pressed(:tab) { state.switch_screen() }
+}
 
-  if ui.is_pressed(:char('q')) { ui.quit() }
+fn confirm_quit(edit state: App) {
+  ui.dialog("quit", "Leave your post?", () => {
+    ui.text("This shift won't be saved.")
+    if ui.is_pressed(:char('q'), help: "quit") or ui.is_pressed(:char('y')) { ui.quit() }
+    if ui.is_pressed(:escape, help: "stay") or ui.is_pressed(:char('n')) {
+      state.is_confirming_quit = false
+    }
+
+    ui.key_help()
+  })
 }
 
 fn show_desk(edit state: App, columns: Size) {
-  current = state.desk.arrival(state.puzzle) else return report_view.show(state, columns)
+  current = state.desk.arrival(state.puzzle) else return report_view.show(edit state, columns)
   match copy state.desk.phase {
     :building => desk_view.show(edit state, current, columns)
     :judged(verdict) => verdict_view.show(edit state, current, verdict, columns)
@@ -50,6 +73,7 @@ fn header(state: App) {
 
     waiting = state.puzzle.arrivals.size - state.desk.stamps.size
     queue = state.desk.stamps.map(stamp => stamp_mark(stamp)).join("") + "○".repeat(waiting)
-    frame.put(frame.columns - queue.char_count() - 2, 0, " {queue} ", banner)
+    corner = " {queue}  ? help  q quit "
+    frame.put(frame.columns - corner.char_count(), 0, corner, banner)
   })
 }

@@ -1,0 +1,72 @@
+// The opening screen, where a posting is chosen, and the instructions.
+import extra/term_ui as ui
+import ./app { App }
+import ./page { Page, accent, faint, run }
+import ./pictures
+import ./posting { Posting }
+import ./statement { Phrase, Statement }
+
+const briefing = "You are a customs officer, and today's travelers speak a language that nobody has heard before. Work it out from a few translated declarations, and then translate for the queue. One phrase is an idiom. Nobody is really importing three moons. Probably."
+
+table pitch(level: Posting) -> Str {
+  :footbridge => "word order, numbers and a plural"
+  :harbor     => "adds colors and a second plural"
+  :terminal   => "adds denials and more words"
+}
+
+pub fn show(edit state: App, columns: Size) {
+  var body = Page.new(columns), footer = Page.new(columns)
+  moons = Phrase { noun: :moon, amount: :exactly(:three), color: :gold }
+  body.blank()
+  body.text("NOTHING TO DECLARE BUT IDIOMS", accent, indent: 4)
+  body.blank()
+  body.flow(pictures.scene(Statement { who: Phrase { noun: :baker }, verb: :bring, goods: moons }))
+  body.blank()
+  body.text(briefing, indent: 4)
+  body.blank()
+  body.text("Choose your posting", faint, indent: 4)
+  for level in Posting.all {
+    is_chosen = level == state.puzzle.posting
+    name = "{if is_chosen { "▸" } else { " " }} {level.title.pad_end(20)}"
+    row = [run(name, if is_chosen { accent } else { page.plain }), run(pitch(level), faint)]
+    body.flow([page.Block { rows: [row], has_focus: is_chosen }])
+  }
+
+  footer.keys([("↑↓", "choose"), ("Enter", "start"), ("?", "how to play"), ("q", "quit")])
+  body.show_around_focus()
+  footer.show()
+
+  if ui.is_pressed(:up) { state.choose_posting(state.puzzle.posting.easier()) }
+  if ui.is_pressed(:down) { state.choose_posting(state.puzzle.posting.harder()) }
+  if ui.is_pressed(:enter) or ui.is_pressed(:char(' ')) { state.screen = :casebook }
+}
+
+const instructions: [(Str, Str)] = [
+  (
+    "The casebook",
+    "Move over a tile, and every copy of it lights up. Whatever those translations have in common is what it means. Press Enter to link it to a meaning, or h for a hint. A link turns red, with a ?, wherever the translation doesn't bear it out.",
+  ),
+  (
+    "The grammar",
+    "The order isn't English, but it never changes. A tile with a hyphen is a plural ending, which a noun needs even after a number. Some languages have one ending for what's alive, and another for things. There's no \"a\" or \"the\".",
+  ),
+  (
+    "The idiom",
+    "One example has a phrase that means something other than its words. Mark it with i. Those exact words always mean that.",
+  ),
+  (
+    "The desk",
+    "Tab goes between the casebook and the desk. Lay tiles by their letters, and hand them in with Enter. English is built from tiles too, so \"two geese\" is two, goose, -s. Any answer that means the right thing will do, and a wrong one is carried out to the letter.",
+  ),
+]
+
+pub fn show_help(edit state: App, columns: Size) {
+  var body = Page.new(columns)
+  for (topic, advice) in instructions {
+    body.blank()
+    body.paragraph([run("{topic}. ", accent), run(advice)])
+  }
+
+  body.show_to_read([("Enter", "back")])
+  if ui.is_pressed(:enter) or ui.is_pressed(:escape) { state.is_reading_help = false }
+}
