@@ -119,7 +119,7 @@ fn list_meanings(state: App, edit footer: Page) {
     })
   }
 
-  footer.paragraph([
+  footer.divider([
     run("What does "),
     run(state.puzzle.language.spell(state.chosen_tile()), page.accent),
     run(" mean? "),
@@ -135,7 +135,7 @@ fn describe_chosen_tile(state: App, edit footer: Page) {
     if casebook.tiles_of(state.puzzle, example).has(word) { numbers.push("{example + 1}") }
   }
 
-  footer.paragraph([
+  footer.divider([
     run(state.puzzle.language.spell(word), page.accent),
     run(" is in {if numbers.size == 1 { "example" } else { "examples" }} {numbers.join(", ")}."),
     run(

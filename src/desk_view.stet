@@ -22,13 +22,13 @@ pub fn show(edit state: App, current: Arrival, columns: Size) {
     )
   }
 
-  footer.text("Press a letter to lay its tile", faint)
+  footer.divider([run("Press a letter to lay its tile", faint)])
   var blocks = List<Block>()
   for position, tile in tray {
     blocks.push(answer_tile(state, current, tile).with_key(tiles_view.letter(position)))
   }
 
-  footer.flow(blocks, indent: 1)
+  footer.grid(blocks)
   footer.blank()
   footer.keys([
     ("←→", "move"),

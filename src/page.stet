@@ -50,11 +50,29 @@ pub fn Page.text(edit self, text: Str, style: Style = plain, indent: Size = 1) {
   @paragraph([run(text, style)], indent)
 }
 
-// Puts blocks side by side, and starts a new line of them when one doesn't fit.
+// Sets a short text in a line across the page, to part it from what's above.
+pub fn Page.divider(edit self, runs: [Run]) {
+  spare = @width - tui.row_width(runs) - 4
+  if spare < 0 { return @paragraph(runs) }
+  @rows.push([run("─ ", faint)] + runs + [run(" {"─".repeat(spare + 1)}", faint)])
+}
+
+// Puts blocks in columns of one width.
+pub fn Page.grid(edit self, take blocks: List<Block>) {
+  widest = blocks.map(block => block.width()).max() else return
+  for edit block in blocks {
+    for edit row in block.rows { row.push(run(" ".repeat(widest - tui.row_width(row)))) }
+  }
+
+  @flow(blocks, indent: 1)
+}
+
+// Puts blocks side by side, and starts a new line of them when one doesn't fit. The last column is
+// left free for a scrollbar.
 pub fn Page.flow(edit self, blocks: [Block], indent: Size = 4) {
   var top = @rows.size, column = indent
   for block in blocks {
-    if column > indent and column + block.width() > @width { (top, column) = (@rows.size, indent) }
+    if column > indent and column + block.width() >= @width { (top, column) = (@rows.size, indent) }
     if block.has_focus { @focus = top }
     for offset, runs in block.rows {
       if top + offset == @rows.size { @blank() }
@@ -84,9 +102,10 @@ pub fn Page.show_around_focus(self) {
   })
 }
 
-// Shows a page that has no cursor, so the arrows scroll it, above a line of help.
-pub fn Page.show_to_read(self, keys: [(Str, Str)]) {
-  ui.scroll("page", () => @show())
+// Shows a page that has no cursor, so the arrows scroll it, above a line of help. A page with a new
+// name starts at its top.
+pub fn Page.show_to_read(self, name: Str, keys: [(Str, Str)]) {
+  ui.scroll(name, () => @show())
   var footer = Page.new(@width)
   footer.keys(keys)
   footer.show()
@@ -107,4 +126,12 @@ test "blocks that don't fit go on a new line, and keep their rows together" {
   )
   expect sheet.rows.map(row => row.map(piece => piece.text).join(""))
     == [" one three", " ^   ^", " five", " ^"]
+}
+
+test "a grid lines its blocks up, under a divider that spans the page" {
+  var sheet = Page.new(14)
+  sheet.divider([run("Tiles")])
+  sheet.grid(["one", "three", "five", "x"].map(word => Block { rows: [[run(word)]] }))
+  expect sheet.rows.map(row => row.map(piece => piece.text).join(""))
+    == ["─ Tiles ──────", " one   three", " five  x    "]
 }

@@ -19,13 +19,13 @@ pub fn show(edit state: App, columns: Size) {
   body.blank()
   body.paragraph([run("The grammar. ", accent), run(describe(state))])
   body.blank()
-  body.flow(state.puzzle.language.vocabulary().map(tile => entry(state, tile)), indent: 1)
+  body.grid(state.puzzle.language.vocabulary().map(tile => entry(state, tile)))
   body.blank()
   body.text(
     "To play this language again: --posting {state.puzzle.posting.name} --seed {state.puzzle.seed}",
     faint,
   )
-  body.show_to_read([("Enter", "another shift"), ("q", "quit")])
+  body.show_to_read("report", [("Enter", "another shift"), ("q", "quit")])
   if ui.is_pressed(:enter) { state.offer_next_shift() }
 }
 

@@ -67,6 +67,6 @@ pub fn show_help(edit state: App, columns: Size) {
     body.paragraph([run("{topic}. ", accent), run(advice)])
   }
 
-  body.show_to_read([("Enter", "back")])
+  body.show_to_read("help", [("Enter", "back")])
   if ui.is_pressed(:enter) or ui.is_pressed(:escape) { state.is_reading_help = false }
 }

@@ -27,9 +27,13 @@ pub fn show(edit state: App, current: Arrival, verdict: Verdict, columns: Size) 
   }
 
   if verdict.is_right {
-    body.show_to_read([("Enter", "next"), ("Tab", "casebook")])
+    body.show_to_read("verdict", [("Enter", "next"), ("Tab", "casebook")])
   } else {
-    body.show_to_read([("Enter", "try again"), ("s", "show the answer"), ("Tab", "casebook")])
+    body.show_to_read("verdict", [
+      ("Enter", "try again"),
+      ("s", "show the answer"),
+      ("Tab", "casebook"),
+    ])
   }
 
   if ui.is_pressed(:char('s')) { state.desk.give_up() }
@@ -45,7 +49,7 @@ pub fn show_answer(edit state: App, current: Arrival, columns: Size) {
   body.blank()
   model = judge.judge(language, current, judge.model_answer(language, current))
   translate_back(state, current, model, edit body)
-  body.show_to_read([("Enter", "next"), ("Tab", "casebook")])
+  body.show_to_read("answer", [("Enter", "next"), ("Tab", "casebook")])
   if ui.is_pressed(:enter) { state.desk.go_on() }
 }
 
