@@ -18,6 +18,19 @@ test "q quits, and the terminal is put back" {
   expect Stdout.out.contains("CUSTOMS")
 }
 
+test "the options choose the language" {
+  run_as_written()
+  Env.arguments = ["--posting", "harbor", "--seed", "7"]
+  Stdin.after(1s, "q")
+  expect main() == 0 and Stdout.out.contains(App.new(:harbor, 7).puzzle.language.name())
+  expect Stdout.out.contains("· The Harbor")
+}
+
+test "a negative seed is refused" {
+  Env.arguments = ["--seed", "-1"]
+  expect main() == 2 and Log.lines.any(line => line.contains("--seed must be at least 0"))
+}
+
 test "Ctrl-C isn't a success" {
   run_as_written()
   Stdin.after(1s, "\x03")

@@ -1,11 +1,22 @@
 // Types into the built program, PROGRAM, on a terminal of its own, and checks what it draws.
 //
-// Keep this to starting, a key or two and quitting. Test whole screens with a ui.Session.
+// Keep this to one short shift. Test whole screens with a ui.Session.
 import exec
 import net
 import settings
 import tasks
 import extra/tui
+
+// Each step has the keys to press, and something that they bring to the screen in any language.
+const steps: [(Str, Str)] = [
+  ("", "NOTHING TO DECLARE BUT IDIOMS"),
+  ("\r", "is in example"),
+  ("\r", "Press its letter"),
+  ("ah\t", "Arrival 1."),
+  ("a\r", "(not a sentence)"),
+  ("s", "The chief inspector sighs"),
+  ("\ra\rs\ra\rs\ra\rs\ra\rs\ra\rs\r", "1 of 12 tiles linked rightly, with 1 hint."),
+]
 
 // Plays the program's output on `screen`, which is a terminal emulator, until that shows `text`.
 fn wait_for(terminal: net.Conn, edit screen: tui.Pane, text: Str) {
@@ -25,11 +36,14 @@ fn main() {
     input_permit: exec.any_input(),
   }
 
-  // To pass arguments, write "{program} ARG" in place of `program`.
   :started(child) = exec.start(program, options) else panic("it didn't start")
   terminal = Exec.stream(child, :input) else panic("it has no terminal")
   var screen = tui.Pane.new(80, 24, 0)
-  wait_for(terminal, edit screen, "CUSTOMS")
+  for (keys, expected) in steps {
+    terminal.add(keys.bytes)
+    wait_for(terminal, edit screen, expected)
+  }
+
   terminal.add("q".bytes)
 
   // Read to the end, since it can't end while the terminal's buffer is full.
