@@ -12,3 +12,16 @@
 5. Exactly one example can't be taken literally, and its words have their plain meanings in other examples.
 6. I can work everything out from the examples, and never have to guess between two words or two word orders.
 7. My notebook is mine: it never changes a verdict, and never gives an answer away unless I ask for a hint.
+
+## Other rules
+- A shift has one language, with 6, 7 or 8 examples and 6, 8 or 10 arrivals, by posting. Nothing is saved.
+- The word order is never English's. The first posting has one plural ending, and the others have one for living nouns and one for things.
+- A noun needs its plural ending even after a number. Without it, or with the wrong one, the row is no sentence and is wrong.
+- The idiom is an exact number and noun. With another number, or with a color, the words are literal. What it means has no word of its own.
+- The idiom is tested once in each direction, and the first arrival in each direction is a short one.
+- A meaning can be linked to one tile at a time. A link is marked with a ? wherever the translation lacks its meaning, and otherwise a wrong link looks like a right one.
+- An empty answer isn't handed in. A wrong one can be retried any number of times, and only first tries count toward the rank. The top rank also needs the idiom marked and no hints.
+- Any answer that's handed in, right or wrong, shows what its tiles really mean.
+- English that the language can't say, such as two snowmen, is translated back only tile for tile.
+- The casebook is closed once the last arrival has left, since the report gives everything away.
+- During a shift, q asks before it quits.
