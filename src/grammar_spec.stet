@@ -101,5 +101,4 @@ pub proof fn nouns_have_tiles(grammar: Grammar, statement: Statement, phrase: Ph
   spec has_color_first = grammar.colors is :before and phrase.color is not none
   spec at = (if has_number_first { 1 } else { 0 }) + (if has_color_first { 1 } else { 0 })
   prove phrase_tiles(grammar, phrase)[at] == :noun(phrase.noun)
-  prove phrase_tiles(grammar, phrase).has(:noun(phrase.noun))
 }

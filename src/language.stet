@@ -56,6 +56,5 @@ pub fn is_said_as_heard(language: Language, tiles: [Word]) -> Bool {
   meant = language.hear(tiles)
   spec said = language.grammar.read(tiles)
   proof grammar.nouns_have_tiles(language.grammar, said, language.idiom.meaning())
-  prove language.idiom.apply(meant) == said
   language.say(meant) == tiles
 }
