@@ -1,11 +1,13 @@
 // Plays the game by its keys, with no terminal.
 import extra/term_ui as ui
+import extra/tui { Frame }
 import ./app { App }
 import ./arrivals { Arrival }
 import ./desk
 import ./judge
 import ./posting { Posting }
 import ./puzzle { Seed }
+import ./sight { Sight }
 import ./tiles_view
 import ./view
 import ./words { Word }
@@ -15,7 +17,12 @@ pub const down = "\x1b[B"
 pub const right = "\x1b[C"
 pub const left = "\x1b[D"
 
-pub data Player { state: App, session: ui.Session, screen: Text = "" }
+pub data Player {
+  state: App,
+  session: ui.Session,
+  frame: Frame = Frame.new((1, 1)),
+  screen: Text = "",
+}
 
 pub fn Player.at_title(
   posting: Posting = :footbridge,
@@ -40,12 +47,14 @@ pub fn Player.new(
 
 pub fn Player.press(edit self, keys: Str) {
   @session.send_keys(keys, uses_alt: false)
-  frame =
+  @frame =
     @session.render((edit provider) => with ui.View = edit provider { view.show(edit @state) })
-  @screen = frame.text()
+  @screen = @frame.text()
 }
 
 pub fn Player.sees(self, text: Str) -> Bool { @screen.contains(text) }
+
+pub fn Player.look(self) -> Sight { Sight.of(@frame) }
 
 // Moves the casebook's cursor to a tile.
 pub fn Player.go_to(edit self, tile: Word) {

@@ -1,0 +1,153 @@
+// A slow, plain model of a player who knows English, and works a language out from what's printed.
+// It has its own rules for writing and reading, and must never call the game's.
+import ./statement { Amount, Phrase, Statement }
+import ./words { Color, Noun, Number, Verb, Word }
+
+// A translation, and the spellings of the tiles under it.
+pub data Example { english: Text, faces: List<Text> }
+
+// Which plurals take the first of two endings. The game only has `all_alike` and `by_life`, but the
+// player doesn't know that.
+pub type Plurals = all_alike | by_life | by_person | by_role
+
+// `order` has an s, a v and an o, for the subject, the verb and the object.
+pub data Rules {
+  order: Text,
+  is_number_first: Bool,
+  is_color_first: Bool,
+  is_color_nearer: Bool,
+  is_not_first: Bool,
+  plurals: Plurals,
+}
+
+fn beside(core: [Word], extra: Word?, is_first: Bool) -> List<Word> {
+  word = extra else return core
+  if is_first { [word] + core } else { core + [word] }
+}
+
+fn Rules.ending(self, noun: Noun, is_subject: Bool) -> Word {
+  is_living = match @plurals {
+    :all_alike => return :ending(:all_nouns)
+    :by_life => noun.is_alive
+    :by_person => noun.sort is :traveler
+    :by_role => is_subject
+  }
+
+  :ending(if is_living { :living } else { :lifeless })
+}
+
+fn Rules.phrase(self, phrase: Phrase, is_subject: Bool = false) -> List<Word> {
+  var noun: List<Word> = [:noun(phrase.noun)]
+  if phrase.amount is not :one { noun.push(@ending(phrase.noun, is_subject)) }
+  color = phrase.color.map(shade => Word.color(shade))
+  number: Word? = if phrase.amount is :exactly(count) { Word.number(count) } else { none }
+  if @is_color_nearer {
+    beside(beside(noun, color, @is_color_first), number, @is_number_first)
+  } else {
+    beside(beside(noun, number, @is_number_first), color, @is_color_first)
+  }
+}
+
+pub fn Rules.write(self, said: Statement) -> List<Word> {
+  negation: Word? = if said.is_denied { Word.negation } else { none }
+  var goods = @phrase(said.goods)
+  if said.more_goods is some(more) { goods += [Word.conjunction] + @phrase(more) }
+  @order.char_list().flat_map(part => match part {
+    's' => @phrase(said.who, is_subject: true)
+    'v' => beside([:verb(said.verb)], negation, @is_not_first)
+    else => goods
+  })
+}
+
+fn printed_phrase(printed: [Str]) -> Phrase {
+  noun = Noun.all.first_where(noun => printed.last() == noun.name or printed.last() == noun.plural)
+    else panic("there's no noun in {printed}")
+  number = Number.all.first_where(number => printed.has(number.name))
+  plain: Amount = if printed.last() == noun.plural { :several } else { :one }
+  Phrase {
+    noun,
+    amount: if number is some(count) { :exactly(count) } else { plain },
+    color: Color.all.first_where(color => printed.has(color.name)),
+  }
+}
+
+// Reads a sentence such as "The kings do not sell a hat and two goats."
+pub fn understand(english: Str) -> Statement {
+  printed = english.trim_suffix(".").words().filter(word => word is not "does" | "do" | "not")
+  at = printed.find_where(word => Verb.from_name(word.trim_suffix("s")) is not none)
+    else panic("there's no verb in {english}")
+  goods = printed[at + 1..].split_where(word => word == "and").map(part => printed_phrase(part))
+  Statement {
+    who: printed_phrase(printed[..at]),
+    verb: Verb.from_name(printed[at].trim_suffix("s")) else panic("it was just found"),
+    goods: goods[0],
+    more_goods: goods.get(1),
+    is_denied: english.contains(" not "),
+  }
+}
+
+// One way to explain a casebook. The example at `odd_one` says `literally`, and means `sense`.
+pub data Theory {
+  rules: Rules,
+  meanings: Map<Text, Word>,
+  odd_one: Size,
+  literally: Phrase,
+  sense: Phrase,
+}
+
+// Returns every theory that fits the examples.
+pub fn theories(casebook: [Example]) -> List<Theory> {
+  endings =
+    Set.of(casebook.flat_map(example => example.faces.filter(face => face.starts_with("-"))))
+  meant = casebook.map(example => understand(example.english))
+  var fitting = List<Theory>()
+  for order in ["svo", "sov", "vso", "vos", "osv", "ovs"] {
+    for plurals in Plurals.all.filter(rule => (rule is :all_alike) == (endings.size == 1)) {
+      for bits in 0..16 {
+        rules = Rules {
+          order,
+          is_number_first: (bits & 1) != 0,
+          is_color_first: (bits & 2) != 0,
+          is_color_nearer: (bits & 4) != 0,
+          is_not_first: (bits & 8) != 0,
+          plurals,
+        }
+
+        if explain(rules, casebook, meant) is some(theory) { fitting.push(theory) }
+      }
+    }
+  }
+
+  fitting
+}
+
+// All but one of the examples have to match word for word, with one meaning for each spelling and
+// one spelling for each meaning. The last has to be made of words that the others have taught.
+fn explain(rules: Rules, casebook: [Example], meant: [Statement]) -> Theory? {
+  var meanings = Map<Text, Word>(), faces = Map<Word, Text>(), odd_ones = List<Size>()
+  for at, example in casebook {
+    row = rules.write(meant[at])
+    if row.size != example.faces.size {
+      odd_ones.push(at)
+      continue
+    }
+
+    for position, face in example.faces {
+      if meanings.get_or_insert(face, row[position]) != row[position] { return none }
+      if faces.get_or_insert(row[position], face) != face { return none }
+    }
+  }
+
+  [odd_one] = odd_ones else return none
+  for noun in Noun.all {
+    for number in Number.all {
+      literally = Phrase { noun, amount: :exactly(number) }
+      row = rules.write(Statement { ..meant[odd_one], goods: literally })
+      if row.map(word => "{faces.get(word) else "?"}") == casebook[odd_one].faces {
+        return Theory { rules, meanings, odd_one, literally, sense: meant[odd_one].goods }
+      }
+    }
+  }
+
+  none
+}

@@ -1,0 +1,61 @@
+// Reads tiles and text off a screen, by where they are and how they look.
+import extra/tui { Frame, Run, Style }
+import ./page
+
+// `note` is what's written under the tile.
+pub data Tile { face: Text, style: Style, note: Text, row: Size }
+
+pub data Sight { rows: List<List<Run>> }
+
+// Leaves out the last column, which is for the scrollbar.
+pub fn Sight.of(frame: Frame) -> Sight {
+  var cropped = Frame.new((frame.columns - 1, frame.rows))
+  cropped.put_frame(0, 0, frame)
+  Sight { rows: cropped.runs() }
+}
+
+pub fn Sight.line(self, row: Size) -> Text { @rows[row].map(piece => piece.text).join("") }
+
+// Returns all of the text as one line, however it was wrapped.
+pub fn Sight.prose(self) -> Text {
+  @rows.flat_map(row => row.map(piece => piece.text) + [" "]).join("").words().list().join(" ")
+}
+
+pub fn Sight.part(self, first: Size, end: Size) -> Sight { Sight { rows: @rows[first..end] } }
+
+fn is_tile(piece: Run) -> Bool {
+  [page.foreign_tile, page.english_tile, page.twin_tile, page.chosen_tile].has(piece.style)
+}
+
+// Returns the tiles in reading order.
+pub fn Sight.tiles(self) -> List<Tile> {
+  var tiles = List<Tile>()
+  for row, pieces in @rows {
+    var end = Size.largest(), found = List<Tile>()
+    for at, piece in reverse pieces {
+      if not is_tile(piece) { continue }
+      start = tui.row_width(pieces[..at])
+      found.insert(0, Tile {
+        face: piece.text.trim_chars(ascii_set(" []")),
+        style: piece.style,
+        note: @cells(row + 1, start, end).map(cell => cell.text).join("").trim(),
+        row,
+      })
+
+      end = start
+    }
+
+    tiles.append(found)
+  }
+
+  tiles
+}
+
+// Returns a run for each character between two columns.
+fn Sight.cells(self, row: Size, start: Size, end: Size) -> List<Run> {
+  pieces = @rows.get(row) else return []
+  all = pieces.flat_map(piece => piece.text.char_list().map(c => Run { ..piece, text: "{c}" }))
+  all[min(start, all.size)..min(end, all.size)]
+}
+
+pub fn Sight.faces(self) -> List<Text> { @tiles().map(tile => tile.face) }
