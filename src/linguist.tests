@@ -20,6 +20,17 @@ pub data Rules {
   plurals: Plurals,
 }
 
+pub fn english_rules() -> Rules {
+  Rules {
+    order: "svo",
+    is_number_first: true,
+    is_color_first: true,
+    is_color_nearer: true,
+    is_not_first: true,
+    plurals: :all_alike,
+  }
+}
+
 fn beside(core: [Word], extra: Word?, is_first: Bool) -> List<Word> {
   word = extra else return core
   if is_first { [word] + core } else { core + [word] }
@@ -59,6 +70,44 @@ pub fn Rules.write(self, said: Statement) -> List<Word> {
   })
 }
 
+// Returns the phrase that has these words, whatever their order.
+fn gather(row: [Word]) -> Phrase? {
+  var noun: Noun? = none, amount = Amount.one, color: Color? = none
+  for word in row {
+    match word {
+      :noun(found) => noun = found
+      :color(found) => color = found
+      :number(found) => amount = :exactly(found)
+      :ending(_) if amount is :one => amount = :several
+      else => {}
+    }
+  }
+
+  Phrase { noun: try noun, amount, color }
+}
+
+// Tries every way to cut the row in three, until one gives a statement that's written just so.
+pub fn Rules.read(self, row: [Word]) -> Statement? {
+  verb = try Verb.all.first_where(verb => row.has(:verb(verb)))
+  for second in 0..row.size {
+    for third in second..row.size {
+      parts = [row[..second], row[second..third], row[third..]]
+      goods = parts[@order.find_or_end('o')].split_where(word => word is :conjunction).list()
+      said = Statement {
+        who: gather(parts[@order.find_or_end('s')]) else continue,
+        verb,
+        goods: gather(goods[0]) else continue,
+        more_goods: gather(goods.get(1) else []),
+        is_denied: row.has(:negation),
+      }
+
+      if @write(said) == row { return said }
+    }
+  }
+
+  none
+}
+
 fn printed_phrase(printed: [Str]) -> Phrase {
   noun = Noun.all.first_where(noun => printed.last() == noun.name or printed.last() == noun.plural)
     else panic("there's no noun in {printed}")
@@ -93,6 +142,30 @@ pub data Theory {
   odd_one: Size,
   literally: Phrase,
   sense: Phrase,
+}
+
+fn reworded(said: Statement, from: Phrase, to: Phrase) -> Statement {
+  var changed = said
+  if said.who == from { changed.who = to }
+  if said.goods == from { changed.goods = to }
+  if said.more_goods == from { changed.more_goods = to }
+  changed
+}
+
+// It's none if the casebook has no tile for one of the words.
+pub fn Theory.say(self, meant: Statement) -> List<Text>? {
+  var faces = List<Text>()
+  for word in @rules.write(reworded(meant, @sense, @literally)) {
+    faces.push((try @meanings.entry_list().first_where(entry => entry.value == word)).key)
+  }
+
+  faces
+}
+
+pub fn Theory.hear(self, faces: [Text]) -> Statement? {
+  var row = List<Word>()
+  for face in faces { row.push(try @meanings.get(face)) }
+  reworded(try @rules.read(row), @literally, @sense)
 }
 
 // Returns every theory that fits the examples.

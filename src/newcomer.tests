@@ -1,10 +1,11 @@
 // Plays as someone who has only the screen. Nothing here may look at the game's state.
 import ./linguist { Example, Theory }
 import ./page
-import ./player { Player, right }
+import ./player { Player, down, right }
 import ./posting { Posting }
 import ./puzzle { Seed }
-import ./sight { Sight }
+import ./sight { Sight, Tile }
+import ./statement { Statement }
 
 // Returns the last row above `below` that begins with an example's number.
 fn heading_above(view: Sight, below: Size) -> Size? {
@@ -48,6 +49,74 @@ pub fn study(edit officer: Player) -> List<Theory> {
   first = fitting.first() else panic("no theory fits the casebook")
   for theory in fitting { expect Theory { ..theory, rules: first.rules } == first }
   fitting
+}
+
+// `brief` is the part that gives the sentence to translate.
+pub data DeskSight { brief: Sight, answer: List<Tile>, tray: List<Tile> }
+
+pub fn read_desk(edit officer: Player) -> DeskSight {
+  (brief, rest) = officer.look().cut("Your translation")
+  (answer, tray) = rest.cut("Press a letter")
+  DeskSight { brief, answer: answer.tiles(), tray: tray.tiles() }
+}
+
+pub fn DeskSight.is_into_english(self) -> Bool { @brief.prose().contains("into English") }
+
+// Returns the sentence that's to be translated, as it's printed.
+pub fn DeskSight.given(self) -> Text {
+  if @is_into_english() { return @brief.faces().join(" ").replace(" -", "-") }
+  prose = @brief.prose()
+  "The {prose.split_text("The ").last() else panic("there's no sentence in {prose}")}"
+}
+
+pub fn DeskSight.meaning(self, theory: Theory) -> Statement? {
+  if @is_into_english() { theory.hear(@brief.faces()) } else { linguist.understand(@given()) }
+}
+
+// Returns the tiles that say this in the language that the desk wants.
+pub fn DeskSight.tiles_for(self, theory: Theory, meant: Statement) -> List<Text>? {
+  if not @is_into_english() { return theory.say(meant) }
+  linguist.english_rules().write(meant).map(word => word.label())
+}
+
+pub fn DeskSight.keys_for(self, faces: [Text]) -> Text {
+  faces
+    .map(
+      face => (@tray.first_where(tile => tile.face == face) else panic("{face} isn't offered")).key
+    )
+    .join("")
+}
+
+// Answers the arrival at the desk, on which every theory has to agree, and calls the next.
+pub fn translate(edit officer: Player, theories: [Theory]) {
+  seen = read_desk(edit officer)
+  answers = theories.map(theory => seen.tiles_for(theory, try seen.meaning(theory)))
+  answer = answers[0] else panic("the casebook doesn't teach {seen.given()}")
+  expect answers.all(other => other == answer)
+
+  officer.press(seen.keys_for(answer))
+  expect read_desk(edit officer).answer.map(tile => tile.face) == answer
+  officer.press("\r")
+  expect officer.sees("CLEARED")
+  officer.press("\r")
+}
+
+// Plays from the casebook's first tile to the report, and returns one of the theories.
+pub fn play_shift(edit officer: Player) -> Theory {
+  theories = study(edit officer)
+  officer.press("{down.repeat(theories[0].odd_one)}i\t")
+  while officer.sees("○") { translate(edit officer, theories) }
+  theories[0]
+}
+
+test "the screen alone is enough for a perfect shift, with nothing to guess" (
+  posting: Posting,
+  seed: Seed,
+) {
+  set_time_limit(120s)
+  var officer = Player.new(posting, seed)
+  _ = play_shift(edit officer)
+  expect officer.sees("Ambassador at Large")
 }
 
 test "the casebook alone gives every word and the idiom" (posting: Posting, seed: Seed) {

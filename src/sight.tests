@@ -2,8 +2,8 @@
 import extra/tui { Frame, Run, Style }
 import ./page
 
-// `note` is what's written under the tile.
-pub data Tile { face: Text, style: Style, note: Text, row: Size }
+// `key` is what's written just before the tile, and `note` is what's under it.
+pub data Tile { face: Text, style: Style, key: Text, note: Text, row: Size }
 
 pub data Sight { rows: List<List<Run>> }
 
@@ -23,6 +23,15 @@ pub fn Sight.prose(self) -> Text {
 
 pub fn Sight.part(self, first: Size, end: Size) -> Sight { Sight { rows: @rows[first..end] } }
 
+// Returns the rows above the first one that has this text, and the rest.
+pub fn Sight.cut(self, text: Str) -> (Sight, Sight) {
+  for row in 0..@rows.size {
+    if @line(row).contains(text) { return (@part(0, row), @part(row, @rows.size)) }
+  }
+
+  panic("\"{text}\" isn't in sight: {@prose()}")
+}
+
 fn is_tile(piece: Run) -> Bool {
   [page.foreign_tile, page.english_tile, page.twin_tile, page.chosen_tile].has(piece.style)
 }
@@ -38,6 +47,7 @@ pub fn Sight.tiles(self) -> List<Tile> {
       found.insert(0, Tile {
         face: piece.text.trim_chars(ascii_set(" []")),
         style: piece.style,
+        key: pieces[..at].last()?.text else "",
         note: @cells(row + 1, start, end).map(cell => cell.text).join("").trim(),
         row,
       })
