@@ -47,7 +47,7 @@ fn Rules.ending(self, noun: Noun, is_subject: Bool) -> Word {
   :ending(if is_living { :living } else { :lifeless })
 }
 
-fn Rules.phrase(self, phrase: Phrase, is_subject: Bool = false) -> List<Word> {
+pub fn Rules.phrase(self, phrase: Phrase, is_subject: Bool = false) -> List<Word> {
   var noun: List<Word> = [:noun(phrase.noun)]
   if phrase.amount is not :one { noun.push(@ending(phrase.noun, is_subject)) }
   color = phrase.color.map(shade => Word.color(shade))
@@ -135,6 +135,9 @@ pub fn understand(english: Str) -> Statement {
   }
 }
 
+// Joins each ending to its word.
+pub fn print(faces: [Text]) -> Text { faces.join(" ").replace(" -", "-") }
+
 // One way to explain a casebook. The example at `odd_one` says `literally`, and means `sense`.
 pub data Theory {
   rules: Rules,
@@ -152,10 +155,14 @@ fn reworded(said: Statement, from: Phrase, to: Phrase) -> Statement {
   changed
 }
 
-// It's none if the casebook has no tile for one of the words.
 pub fn Theory.say(self, meant: Statement) -> List<Text>? {
+  @spell(@rules.write(reworded(meant, @sense, @literally)))
+}
+
+// It's none if the casebook has no tile for one of the words.
+pub fn Theory.spell(self, row: [Word]) -> List<Text>? {
   var faces = List<Text>()
-  for word in @rules.write(reworded(meant, @sense, @literally)) {
+  for word in row {
     faces.push((try @meanings.entry_list().first_where(entry => entry.value == word)).key)
   }
 

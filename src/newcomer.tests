@@ -64,7 +64,7 @@ pub fn DeskSight.is_into_english(self) -> Bool { @brief.prose().contains("into E
 
 // Returns the sentence that's to be translated, as it's printed.
 pub fn DeskSight.given(self) -> Text {
-  if @is_into_english() { return @brief.faces().join(" ").replace(" -", "-") }
+  if @is_into_english() { return linguist.print(@brief.faces()) }
   prose = @brief.prose()
   "The {prose.split_text("The ").last() else panic("there's no sentence in {prose}")}"
 }

@@ -85,3 +85,25 @@ test "a scene has as many figures as were declared" {
   expect blocks.map(block => block.rows[1][0].text).join("")
     == " (o.o) ─bring→( o  .)( o  .)( o  .)"
 }
+
+test "a scene shows who does what to which goods, each in its own color" (said: Statement) {
+  figures = scene(said).filter(block => not block.rows[0].is_empty())
+  expect figures.map(block => (block.rows.map(row => row[0].text), block.rows[0][0].style.color))
+    == ([said.who] + said.all_goods()).flat_map(
+      phrase => List.filled(
+        match phrase.amount {
+          :one => 1
+          :exactly(:three) => 3
+          :exactly(:two) | :several => 2
+        },
+        (sprite(phrase.noun).map(row => "{row}"), ink(phrase.color)),
+      )
+    )
+
+  captions =
+    scene(said).filter(block => block.rows[0].is_empty()).map(block => block.rows[1][0].text)
+  expect captions.has("─not {said.verb.name}→") == said.is_denied
+  expect captions.has("─{said.verb.name}→") != said.is_denied
+  expect captions.count(text => text == "…")
+    == ([said.who] + said.all_goods()).count(phrase => phrase.amount is :several)
+}

@@ -61,10 +61,17 @@ pub fn Sight.tiles(self) -> List<Tile> {
   tiles
 }
 
+fn characters(pieces: [Run]) -> List<Run> {
+  pieces.flat_map(piece => piece.text.char_list().map(c => Run { ..piece, text: "{c}" }))
+}
+
+// Returns a run for each character that isn't a space.
+pub fn marks(pieces: [Run]) -> List<Run> { characters(pieces).filter(cell => cell.text != " ") }
+
 // Returns a run for each character between two columns.
 fn Sight.cells(self, row: Size, start: Size, end: Size) -> List<Run> {
   pieces = @rows.get(row) else return []
-  all = pieces.flat_map(piece => piece.text.char_list().map(c => Run { ..piece, text: "{c}" }))
+  all = characters(pieces)
   all[min(start, all.size)..min(end, all.size)]
 }
 

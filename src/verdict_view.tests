@@ -1,5 +1,11 @@
-import ./player { Player }
-import ./statement { Statement }
+import ./linguist { Theory }
+import ./newcomer { DeskSight }
+import ./player { Player, left, right }
+import ./posting { Posting }
+import ./puzzle { Seed }
+import ./sight { Sight }
+import ./statement { Phrase, Statement }
+import ./words { Color, Noun, Verb, Word }
 
 fn at_second_arrival() -> Player {
   var officer = Player.new()
@@ -47,4 +53,162 @@ test "a very long answer can be scrolled through" {
   expect not officer.sees("(not a sentence)")
   officer.press(player.down.repeat(100))
   expect officer.sees("sentence)")
+}
+
+// Wide enough that nothing wraps.
+const wide: (Int, Int) = (200, 40)
+
+fn english_word(theory: Theory, face: Str) -> Word {
+  offered = theory.meanings.values() + [Word.noun(theory.sense.noun), Word.ending(:all_nouns)]
+  offered.first_where(word => word.label() == face) else panic("{face} shouldn't be offered")
+}
+
+fn expected_gloss(theory: Theory, is_into_english: Bool, face: Str) -> Text {
+  if not is_into_english { return theory.meanings[face].label() }
+  word = english_word(theory, face)
+  row: List<Word> = if word == :noun(theory.sense.noun) {
+    theory.rules.phrase(theory.literally)
+  } else if word is :ending(_) and theory.rules.plurals is :by_life {
+    [:ending(:living), :ending(:lifeless)]
+  } else {
+    [word]
+  }
+
+  faces = theory.spell(row) else panic("the casebook doesn't teach {face}")
+  if word is :ending(_) { faces.join("/") } else { linguist.print(faces) }
+}
+
+// Checks the tiles, the gloss under each, the whole translation and the picture against the tiles
+// that were laid. Returns what those say.
+fn check_translation(view: Sight, theory: Theory, seen: DeskSight, laid: [Text]) -> Statement? {
+  glosses = laid.map(face => expected_gloss(theory, seen.is_into_english(), face))
+  expect view.faces() == laid
+  expect view.tiles().map(tile => tile.note) == glosses
+  expect view.line(view.tiles()[0].row - 2).ends_with("You were given: {seen.given()}")
+
+  built = if seen.is_into_english() {
+    linguist.english_rules().read(laid.map(face => english_word(theory, face)))
+  } else {
+    theory.hear(laid)
+  }
+
+  below = view.cut("Translated back: ").1
+  whole = below.line(0).trim_prefix(" Translated back: ")
+  match built {
+    none => expect whole == "{glosses.join(" ")} (not a sentence)"
+    some(said) if not seen.is_into_english() => expect linguist.understand(whole) == said
+    some(said) => if theory.say(said) is some(faces) {
+      expect whole == linguist.print(faces)
+    } else {
+      expect whole.starts_with("there's no way to say that in ")
+    }
+  }
+
+  picture = if built is some(said) { pictures.scene(said) } else { pictures.bafflement() }
+  for row in 0..3 {
+    expect sight.marks(below.rows[2 + row])
+      == sight.marks(picture.flat_map(block => block.rows[row]))
+  }
+
+  built
+}
+
+// Hands in what's on the rack, checks the verdict, and returns whether the answer was right.
+fn hand_in(edit officer: Player, theory: Theory) -> Bool {
+  seen = newcomer.read_desk(edit officer)
+  officer.press("\r")
+  built = check_translation(officer.look(), theory, seen, seen.answer.map(tile => tile.face))
+  meant = seen.meaning(theory) else panic("the arrival makes no sense")
+  is_right = built is some(said) and said.means_same(meant)
+  expect officer.sees("CLEARED") == is_right and officer.sees("MIX-UP") != is_right
+  expect officer.look().rows.any(row => row.any(piece => piece.style == story_style)) != is_right
+  is_right
+}
+
+type Slip = lay(u8) | back | forward | slide_back | slide_forward | remove
+type Slips = List<Slip> where it.size <= 8
+
+fn keys_for(slip: Slip, seen: DeskSight) -> Text {
+  match slip {
+    :lay(choice) => seen.tray[choice % seen.tray.size].key
+    :back => left
+    :forward => right
+    :slide_back => "<"
+    :slide_forward => ">"
+    :remove => "\x7f"
+  }
+}
+
+test "a right answer that's been tampered with is translated back as it stands" (
+  posting: Posting,
+  seed: Seed,
+  attempts: [Slips; 4],
+) {
+  set_time_limit(120s)
+  var officer = Player.new(posting, seed, wide)
+  theory = newcomer.study(edit officer)[0]
+  officer.press("\t")
+  for slips in attempts {
+    seen = newcomer.read_desk(edit officer)
+    meant = seen.meaning(theory) else panic("the arrival makes no sense")
+    answer = seen.tiles_for(theory, meant) else panic("the casebook doesn't teach it")
+    officer.press(seen.keys_for(answer) + slips.map(slip => keys_for(slip, seen)).join(""))
+    if officer.state.desk.answer.tiles.is_empty() { officer.press("a") }
+    if not hand_in(edit officer, theory) {
+      officer.press("s")
+      expect check_translation(officer.look(), theory, seen, answer) == meant
+    }
+
+    officer.press("\r")
+  }
+}
+
+// Swaps the words of a phrase for ones that are offered.
+fn in_known_words(shape: Phrase, theory: Theory) -> Phrase {
+  nouns = Noun.all.filter(noun => theory.spell([:noun(noun)]) is not none) + [theory.sense.noun]
+  colors = Color.all.filter(color => theory.spell([:color(color)]) is not none)
+  Phrase {
+    ..shape,
+    noun: nouns[Int(shape.noun) % nouns.size],
+    color: if shape.color is some(color) { colors.get(Int(color)) } else { none },
+  }
+}
+
+test "any sentence is translated back and drawn as it was built" (
+  posting: Posting,
+  seed: Seed,
+  shapes: [Statement; 4],
+) {
+  set_time_limit(120s)
+  var officer = Player.new(posting, seed, wide)
+  theory = newcomer.study(edit officer)[0]
+  verbs = Verb.all.filter(verb => theory.spell([:verb(verb)]) is not none)
+  officer.press("\t")
+  for shape in shapes {
+    seen = newcomer.read_desk(edit officer)
+    said = Statement {
+      who: in_known_words(shape.who, theory),
+      verb: verbs[Int(shape.verb) % verbs.size],
+      goods: in_known_words(shape.goods, theory),
+      more_goods: shape.more_goods.map(more => in_known_words(more, theory)),
+      is_denied: shape.is_denied and posting.has_negation(),
+    }
+
+    // Two snowmen can only be said in English.
+    officer.press(
+      if seen.tiles_for(theory, said) is some(faces) { seen.keys_for(faces) } else { "a" }
+    )
+    officer.press(if hand_in(edit officer, theory) { "\r" } else { "s\r" })
+  }
+}
+
+test "every tile in the tray is translated back" {
+  var officer = Player.new(each(Posting.all), each(1, 2, 3), (400, 16))
+  theory = newcomer.study(edit officer)[0]
+  officer.press("\t")
+  for _ in 0..2 {
+    officer.press(newcomer.read_desk(edit officer).tray.map(tile => tile.key).join(""))
+    expect not hand_in(edit officer, theory)
+    officer.press("s\r")
+  }
 }
