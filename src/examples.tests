@@ -1,5 +1,6 @@
 // These tests play a careful reader, who has only the printed examples to go on.
-import ./grammar { Grammar, Order, Side }
+import ./fixtures { english_tiles, testish }
+import ./grammar { Grammar, Order, Side, english }
 import ./posting { Posting }
 import ./words { Noun, Word }
 
@@ -69,4 +70,51 @@ test "just one example doesn't match its translation word for word" (posting: Po
   expect examples.count(example => {
     players.language.say(example).any(tile => not is_in_translation(tile, example))
   }) == 1
+}
+
+// These show every word of Testish, each apart from the others.
+const word_lessons: List<Str> = [
+  "baker bring goat",
+  "witch sell hat",
+  "baker -s sell moon",
+  "witch bring two hat -s",
+  "baker bring three hat -s",
+  "witch not bring goat",
+  "baker sell red hat and moon",
+  "witch sell red goat",
+]
+
+fn gaps_in(rows: [Str]) -> Int {
+  players = Cast {
+    posting: :terminal,
+    language: testish(),
+    travelers: [:baker, :witch],
+    goods: [:goat, :hat, :moon],
+    animal: :goat,
+    verbs: [:bring, :sell],
+    colors: [:red],
+  }
+
+  count_gaps(players, rows.map(row => english.read(english_tiles(row))))
+}
+
+test "it's a gap if no phrase has both a number and a color, or if no animals are declared" {
+  both = "witch sell two red hat -s"
+  animals = "baker sell goat -s"
+  expect gaps_in(word_lessons + [both, animals]) == 0
+  expect gaps_in(word_lessons + [animals]) == 1
+  expect gaps_in(word_lessons + [animals, "witch sell red hat -s and two moon -s"]) == 1
+  expect gaps_in(word_lessons + [both]) == 1
+  expect gaps_in(word_lessons + [both, "baker -s sell goat and moon -s"]) == 1
+}
+
+test "it's a gap if a word is never seen, or never apart from another" {
+  affirmed = word_lessons.filter(row => not row.contains("not"))
+    + ["witch sell two red hat -s", "baker sell goat -s"]
+  expect gaps_in(affirmed) == 1
+  expect gaps_in(affirmed + ["witch not bring goat"]) == 0
+
+  // Here "not" and "and" are only ever seen together.
+  unjoined = affirmed.filter(row => not row.contains("and"))
+  expect gaps_in(unjoined + ["baker not sell red hat and moon"]) == 1
 }

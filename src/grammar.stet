@@ -36,6 +36,21 @@ pub const english = Grammar {
   has_two_endings: false,
 }
 
+// Returns every grammar that a language could have, and English's.
+pub fn Grammar.all() -> List<Grammar> {
+  claim every grammar: Grammar { result.has(grammar) }
+
+  Order.all.flat_map(order => Side.all.flat_map(numbers => Side.all.flat_map(colors => {
+    Side.all.flat_map(negation => [false, true].map(has_two_endings => Grammar {
+      order,
+      numbers,
+      colors,
+      negation,
+      has_two_endings,
+    }))
+  })))
+}
+
 // Why a row of tiles isn't a sentence.
 pub type Garble = missing_ending(Noun) | wrong_ending(Noun) | jumbled
 

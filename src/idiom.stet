@@ -1,6 +1,6 @@
 // The phrases that can't be taken literally. A language has one of them.
 import ./statement { Phrase, Statement }
-import ./words { Noun, Number }
+import ./words { Color, Noun, Number }
 
 pub table Idiom | number: Number | noun: Noun | sense: Noun | origin: Str {
   snowman       | :three         | :moon      | :snowman    | "It's three pale globes, one on top of another."
@@ -17,6 +17,9 @@ pub table Idiom | number: Number | noun: Noun | sense: Noun | origin: Str {
 
 // What the idiom's words say, such as three moons.
 pub fn Idiom.literal(self) -> Phrase { Phrase { noun: @noun, amount: :exactly(@number) } }
+
+// The idiom's words with a color, such as three red moons, which are meant literally.
+pub fn Idiom.in_color(self, color: Color) -> Phrase { Phrase { ..@literal(), color } }
 
 // What the idiom means, such as a snowman.
 pub fn Idiom.meaning(self) -> Phrase { Phrase { noun: @sense } }

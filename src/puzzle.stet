@@ -1,12 +1,15 @@
 // One game's language, examples and arrivals.
+part puzzle_spec
+
 import random
 import ./arrivals { Arrival }
 import ./cast { Cast }
 import ./examples
+import ./grammar { Grammar }
 import ./language { Language }
 import ./posting { Posting }
-import ./statement { Statement }
-import ./words { Word }
+import ./statement { Phrase, Statement }
+import ./words { Color, Word }
 
 pub type Seed = Int where it >= 0
 
@@ -33,6 +36,35 @@ pub type Puzzle {
   claim every example in @examples { not example.mentions(@language.idiom.literal()) }
   claim every arrival in @arrivals { not arrival.statement.mentions(@language.idiom.literal()) }
 
+  // Nor are they used with a color, since nobody could tell if that's still the idiom.
+  claim every color: Color {
+    every example in @examples { not example.mentions(@language.idiom.in_color(color)) }
+      and every arrival in @arrivals {
+        not arrival.statement.mentions(@language.idiom.in_color(color))
+      }
+  }
+
+  // Every word of the idiom's example has its plain meaning in another.
+  claim every example in @examples {
+    every word in @language.sentence(example) { shows(@language, @examples, word) }
+  }
+
+  // So has every tile in the tray, and no two of those are always seen together.
+  claim every word, _ in @language.spellings.by_word { shows(@language, @examples, word) }
+  claim every a, _ in @language.spellings.by_word {
+    every b, _ in @language.spellings.by_word { a == b or shows_apart(@language, @examples, a, b) }
+  }
+
+  // Any grammar that fits the literal examples also gives the right tiles for every arrival.
+  claim every rival: Grammar { not is_trap(@language, @examples, @arrivals, rival) }
+
+  // Two rules are the same in every grammar, but the player doesn't know that. So the examples show
+  // whether a number or a color is nearer to its noun, and which ending an animal takes.
+  claim @posting.colors == 0 or any example in @examples {
+    has_number_and_color(example.goods) or has_number_and_color(example.more_goods)
+  }
+  claim any example in @examples { is_animals(example.goods) or is_animals(example.more_goods) }
+
 // The same posting and seed always give the same puzzle.
 pub fn Puzzle.new(posting: Posting, seed: Seed) -> Puzzle {
   var rng = random.stream(seed, Int(posting))
@@ -55,6 +87,16 @@ fn Puzzle.checked(
   if examples.any(example => example.mentions(idiom.literal())) { return none }
   if arrivals.any(arrival => arrival.statement.mentions(idiom.literal())) { return none }
   if not arrivals.all(arrival => is_taught(language, examples, arrival.statement)) { return none }
+  if not examples.all(example => is_taught(language, examples, example)) { return none }
+  if examples.any(example => colors_idiom(language, example)) { return none }
+  if arrivals.any(arrival => colors_idiom(language, arrival.statement)) { return none }
+  if not tells_words_apart(language, examples) { return none }
+  if Grammar.all().any(rival => misleads(language, examples, arrivals, rival)) { return none }
+  if posting.colors > 0 and not examples.any(example => counts_colored_goods(example)) {
+    return none
+  }
+
+  if not examples.any(example => declares_animals(example)) { return none }
   Puzzle { posting, seed, language, examples, arrivals }
 }
 
@@ -62,6 +104,60 @@ fn is_taught(language: Language, examples: [Statement], statement: Statement) ->
   language.say(statement).all(word => examples.any(example => {
     not example.mentions(language.idiom.meaning()) and language.say(example).has(word)
   }))
+}
+
+fn colors_idiom(language: Language, statement: Statement) -> Bool {
+  Color.all.any(color => statement.mentions(language.idiom.in_color(color)))
+}
+
+fn tells_words_apart(language: Language, examples: [Statement]) -> Bool {
+  claim if result {
+    every a, _ in language.spellings.by_word {
+      shows(language, examples, a) and every b, _ in language.spellings.by_word {
+        a == b or shows_apart(language, examples, a, b)
+      }
+    }
+  }
+
+  sentences = examples
+    .filter(example => not example.mentions(language.idiom.meaning()))
+    .map(example => language.say(example))
+  words = language.spellings.by_word
+  words.all((a, _) => {
+    sentences.any(tiles => tiles.has(a))
+      and words.all((b, _) => a == b or sentences.any(tiles => tiles.has(a) != tiles.has(b)))
+  })
+}
+
+fn is_written_alike(language: Language, rival: Grammar, statement: Statement) -> Bool {
+  claim result == writes_alike(language, rival, statement)
+
+  rival.write(language.idiom.apply(statement)) == language.say(statement)
+}
+
+// Returns whether a player could settle on this grammar, and then be refused at the desk.
+fn misleads(
+  language: Language,
+  examples: [Statement],
+  arrivals: [Arrival],
+  rival: Grammar,
+) -> Bool {
+  claim result == is_trap(language, examples, arrivals, rival)
+
+  examples.all(
+    example => example.mentions(language.idiom.meaning())
+      or is_written_alike(language, rival, example)
+  ) and not arrivals.all(arrival => is_written_alike(language, rival, arrival.statement))
+}
+
+fn counts_colored_goods(example: Statement) -> Bool {
+  example.all_goods().any(phrase => phrase.amount is :exactly(_) and phrase.color is not none)
+}
+
+fn declares_animals(example: Statement) -> Bool {
+  example.all_goods().any(
+    phrase => phrase.noun.sort is :cargo and phrase.noun.is_alive and phrase.amount is not :one
+  )
 }
 
 // Returns the position of the example that has the idiom.
