@@ -7,14 +7,45 @@ import ./page { Block, Page, faint, run, strong }
 import ./tiles_view
 import ./words { Word }
 
-pub fn show(edit state: App, current: Arrival, columns: Size) {
-  tray = desk.tray(state.puzzle, current)
+// A tight desk has no blank lines, a shorter brief, and a tray that isn't lined up.
+type Spacing = roomy | tight
+
+const key_help: [(Str, Str)] = [
+  ("←→", "move"),
+  ("< >", "slide"),
+  ("Bksp", "remove"),
+  ("Enter", "hand in"),
+  ("Tab", "casebook"),
+]
+
+// Takes the first spacing that fits, and scrolls if neither does.
+pub fn show(edit state: App, current: Arrival, columns: Size, rows: Size) {
+  var (body, footer) = lay_out(state, current, columns, :roomy)
+  var keys = Page.new(columns)
+  keys.keys(key_help)
+  if body.height() + footer.height() + keys.height() > rows {
+    (body, footer) = lay_out(state, current, columns, :tight)
+  }
+
+  if body.height() + footer.height() + keys.height() <= rows {
+    body.show_around_focus()
+    footer.show()
+    keys.show()
+  } else {
+    body.append(footer)
+    answer = state.desk.answer
+    body.show_to_edit("desk", "{answer.tiles} {answer.caret}", [("↑↓", "scroll")] + key_help)
+  }
+
+  handle_keys(edit state, desk.tray(state.puzzle, current))
+}
+
+// Returns the arrival with the answer so far, and the tray.
+fn lay_out(state: App, current: Arrival, columns: Size, spacing: Spacing) -> (Page, Page) {
   var body = Page.new(columns), footer = Page.new(columns)
-  body.blank()
-  present_arrival(state, current, edit body)
-  body.blank()
+  present_arrival(state, current, spacing, edit body)
   body.text("Your translation", faint)
-  body.flow(answer_blocks(state, current))
+  body.flow(answer_blocks(state, current), indent(spacing))
   if state.desk.stamps.size + 1 == state.puzzle.arrivals.size and state.notes.suspect is none {
     body.text(
       "This is the last arrival, and you have yet to mark the idiom in the casebook.",
@@ -24,22 +55,23 @@ pub fn show(edit state: App, current: Arrival, columns: Size) {
 
   footer.divider([run("Press a letter to lay its tile", faint)])
   var blocks = List<Block>()
-  for position, tile in tray {
-    blocks.push(answer_tile(state, current, tile).with_key(tiles_view.letter(position)))
+  for position, tile in desk.tray(state.puzzle, current) {
+    var block = answer_tile(state, current, tile)
+    if spacing is :tight { block.rows.retain(row => not row.is_empty()) }
+    blocks.push(block.with_key(tiles_view.letter(position)))
   }
 
-  footer.grid(blocks)
-  footer.blank()
-  footer.keys([
-    ("←→", "move"),
-    ("< >", "slide"),
-    ("Bksp", "remove"),
-    ("Enter", "hand in"),
-    ("Tab", "casebook"),
-  ])
-  body.show_around_focus()
-  footer.show()
-  handle_keys(edit state, tray)
+  if spacing is :roomy { footer.grid(blocks) } else { footer.flow(blocks, indent: 1) }
+  gap(spacing, edit footer)
+  (body, footer)
+}
+
+fn indent(spacing: Spacing) -> Size {
+  if spacing is :roomy { 4 } else { 1 }
+}
+
+fn gap(spacing: Spacing, edit sheet: Page) {
+  if spacing is :roomy { sheet.blank() }
 }
 
 fn handle_keys(edit state: App, tray: [Word]) {
@@ -55,25 +87,30 @@ fn handle_keys(edit state: App, tray: [Word]) {
   if ui.is_pressed(:char('>')) or ui.is_pressed(:char('.')) { answer.slide_right() }
 }
 
-fn present_arrival(state: App, current: Arrival, edit body: Page) {
+fn present_arrival(state: App, current: Arrival, spacing: Spacing, edit body: Page) {
   language = state.puzzle.language
-  number = run("Arrival {state.desk.stamps.size + 1}. ", page.accent)
+  task = match (current.direction, spacing) {
+    (:into_english, :roomy) => "A traveler steps up and speaks. Put this into English for the form."
+    (:into_english, :tight) => "Put this into English."
+    (:into_foreign, :roomy) => "The traveler has to sign this. Put it into {language.name()}."
+    (:into_foreign, :tight) => "Put this into {language.name()}."
+  }
+
+  gap(spacing, edit body)
+  body.paragraph([run("Arrival {state.desk.stamps.size + 1}. ", page.accent), run(task)])
+  gap(spacing, edit body)
   match current.direction {
-    :into_english => {
-      body.paragraph([
-        number,
-        run("A traveler steps up and speaks. Put this into English for the form."),
-      ])
-      body.blank()
-      body.flow(language.say(current.statement).map(tile => foreign_block(state, tile)))
-    }
+    :into_english => body.flow(
+      language.say(current.statement).map(tile => foreign_block(state, tile)),
+      indent(spacing),
+    )
     :into_foreign => {
-      body.paragraph([number, run("The traveler has to sign this. Put it into {language.name()}.")])
-      body.blank()
-      body.text(current.statement.english(), strong, indent: 4)
-      body.blank()
+      body.text(current.statement.english(), strong, indent(spacing))
+      gap(spacing, edit body)
     }
   }
+
+  gap(spacing, edit body)
 }
 
 fn foreign_block(state: App, tile: Word) -> Block {

@@ -1,4 +1,7 @@
-import ./player { Player, left }
+import ./newcomer
+import ./player { Player, down, left, up }
+import ./posting { Posting }
+import ./puzzle { Seed }
 
 test "tiles are laid by their letters, and can be rearranged" {
   var officer = Player.new()
@@ -25,4 +28,49 @@ test "the desk shows the player's links, and no true meanings" {
   tray = officer.screen.cut_text("Press a letter").1 else panic("there's no tray")
   shown = officer.state.puzzle.meanings().filter(word => tray.words().has(word.label()))
   expect shown == [:conjunction]
+}
+
+test "at 50 by 20, the sentence, the answer and the tray are all in sight" {
+  var officer = Player.new(:terminal, 7, (50, 20))
+  officer.press("\tab")
+  expect officer.look().faces().first_items(5) == ["torash", "zunek", "skaruz", "baker", "king"]
+  expect officer.sees("u not") and officer.sees("Tab casebook") and not officer.sees("scroll")
+
+  officer.press("\rs\r")
+  expect officer.sees("The king does not sell a dragon.") and officer.sees("u zunek")
+}
+
+test "a desk that doesn't fit scrolls, and comes back to the caret when the answer changes" {
+  var officer = Player.new(:terminal, 7, (40, 12))
+  officer.press("\ta\rs\r")
+  expect officer.sees("sell a dragon.") and officer.sees("↑↓ scroll")
+  officer.press(down.repeat(20))
+  expect officer.sees("u zunek") and not officer.sees("sell a dragon.")
+  officer.press("u")
+  expect officer.sees(" zunek  ┃")
+  officer.press("{"a".repeat(40)}u")
+  expect officer.sees(" zunek  ┃")
+  officer.press(up.repeat(20))
+  expect officer.sees("sell a dragon.")
+}
+
+type Columns = Int where 40 <= it <= 80
+type Rows = Int where 12 <= it <= 24
+
+test "a small screen alone is enough for a perfect shift" (
+  posting: Posting,
+  seed: Seed,
+  size: (Columns, Rows),
+) {
+  set_time_limit(120s)
+  var officer = Player.new(posting, seed, size)
+  _ = newcomer.play_shift(edit officer)
+  expect officer.read_page().prose().contains("Ambassador at Large")
+}
+
+test "the largest language can be played on the smallest screens" {
+  set_time_limit(120s)
+  var officer = Player.new(:terminal, 7, each((50, 20), (40, 12), (80, 12), (40, 24)))
+  _ = newcomer.play_shift(edit officer)
+  expect officer.read_page().prose().contains("Ambassador at Large")
 }

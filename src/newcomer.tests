@@ -55,7 +55,7 @@ pub fn study(edit officer: Player) -> List<Theory> {
 pub data DeskSight { brief: Sight, answer: List<Tile>, tray: List<Tile> }
 
 pub fn read_desk(edit officer: Player) -> DeskSight {
-  (brief, rest) = officer.look().cut("Your translation")
+  (brief, rest) = officer.read_page().cut("Your translation")
   (answer, tray) = rest.cut("Press a letter")
   DeskSight { brief, answer: answer.tiles(), tray: tray.tiles() }
 }

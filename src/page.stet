@@ -39,6 +39,7 @@ pub type Page { width: Size, rows: List<List<Run>> = [], focus: Size = 0 }
 pub fn Page.new(width: Size) -> Page { Page { width } }
 pub fn Page.height(self) -> Size { @rows.size }
 pub fn Page.blank(edit self) { @rows.push([]) }
+pub fn Page.append(edit self, take below: Page) { @rows.append(below.rows) }
 
 pub fn Page.paragraph(edit self, runs: [Run], indent: Size = 1) {
   for row in tui.wrap(runs, max(@width - indent - 1, 1)) {
@@ -106,6 +107,29 @@ pub fn Page.show_around_focus(self) {
 // name starts at its top.
 pub fn Page.show_to_read(self, name: Str, keys: [(Str, Str)]) {
   ui.scroll(name, () => @show())
+  @show_keys(keys)
+}
+
+// Shows a page that the arrows scroll, above a line of help. Whenever `draft` changes, the tile at
+// the focus comes back into sight, with its note.
+pub fn Page.show_to_edit(self, name: Str, draft: Str, keys: [(Str, Str)]) {
+  ui.scroll_list(name, @rows.size, item: at => {
+    ui.canvas(height: :fixed(1), (edit frame) => frame.put_row(0, 0, @rows[at]))
+  })
+
+  @show_keys(keys)
+
+  if ui.has_changed("{name} draft", draft) {
+    (first, end) = ui.visible_items(name)
+    if @focus < first {
+      ui.scroll_by(name, @focus - first)
+    } else if @focus + 2 > end {
+      ui.scroll_by(name, @focus + 2 - end)
+    }
+  }
+}
+
+fn Page.show_keys(self, keys: [(Str, Str)]) {
   var footer = Page.new(@width)
   footer.keys(keys)
   footer.show()

@@ -5,6 +5,7 @@ import ./app { App }
 import ./arrivals { Arrival }
 import ./desk
 import ./judge
+import ./page
 import ./posting { Posting }
 import ./puzzle { Seed }
 import ./sight { Sight }
@@ -16,6 +17,7 @@ pub const up = "\x1b[A"
 pub const down = "\x1b[B"
 pub const right = "\x1b[C"
 pub const left = "\x1b[D"
+const home = "\x1b[H"
 
 pub data Player {
   state: App,
@@ -55,6 +57,29 @@ pub fn Player.press(edit self, keys: Str) {
 pub fn Player.sees(self, text: Str) -> Bool { @screen.contains(text) }
 
 pub fn Player.look(self) -> Sight { Sight.of(@frame) }
+
+// Returns the rows between the header and the help at the bottom.
+fn Player.look_at_body(self) -> Sight {
+  screen = @look()
+  help = screen.rows.find_where(row => row.any(piece => {
+    piece.style == page.accent and piece.text is "↑↓" | "←→" | "Enter"
+  })) else panic("the keys aren't in sight:\n{@screen}")
+
+  screen.part(1, help)
+}
+
+// Scrolls from the top of the page to the bottom, and returns all that came into sight.
+pub fn Player.read_page(edit self) -> Sight {
+  @press(home)
+  var whole = @look_at_body()
+  loop {
+    before = @look_at_body()
+    @press(down)
+    after = @look_at_body()
+    if after == before { return whole }
+    whole.rows.extend(after.rows.last_items(1))
+  }
+}
 
 // Moves the casebook's cursor to a tile.
 pub fn Player.go_to(edit self, tile: Word) {

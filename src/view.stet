@@ -30,7 +30,7 @@ fn show_screen(edit state: App, columns: Size, rows: Size) {
   match state.screen {
     :title => title_view.show(edit state, columns)
     :casebook | :linking => casebook_view.show(edit state, columns, rows)
-    :desk => show_desk(edit state, columns)
+    :desk => show_desk(edit state, columns, rows)
   }
 
   if ui.is_pressed(:tab) { state.switch_screen() }
@@ -48,10 +48,10 @@ fn confirm_quit(edit state: App) {
   })
 }
 
-fn show_desk(edit state: App, columns: Size) {
+fn show_desk(edit state: App, columns: Size, rows: Size) {
   current = state.desk.arrival(state.puzzle) else return report_view.show(edit state, columns)
   match copy state.desk.phase {
-    :building => desk_view.show(edit state, current, columns)
+    :building => desk_view.show(edit state, current, columns, rows)
     :judged(verdict) => verdict_view.show(edit state, current, verdict, columns)
     :shown_answer => verdict_view.show_answer(edit state, current, columns)
   }
