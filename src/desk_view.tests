@@ -1,5 +1,5 @@
 import ./newcomer
-import ./player { Player, down, left, up }
+import ./player { Columns, Player, Rows, down, left, up }
 import ./posting { Posting }
 import ./puzzle { Seed }
 
@@ -53,9 +53,6 @@ test "a desk that doesn't fit scrolls, and comes back to the caret when the answ
   officer.press(up.repeat(20))
   expect officer.sees("sell a dragon.")
 }
-
-type Columns = Int where 40 <= it <= 80
-type Rows = Int where 12 <= it <= 24
 
 test "a small screen alone is enough for a perfect shift" (
   posting: Posting,

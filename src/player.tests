@@ -19,6 +19,10 @@ pub const right = "\x1b[C"
 pub const left = "\x1b[D"
 const home = "\x1b[H"
 
+// The sizes of a small screen that README.md says can be played on.
+pub type Columns = Int where 40 <= it <= 80
+pub type Rows = Int where 12 <= it <= 24
+
 pub data Player {
   state: App,
   session: ui.Session,

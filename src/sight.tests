@@ -48,7 +48,7 @@ pub fn Sight.tiles(self) -> List<Tile> {
         face: piece.text.trim_chars(ascii_set(" []")),
         style: piece.style,
         key: pieces[..at].last()?.text else "",
-        note: @cells(row + 1, start, end).map(cell => cell.text).join("").trim(),
+        note: @note(row + 1, start, end),
         row,
       })
 
@@ -68,11 +68,12 @@ fn characters(pieces: [Run]) -> List<Run> {
 // Returns a run for each character that isn't a space.
 pub fn marks(pieces: [Run]) -> List<Run> { characters(pieces).filter(cell => cell.text != " ") }
 
-// Returns a run for each character between two columns.
-fn Sight.cells(self, row: Size, start: Size, end: Size) -> List<Run> {
-  pieces = @rows.get(row) else return []
+// Returns what's written between two columns. A row of tiles has no notes in it.
+fn Sight.note(self, row: Size, start: Size, end: Size) -> Text {
+  pieces = @rows.get(row) else return ""
+  if pieces.any(piece => is_tile(piece)) { return "" }
   all = characters(pieces)
-  all[min(start, all.size)..min(end, all.size)]
+  all[min(start, all.size)..min(end, all.size)].map(cell => cell.text).join("").trim()
 }
 
 pub fn Sight.faces(self) -> List<Text> { @tiles().map(tile => tile.face) }

@@ -1,7 +1,7 @@
 // The opening screen, where a posting is chosen, and the instructions.
 import extra/term_ui as ui
 import ./app { App }
-import ./page { Page, accent, faint, run }
+import ./page { Block, Page, accent, faint, run }
 import ./pictures
 import ./posting { Posting }
 import ./statement { Phrase, Statement }
@@ -27,9 +27,14 @@ pub fn show(edit state: App, columns: Size) {
   body.text("Choose your posting", faint, indent: 4)
   for level in Posting.all {
     is_chosen = level == state.puzzle.posting
-    name = "{if is_chosen { "▸" } else { " " }} {level.title.pad_end(20)}"
-    row = [run(name, if is_chosen { accent } else { page.plain }), run(pitch(level), faint)]
-    body.flow([page.Block { rows: [row], has_focus: is_chosen }])
+    name = "{if is_chosen { "▸" } else { " " }} {level.title.pad_end(19)}"
+    body.flow([
+      Block {
+        rows: [[run(name, if is_chosen { accent } else { page.plain })]],
+        has_focus: is_chosen,
+      },
+      Block { rows: [[run(pitch(level), faint)]] },
+    ])
   }
 
   footer.keys([("↑↓", "choose"), ("Enter", "start"), ("?", "how to play"), ("q", "quit")])

@@ -12,11 +12,23 @@ import ./verdict_view
 
 const banner = Style { color: :numbered(24), background: :numbered(231), reverse: true }
 
+// On a smaller screen the keys still work, but something that's needed may be cut off.
+const min_columns = 40
+const min_rows = 12
+
 // This runs again after every key, so change the state only inside a handler, such as
 // `if ui.is_pressed(…)`.
 pub fn show(edit state: App) {
-  header(state)
-  ui.with_size((columns, rows) => show_screen(edit state, columns, rows))
+  ui.with_size((columns, rows) => {
+    if columns < min_columns or rows < min_rows {
+      ui.label("Too small: needs {min_columns} by {min_rows}", style: banner)
+    } else {
+      header(state)
+    }
+
+    show_screen(edit state, columns, max(rows - 1, 0))
+  })
+
   if ui.is_pressed(:char('?')) { state.is_reading_help = not state.is_reading_help }
   if ui.is_pressed(:char('q')) {
     if state.is_on_shift() { state.is_confirming_quit = true } else { ui.quit() }

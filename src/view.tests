@@ -1,5 +1,7 @@
-import ./player { Player, down, up }
+import ./player { Columns, Player, Rows, down, right, up }
 import ./posting { Posting }
+import ./puzzle { Seed }
+import ./sight { Sight }
 
 test "a posting is chosen on the title screen" {
   var officer = Player.at_title()
@@ -65,4 +67,83 @@ test "any keys can be pressed on a screen of any size" (
     officer.press(keys[choice % keys.size])
     expect officer.state.desk.stamps.size <= officer.state.puzzle.arrivals.size
   }
+}
+
+// Plays the same keys on a small screen, and on one where nothing wraps.
+data Twins { small: Player, large: Player }
+
+fn Twins.press(edit self, keys: Str) {
+  @small.press(keys)
+  @large.press(keys)
+}
+
+fn tiles_with_notes(page: Sight) -> List<(Text, Text)> {
+  page.tiles().map(tile => (tile.face, tile.note))
+}
+
+fn characters_in(page: Sight) -> List<Text> {
+  page.rows.flat_map(row => sight.marks(row)).map(cell => cell.text).sorted()
+}
+
+fn Twins.expect_same_page(edit self) {
+  (small, large) = (@small.read_page(), @large.read_page())
+  expect tiles_with_notes(small) == tiles_with_notes(large)
+  expect characters_in(small) == characters_in(large)
+}
+
+fn chosen_tile_with_note(officer: Player) -> List<(Text, Text)> {
+  chosen = officer.look().tiles().filter(tile => tile.style == page.chosen_tile)
+  chosen.map(tile => (tile.face, tile.note))
+}
+
+fn from_text(officer: Player, start: Str) -> Text { officer.look().cut(start).1.prose() }
+
+test "a small screen loses nothing that a large one shows" (
+  level: Posting,
+  seed: Seed,
+  size: (Columns, Rows),
+) {
+  set_time_limit(120s)
+  var both = Twins {
+    small: Player.new(level, seed, size),
+    large: Player.new(level, seed, (200, 60)),
+  }
+
+  // Notes make tiles wider, so each tile gets one.
+  for _ in 0..20 {
+    both.press("\r")
+    expect from_text(both.small, "What does").replace("─", "").words().list()
+      == from_text(both.large, "What does").replace("─", "").words().list()
+    both.press("\x1bh")
+    expect chosen_tile_with_note(both.small) == chosen_tile_with_note(both.large)
+    both.press(right)
+  }
+
+  both.press("?")
+  both.expect_same_page()
+  both.press("\r\t")
+  for _ in 0..2 {
+    both.press("abcdefgh")
+    expect tiles_with_notes(both.small.read_page()) == tiles_with_notes(both.large.read_page())
+    both.press("\r")
+    both.expect_same_page()
+    both.press("s")
+    both.expect_same_page()
+    both.press("\r")
+  }
+
+  both.press("a\rs\r".repeat(2 * level.rounds - 2))
+  both.expect_same_page()
+}
+
+test "the title says what each posting adds, however narrow the screen" {
+  var officer = Player.at_title(size: each((40, 12), (50, 20), (80, 24)))
+  expect officer.look().prose().contains("▸ The Footbridge word order, numbers and a plural")
+  officer.press(down.repeat(2))
+  expect officer.look().prose().contains("▸ The Grand Terminal adds denials and more words")
+}
+
+test "a screen that's too small to play on says so" {
+  expect Player.new(size: each((39, 24), (80, 11))).sees("Too small: needs 40 by 12")
+  expect not Player.new(size: (40, 12)).sees("Too small")
 }
