@@ -15,6 +15,8 @@ pub type Desk {
   pub answer: Rack = Rack.new(),
   has_erred: Bool = false,
 }
+  // Nobody gets past a wrong answer without its being held against them.
+  claim if @phase is :judged(verdict) { verdict.is_right or @has_erred }
 
 pub fn Desk.new() -> Desk { Desk {} }
 
@@ -23,6 +25,19 @@ pub fn Desk.arrival(self, game: Puzzle) -> Arrival? { game.arrivals.get(@stamps.
 
 // An empty answer isn't handed in, so a stray Enter costs nothing.
 pub fn Desk.hand_in(edit self, game: Puzzle) {
+  // The verdict is of the row on the rack and the arrival at the desk, and of nothing else.
+  claim if old @phase is :building
+      and not @answer.tiles.is_empty()
+      and @arrival(game) is some(due) {
+    @phase is :judged(given)
+      and given == judge.judge(game.language, due, @answer.tiles)
+      and @has_erred == (old @has_erred or not given.is_right)
+  } else {
+    self == old self
+  }
+
+  claim @answer == old @answer and @stamps == old @stamps
+
   current = @arrival(game) else return
   if @phase is not :building or @answer.tiles.is_empty() { return }
   verdict = judge.judge(game.language, current, @answer.tiles)
@@ -31,11 +46,23 @@ pub fn Desk.hand_in(edit self, game: Puzzle) {
 }
 
 pub fn Desk.give_up(edit self) {
+  claim self == Desk { ..old self, phase: @phase }
+  claim @phase == old @phase or @phase is :shown_answer
+
   if @phase is :judged(verdict) and not verdict.is_right { @phase = :shown_answer }
 }
 
 // Goes back to a wrong answer to mend it, and otherwise calls the next arrival.
 pub fn Desk.go_on(edit self) {
+  // An arrival only leaves once it's been answered rightly or given up, and its stamp says which.
+  claim match old @phase {
+    :building => self == old self
+    :shown_answer => self == Desk { stamps: old @stamps + [:given_up] }
+    :judged(given) if given.is_right => self
+      == Desk { stamps: old @stamps + [if old @has_erred { :corrected } else { :first_try }] }
+    :judged(_) => self == Desk { ..old self, phase: :building } and @has_erred
+  }
+
   match @phase {
     :building => {}
     :judged(verdict) if not verdict.is_right => @phase = :building

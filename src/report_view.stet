@@ -31,8 +31,19 @@ pub fn show(edit state: App, columns: Size) {
 
 fn has_spotted_idiom(state: App) -> Bool { state.notes.suspect == state.puzzle.idiom_example() }
 
-fn rank(cleared: Size, total: Size, is_unaided: Bool) -> Str {
+fn rank(state: App) -> Str {
+  // The top rank is for a shift with no mistakes and no hints, in which the idiom was marked.
+  claim (result == "Ambassador at Large")
+    == (state.desk.stamps.all(stamp => stamp is :first_try)
+      and state.notes.hinted.is_empty()
+      and state.notes.suspect is some(marked)
+      and state.puzzle.examples.get(marked) is some(example)
+      and example.mentions(state.puzzle.language.idiom.meaning()))
+
+  total = state.desk.stamps.size
+  cleared = state.desk.stamps.count(stamp => stamp is :first_try)
   if cleared == total {
+    is_unaided = state.notes.hinted.is_empty() and has_spotted_idiom(state)
     if is_unaided { "Ambassador at Large" } else { "Chief Interpreter" }
   } else if cleared * 2 >= total {
     "Trusted with the Good Stamp"
@@ -47,11 +58,7 @@ fn summarize(state: App, edit body: Page) {
   stamps = state.desk.stamps
   cleared = stamps.count(stamp => stamp is :first_try)
   hints = state.notes.hinted.size
-  is_unaided = hints == 0 and has_spotted_idiom(state)
-  body.paragraph([
-    run("The shift is over. Your rank: ", accent),
-    run(rank(cleared, stamps.size, is_unaided), strong),
-  ])
+  body.paragraph([run("The shift is over. Your rank: ", accent), run(rank(state), strong)])
 
   words = state.puzzle.language.vocabulary()
   linked = words.count(tile => state.notes.links.get(tile) == tile)

@@ -28,3 +28,37 @@ test "the last arrival is a reminder to mark the idiom" {
   for _ in 1..6 { officer.clear_arrival() }
   expect officer.sees("●●●●●○") and officer.sees("mark the idiom")
 }
+
+// Starts with `casebook_keys`, makes a mistake at so many arrivals, and clears the rest.
+fn rank_after(casebook_keys: Str, corrected: Size = 0, given_up: Size = 0) -> Text {
+  var officer = Player.new()
+  officer.press("{casebook_keys}\t{"a\rs\r".repeat(given_up)}")
+  for at in given_up..6 {
+    if at - given_up < corrected { officer.press("a\r\r\x7f") }
+    officer.clear_arrival()
+  }
+
+  officer.screen.cut_text("Your rank: ").1?.lines().first() else panic("there's no rank")
+}
+
+test "the top rank needs the idiom marked, and no hints" {
+  mark = "{down.repeat(Player.new().state.puzzle.idiom_example())}i"
+  expect rank_after(mark) == "Ambassador at Large"
+  expect rank_after("\ra{mark}") == "Ambassador at Large"
+  expect rank_after("h{mark}") == "Chief Interpreter"
+  expect rank_after("h\x7f{mark}") == "Chief Interpreter"
+  expect rank_after("h\ra{mark}") == "Chief Interpreter"
+  expect rank_after("") == "Chief Interpreter"
+  expect rank_after("i") == "Chief Interpreter"
+  expect rank_after("{mark}i") == "Chief Interpreter"
+}
+
+test "only first tries count toward the rank" {
+  mark = "{down.repeat(Player.new().state.puzzle.idiom_example())}i"
+  expect rank_after(mark, corrected: 1) == "Trusted with the Good Stamp"
+  expect rank_after(mark, given_up: 1) == "Trusted with the Good Stamp"
+  expect rank_after(mark, corrected: 2, given_up: 1) == "Trusted with the Good Stamp"
+  expect rank_after(mark, corrected: 2, given_up: 2) == "Junior Phrase Book Holder"
+  expect rank_after(mark, corrected: 5) == "Junior Phrase Book Holder"
+  expect rank_after(mark, corrected: 6) == "International Incident"
+}
