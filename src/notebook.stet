@@ -9,11 +9,29 @@ pub type Notebook {
   pub readonly suspect: Size? = none,  // the example that's marked as the idiom
   pub readonly hinted: Set<Word> = Set(),
 }
+  // No two tiles are linked to one meaning.
+  claim every a, first in @links {
+    every b, second in @links { a == b or first != second }
+  }
+
+  // A hint can't be taken back.
+  claim every method {
+    every tile in old @hinted { @hinted.has(tile) }
+  }
 
 pub fn Notebook.new() -> Notebook { Notebook {} }
 
 // A meaning belongs to one tile, so it's taken from any other tile that has it.
 pub fn Notebook.link(edit self, tile: Word, meaning: Word) {
+  // The link is the one that was asked for, right or wrong, and no other link appears.
+  claim @links.get(tile) == meaning
+  claim every other: Word {
+    had = (old @links).get(other)
+    other == tile or @links.get(other) == if had == meaning { none } else { had }
+  }
+
+  claim @hinted == old @hinted and @suspect == old @suspect
+
   @links.retain((_, linked) => linked != meaning)
   @links[tile] = meaning
 }
@@ -21,6 +39,10 @@ pub fn Notebook.link(edit self, tile: Word, meaning: Word) {
 pub fn Notebook.unlink(edit self, tile: Word) { _ = @links.swap_remove(tile) }
 
 pub fn Notebook.take_hint(edit self, tile: Word) {
+  // A hint gives away one tile, and is counted.
+  claim @links.get(tile) == tile and @hinted.has(tile)
+  claim every other, linked in @links { other == tile or (old @links).get(other) == linked }
+
   @link(tile, tile)
   _ = @hinted.add(tile)
 }
