@@ -1,5 +1,5 @@
 import ./newcomer
-import ./player { Columns, Player, Rows, down, left, up }
+import ./player { Columns, Player, Rows, down, left, right, up }
 import ./posting { Posting }
 import ./puzzle { Seed }
 
@@ -9,6 +9,25 @@ test "tiles are laid by their letters, and can be rearranged" {
   tray = desk.tray(officer.state.puzzle, officer.arrival())
   expect officer.state.desk.answer.tiles == [tray[2], tray[1]]
   expect officer.sees("┃  {tray[2].label()}   {tray[1].label()}")
+}
+
+test "each key changes the answer as the help says" {
+  (keys, expected) = each(
+    ("", "baker king ┃ pirate spy"),
+    ("e", "baker king bring ┃ pirate spy"),
+    (left, "baker ┃ king pirate spy"),
+    (right, "baker king pirate ┃ spy"),
+    ("<", "king ┃ baker pirate spy"),
+    (",", "king ┃ baker pirate spy"),
+    (">", "baker pirate king ┃ spy"),
+    (".", "baker pirate king ┃ spy"),
+    ("\x7f", "baker ┃ pirate spy"),
+    ("\x1b[3~", "baker king ┃ spy"),
+  )
+
+  var officer = Player.new(:terminal, 7)
+  officer.press("\tabcd{left}{left}{keys}")
+  expect officer.look().prose().contains("Your translation {expected} ─")
 }
 
 test "an answer waits while the player looks at the casebook" {
