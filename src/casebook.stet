@@ -1,4 +1,5 @@
 // Where the player is in the translated examples.
+import ./judge
 import ./puzzle { Puzzle }
 import ./words { Word }
 
@@ -6,6 +7,9 @@ pub data Cursor { example: Size = 0, tile: Size = 0 }
 pub type Step = left | right | up | down
 
 pub fn tiles_of(game: Puzzle, example: Size) -> List<Word> {
+  // The desk would read these tiles as the example's translation.
+  claim judge.read(game.language, :into_foreign, result) == :sentence(game.examples[example])
+
   game.language.say(game.examples[example])
 }
 

@@ -57,7 +57,7 @@ spec fn meaning_of(language: Language, direction: Direction, said: Statement) ->
   if direction is :into_english { said } else { language.idiom.resolve(said) }
 }
 
-fn read(language: Language, direction: Direction, tiles: [Word]) -> Reading {
+pub fn read(language: Language, direction: Direction, tiles: [Word]) -> Reading {
   heard = (if direction is :into_english {
     english.read(tiles)
   } else {
@@ -94,6 +94,10 @@ pub fn Verdict.back_translation(self, language: Language, direction: Direction) 
 
 // Returns one of the right answers.
 pub fn model_answer(language: Language, arrival: Arrival) -> List<Word> {
+  // No puzzle means the idiom's words literally, so each of its arrivals can be cleared.
+  claim arrival.statement.mentions(language.idiom.literal())
+    or read(language, arrival.direction, result) == :sentence(arrival.statement)
+
   match arrival.direction {
     :into_english => english.write(arrival.statement)
     :into_foreign => language.say(arrival.statement)

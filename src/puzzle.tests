@@ -20,6 +20,17 @@ test "arrivals are all new, and the idiom is tested both ways" (posting: Posting
   expect idiomatic.size == 2 and idiomatic[0].direction != idiomatic[1].direction
 }
 
+test "a shift has the shape that NOTES.md gives it" (posting: Posting, seed: Seed) {
+  puzzle = Puzzle.new(posting, seed)
+  expect (puzzle.examples.size, puzzle.arrivals.size) == [(6, 6), (7, 8), (8, 10)][Int(posting)]
+  expect puzzle.language.grammar.order is not :who_verb_goods
+  expect puzzle.language.grammar.has_two_endings == (posting is not :footbridge)
+  for at, arrival in puzzle.arrivals {
+    expect arrival.direction == if at % 2 == 0 { :into_english } else { :into_foreign }
+    if at < 2 { expect puzzle.language.say(arrival.statement).size <= 4 }
+  }
+}
+
 test "a seed repeats its puzzle, and another seed has another" {
   expect Puzzle.new(:harbor, 7).examples == Puzzle.new(:harbor, 7).examples
   expect Puzzle.new(:harbor, 7).examples != Puzzle.new(:harbor, 8).examples

@@ -1,3 +1,5 @@
+import ./linguist
+import ./newcomer
 import ./player { Player, down }
 import ./posting { Posting }
 import ./puzzle { Seed }
@@ -61,4 +63,44 @@ test "only first tries count toward the rank" {
   expect rank_after(mark, corrected: 2, given_up: 2) == "Junior Phrase Book Holder"
   expect rank_after(mark, corrected: 5) == "Junior Phrase Book Holder"
   expect rank_after(mark, corrected: 6) == "International Incident"
+}
+
+fn side(is_first: Bool) -> Str {
+  if is_first { "before" } else { "after" }
+}
+
+test "the report reveals the language that the casebook taught" (posting: Posting, seed: Seed) {
+  set_time_limit(120s)
+  var officer = Player.new(posting, seed, (200, 40))
+  theory = newcomer.study(edit officer)[0]
+  officer.press("\t{"a\rs\r".repeat(2 * posting.rounds)}")
+  report = officer.look()
+  expect Map.of(report.tiles(), tile => (tile.face, tile.note))
+    == Map.of_pairs(theory.meanings.map((face, meaning) => (face, meaning.label())))
+
+  rules = theory.rules
+  spelled = linguist.print(theory.spell(rules.phrase(theory.literally)) else [])
+  expect report.prose()
+    .contains("{spelled}, or \"{theory.literally.english()}\", means {theory.sense.english()}.")
+  expect report.prose().contains("in example {theory.odd_one + 1}.")
+
+  order = rules.order.char_list().map(part => match part {
+    's' => "subject"
+    'v' => "verb"
+    else => "object"
+  })
+
+  var told = "The order is {order.join(", ")}. Numbers go {side(rules.is_number_first)} the noun."
+  if posting is not :footbridge { told.add(" Colors go just {side(rules.is_color_first)} it.") }
+  if posting is :terminal {
+    told.add(" \"Not\" goes {side(rules.is_not_first)} the verb.")
+  }
+
+  match theory.spell([:ending(:living), :ending(:lifeless)]) {
+    some(faces) => told.add(" Plurals end in {faces[0]} if they're alive, and {faces[1]} if not.")
+    none =>
+      told.add(" Plurals end in {linguist.print(theory.spell([:ending(:all_nouns)]) else [])}.")
+  }
+
+  expect report.prose().contains(told)
 }

@@ -84,3 +84,17 @@ pub fn Word.group(self) -> Int {
 test "no two meanings have the same label" (a: Word, b: Word) {
   expect (a.label() == b.label()) == (a == b)
 }
+
+// The claims and the model player both take these from the table, so they'd share a slip in it.
+test "the living nouns are the ones that a player would expect" {
+  expect Noun.all.filter(noun => noun.is_alive).map(noun => noun.name).join(" ")
+    == "baker king pirate poet spy witch cat goat goose snail dragon whale toddler"
+}
+
+test "a plural is its noun with an s, unless English has another" {
+  expect Noun.all
+      .filter(noun => noun.plural != "{noun.name}s")
+      .map(noun => "{noun.name}:{noun.plural}")
+      .join(" ")
+    == "spy:spies witch:witches goose:geese volcano:volcanoes curry:curries snowman:snowmen"
+}
