@@ -92,6 +92,26 @@ test "the casebook only marks a link where the English lacks its meaning" (
     .all(tile => (tile.style == page.foreign_tile) == (tile.face != chosen))
 }
 
+test "the line below the casebook names the chosen tile and its examples, but not its meaning" (
+  posting: Posting,
+  seed: Seed,
+  steps: Move,
+) {
+  var officer = Player.new(posting, seed, large)
+  casebook = newcomer.read_casebook(edit officer)
+  officer.press(right.repeat(steps))
+  face = chosen_face(officer)
+  var numbers = List<Text>()
+  for at, example in casebook {
+    if example.faces.has(face) { numbers.push("{at + 1}") }
+  }
+
+  noun = if numbers.size == 1 { "example" } else { "examples" }
+  expect officer.sees("─ {face} is in {noun} {numbers.join(", ")}. ─")
+  officer.press("\r")
+  expect officer.sees("─ What does {face} mean? Press its letter, or Esc. ─")
+}
+
 test "the meanings on offer are the same for every tile of an example" (
   posting: Posting,
   seed: Seed,

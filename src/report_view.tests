@@ -69,8 +69,7 @@ fn side(is_first: Bool) -> Str {
   if is_first { "before" } else { "after" }
 }
 
-test "the report reveals the language that the casebook taught" (posting: Posting, seed: Seed) {
-  set_time_limit(120s)
+fn check_revealed_language(posting: Posting, seed: Seed) {
   var officer = Player.new(posting, seed, (200, 40))
   theory = newcomer.study(edit officer)[0]
   officer.press("\t{"a\rs\r".repeat(2 * posting.rounds)}")
@@ -103,4 +102,21 @@ test "the report reveals the language that the casebook taught" (posting: Postin
   }
 
   expect report.prose().contains(told)
+}
+
+test "the report reveals the language that the casebook taught" (posting: Posting, seed: Seed) {
+  set_time_limit(120s)
+  check_revealed_language(posting, seed)
+}
+
+test "the report tells the sides of numbers, colors and \"not\" apart" {
+  check_revealed_language(:terminal, each(0..8))
+}
+
+test "the report only credits a mark on the idiom's own example" {
+  var officer = Player.new()
+  marked = each(0..6)
+  officer.press("{down.repeat(marked)}i\t{"a\rs\r".repeat(6)}")
+  expect officer.look().prose().contains("You spotted it")
+    == (marked == officer.state.puzzle.idiom_example())
 }

@@ -87,3 +87,30 @@ test "a wrong ending treats the living as things, and things as living" {
   expect tell(:wrong_ending(:goose), :snowman).contains("stacked on a shelf")
   expect tell(:wrong_ending(:hat), :snowman).contains("can find no pulse")
 }
+
+test "a story keeps what was said apart from what was meant" {
+  goat = Phrase { noun: :goat }
+  hats = Phrase { noun: :hat, amount: :exactly(:two), color: :red }
+  (what, expected) = each(
+    (Mixup.swapped(goat, hats), "welcomes the two red hats. The porters weigh the goat,"),
+    (Mixup.wrong_traveler(goat, hats), "goes to two red hats, which leaves the goat to"),
+    (
+      Mixup.wrong_traveler(goat, Phrase { ..goat, amount: :several }),
+      "to goats. The guard sees a goat,",
+    ),
+    (Mixup.wrong_verb(:sell), "goes down as \"sell\""),
+    (Mixup.denied, "added a \"not\""),
+    (Mixup.not_denied, "lost the \"not\""),
+    (Mixup.accidental_idiom, "wheel in a snowman, which is what three moons means"),
+    (Mixup.unwanted(hats), "wheel in two red hats, as ordered"),
+    (Mixup.left_out(hats), "says nothing of the two red hats"),
+    (
+      Mixup.miscounted(Phrase { noun: :hat }, hats),
+      "says two hats, and the auditor was expecting a hat.",
+    ),
+    (Mixup.miscolored(Phrase { ..hats, color: :blue }, hats), "paint the two hats red."),
+    (Mixup.miscolored(hats, Phrase { ..hats, color: none }), "scrub it off the two hats."),
+  )
+
+  expect tell(what, :snowman).contains(expected)
+}

@@ -40,6 +40,13 @@ test "after a shift, the next posting is offered with a clean notebook and a new
   expect officer.state.notes.links.is_empty() and officer.state.desk.stamps.is_empty()
 }
 
+test "the header has a mark for how each arrival went" {
+  var officer = Player.new()
+  officer.press("\ta\rs\ra\r\r\x7f")
+  for _ in 0..2 { officer.clear_arrival() }
+  expect officer.sees(" ✗◐●○○○ ")
+}
+
 type Extent = Int where 1 <= it <= 100
 
 test "any keys can be pressed on a screen of any size" (
