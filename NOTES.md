@@ -20,7 +20,7 @@
 - The idiom is an exact number and noun. With another number, or with a color, the words are literal. What it means has no word of its own.
 - The idiom is tested once in each direction, and the first arrival in each direction is a short one.
 - A meaning can be linked to one tile at a time. A link is marked with a ? wherever the translation lacks its meaning, and otherwise a wrong link looks like a right one.
-- An empty answer isn't handed in. A wrong one can be retried any number of times, and only first tries count toward the rank. The top rank also needs the idiom marked and no hints.
+- An empty answer isn't handed in. A wrong one can be retried any number of times, and only first tries count toward the rank. The top rank also needs the idiom marked and no hints, and a hint still counts once its link is removed.
 - Any answer that's handed in, right or wrong, shows what its tiles really mean.
 - English that the language can't say, such as two snowmen, is translated back only tile for tile.
 - The casebook is closed once the last arrival has left, since the report gives everything away.
