@@ -42,6 +42,14 @@ test "wrong English is translated back too" {
     is none
 }
 
+// Those words always mean a snowman, so they aren't what the player built.
+test "three real moons aren't translated back as the idiom" {
+  given = each("pano tri luna -ko porta", "pano du luna -ko porta")
+  verdict = in_english(given, "baker bring three moon -s")
+  expect verdict.glosses == ["pano", "porta", "tri", "luna", "-ni/-ko"]
+  expect verdict.back_translation(testish(), :into_english) is none
+}
+
 test "a row that's no sentence isn't mended" {
   verdict = in_testish("baker bring goat", "pano porta porta kapra")
   expect verdict.reading == :garbled(:jumbled) and not verdict.is_right
