@@ -88,8 +88,17 @@ fn gloss(language: Language, direction: Direction, tile: Word) -> Text {
 pub fn Verdict.back_translation(self, language: Language, direction: Direction) -> Text? {
   :sentence(heard) = @reading else return none
   if direction is :into_foreign { return heard.english() }
-  tiles = language.say(heard)
-  if tiles.all(tile => language.has(tile)) { language.spell_all(tiles) } else { none }
+  language.spell_all(try foreign_sentence(language, heard))
+}
+
+fn foreign_sentence(language: Language, meant: Statement) -> List<Word>? {
+  // What's shown as a translation means just what the player said, and every tile can be spelled.
+  claim if result is some(row) {
+    read(language, :into_foreign, row) == :sentence(meant) and row.all(tile => language.has(tile))
+  }
+
+  tiles = language.say(meant)
+  if tiles.all(tile => language.has(tile)) { tiles } else { none }
 }
 
 // Returns one of the right answers.

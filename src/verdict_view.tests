@@ -97,7 +97,7 @@ fn check_translation(view: Sight, theory: Theory, seen: DeskSight, laid: [Text])
   match built {
     none => expect whole == "{glosses.join(" ")} (not a sentence)"
     some(said) if not seen.is_into_english() => expect linguist.understand(whole) == said
-    some(said) => if theory.say(said) is some(faces) {
+    some(said) => if theory.say(said) is some(faces) and theory.hear(faces) == said {
       expect whole == linguist.print(faces)
     } else {
       expect whole.starts_with("there's no way to say that in ")
