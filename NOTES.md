@@ -22,6 +22,6 @@
 - A meaning can be linked to one tile at a time. A link is marked with a ? wherever the translation lacks its meaning, and otherwise a wrong link looks like a right one.
 - An empty answer isn't handed in. A wrong one can be retried any number of times, and only first tries count toward the rank. The top rank also needs the idiom marked and no hints, and a hint still counts once its link is removed.
 - Any answer that's handed in, right or wrong, shows what its tiles really mean.
-- English that the language can't say, such as two snowmen, is translated back only tile for tile.
+- English that the language can't say, such as two snowmen, or three moons where those words are the idiom, is translated back only tile for tile.
 - The casebook is closed once the last arrival has left, since the report gives everything away.
 - During a shift, q asks before it quits.

@@ -84,7 +84,7 @@ fn gloss(language: Language, direction: Direction, tile: Word) -> Text {
 }
 
 // Translates a whole answer back. It's none if the answer isn't a sentence, or if it's English that
-// the language can't say, such as two snowmen.
+// the language can't say, such as two snowmen or three real moons.
 pub fn Verdict.back_translation(self, language: Language, direction: Direction) -> Text? {
   :sentence(heard) = @reading else return none
   if direction is :into_foreign { return heard.english() }
@@ -97,6 +97,7 @@ fn foreign_sentence(language: Language, meant: Statement) -> List<Word>? {
     read(language, :into_foreign, row) == :sentence(meant) and row.all(tile => language.has(tile))
   }
 
+  if meant.mentions(language.idiom.literal()) { return none }
   tiles = language.say(meant)
   if tiles.all(tile => language.has(tile)) { tiles } else { none }
 }
