@@ -17,6 +17,10 @@ test "a row that's no sentence says why" {
   expect mixups("baker bring goat -s", "pano kapra -ko porta") == [:wrong_ending(:goat)]
 }
 
+test "an ending that's in the wrong place isn't called missing" {
+  expect mixups("baker bring two red goat -s", "pano du kapra ruja -ni porta") == [:out_of_order]
+}
+
 test "each difference in meaning is a mix-up" {
   expect mixups("baker bring goat", "kapra pano porta") == [:swapped(baker, goat)]
   expect mixups("baker bring goat", "hexa chapo venda ne") == [
