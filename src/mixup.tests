@@ -1,5 +1,7 @@
 import ./fixtures { english_tiles, foreign_tiles, testish }
 import ./grammar { english }
+import ./posting { Posting }
+import ./puzzle { Puzzle, Seed }
 
 const goat = Phrase { noun: :goat }
 const hat = Phrase { noun: :hat }
@@ -19,6 +21,28 @@ test "a row that's no sentence says why" {
 
 test "an ending that's in the wrong place isn't called missing" {
   expect mixups("baker bring two red goat -s", "pano du kapra ruja -ni porta") == [:out_of_order]
+}
+
+test "if the right tiles are no sentence, the blame falls on where they are" (
+  posting: Posting,
+  seed: Seed,
+) {
+  game = Puzzle.new(posting, seed)
+  language = game.language
+  for arrival in game.arrivals {
+    model = judge.model_answer(language, arrival)
+    for from, moved in model {
+      for to in 0..model.size {
+        var tiles = model[..from] + model[from + 1..]
+        tiles.insert(to, moved)
+        verdict = judge.judge(language, arrival, tiles)
+        if verdict.reading is :sentence(_) { continue }
+
+        // A noun can be given the ending that belongs to another.
+        expect find(language, arrival, verdict) is [:out_of_order] | [:wrong_ending(_)]
+      }
+    }
+  }
 }
 
 test "each difference in meaning is a mix-up" {
