@@ -29,15 +29,16 @@ pub type Mixup =
 pub fn find(language: Language, arrival: Arrival, verdict: Verdict) -> List<Mixup> {
   match verdict.reading {
     :sentence(heard) => differences(language, arrival.statement, heard)
-    :garbled(:missing_ending(noun)) => [:missing_ending(noun)]
     :garbled(:wrong_ending(noun)) => [:wrong_ending(noun)]
-    :garbled(:jumbled) => {
-      model = judge.model_answer(language, arrival)
-      has_right_tiles =
-        model.sorted_by(tile => tile.label()) == verdict.tiles.sorted_by(tile => tile.label())
-      [if has_right_tiles { :out_of_order } else { :gibberish }]
-    }
+    :garbled(_) if has_right_tiles(language, arrival, verdict) => [:out_of_order]
+    :garbled(:missing_ending(noun)) => [:missing_ending(noun)]
+    :garbled(:jumbled) => [:gibberish]
   }
+}
+
+fn has_right_tiles(language: Language, arrival: Arrival, verdict: Verdict) -> Bool {
+  model = judge.model_answer(language, arrival)
+  model.sorted_by(tile => tile.label()) == verdict.tiles.sorted_by(tile => tile.label())
 }
 
 fn differences(language: Language, meant: Statement, heard: Statement) -> List<Mixup> {

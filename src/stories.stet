@@ -46,7 +46,7 @@ table misunderstanding(verb: Verb) -> Str {
 
 pub fn tell(what: Mixup, saying: Idiom) -> Text {
   match what {
-    :missing_ending(noun) => "There's a number, but no plural ending. The clerk finds just one {noun.name}, and keeps counting it."
+    :missing_ending(noun) => "There's a number, but no plural ending right after the noun. The clerk finds just one {noun.name}, and keeps counting it."
     :wrong_ending(noun) if noun.is_alive =>
       "The {noun.plural} have the ending for things. They are stacked on a shelf, and object."
     :wrong_ending(noun) => "The {noun.plural} have the ending for living things. A vet is sent for, and can find no pulse."
