@@ -59,6 +59,16 @@ test "each difference in meaning is a mix-up" {
     == [:miscounted(goat, red_goats), :miscolored(goat, red_goats), :not_denied]
 }
 
+test "swapping the traveler and the goods hides no other mistake" {
+  expect mixups("baker bring goat and hat", "kapra pano porta")
+    == [:swapped(baker, goat), :left_out(hat)]
+  expect mixups("baker bring goat", "kapra pano kai chapo porta")
+    == [:swapped(baker, goat), :unwanted(hat)]
+  bakers = Phrase { noun: :baker, amount: :exactly(:three) }
+  expect mixups("baker bring goat", "kapra tri pano -ni porta")
+    == [:swapped(bakers, goat), :wrong_traveler(baker, bakers)]
+}
+
 test "the idiom can be missed, or said by accident" {
   expect mixups("baker bring hat", "pano tri luna -ko porta") == [:accidental_idiom, :left_out(hat)]
   arrival = Arrival {
