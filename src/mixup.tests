@@ -104,3 +104,46 @@ test "there's a mix-up exactly when the meaning differs" (
   heard = with_nouns(Statement { ..shape, goods, more_goods }, b)
   expect differences(testish(), meant, heard).is_empty() == heard.means_same(meant)
 }
+
+// Returns whether a mix-up tells of this noun's number, color or presence.
+fn is_about(what: Mixup, noun: Noun) -> Bool {
+  match what {
+    :wrong_traveler(meant, said) => noun == meant.noun or noun == said.noun
+    :unwanted(goods) | :left_out(goods) | :miscounted(goods, _) | :miscolored(goods, _) =>
+      noun == goods.noun
+    :taken_literally => noun is :moon | :snowman
+    :accidental_idiom => noun is :snowman
+    else => false
+  }
+}
+
+// Returns a color for each of this noun that's counted, and the colors of any that aren't.
+fn census(phrases: [Phrase], noun: Noun) -> (List<Text>, Set<Text>) {
+  var counted = List<Text>(), uncounted = Set<Text>()
+  for phrase in phrases.filter(phrase => phrase.noun == noun) {
+    color = "{phrase.color?.name else "plain"}"
+    match phrase.amount {
+      :one => counted.push(color)
+      :exactly(:two) => counted.grow_by(2, color)
+      :exactly(:three) => counted.grow_by(3, color)
+      :several => _ = uncounted.add(color)
+    }
+  }
+
+  (counted.sorted(), uncounted)
+}
+
+test "each noun that's added, dropped or changed has a mix-up, whatever else is wrong" (
+  shapes: (Statement, Statement),
+  a: (Few, Few, Few),
+  b: (Few, Few, Few),
+) {
+  (meant, heard) = (with_nouns(shapes.0, a), with_nouns(shapes.1, b))
+  told = differences(testish(), meant, heard)
+  for noun in Noun.all {
+    if census([meant.who] + meant.all_goods(), noun)
+        != census([heard.who] + heard.all_goods(), noun) {
+      expect told.any(what => is_about(what, noun))
+    }
+  }
+}
