@@ -11,9 +11,9 @@ pub type Mixup =
   | wrong_ending(Noun)
   | out_of_order
   | gibberish
-  // It's a sentence that means something else. Where there are two phrases, the first is what was
-  // meant and the second is what was said.
-  | swapped(Phrase, Phrase)
+  // It's a sentence that means something else.
+  | swapped(Phrase, Phrase)  // what was given as the goods, and what as the traveler
+  // Where these have two phrases, the first is what was meant and the second is what was said.
   | wrong_traveler(Phrase, Phrase)
   | wrong_verb(Verb)
   | denied
@@ -41,24 +41,36 @@ fn has_right_tiles(language: Language, arrival: Arrival, verdict: Verdict) -> Bo
   model.sorted_by(tile => tile.label()) == verdict.tiles.sorted_by(tile => tile.label())
 }
 
-fn differences(language: Language, meant: Statement, heard: Statement) -> List<Mixup> {
-  var found = List<Mixup>()
+fn differences(language: Language, meant: Statement, said: Statement) -> List<Mixup> {
+  var found = List<Mixup>(), heard = said
   is_swapped = heard.who.noun != meant.who.noun
     and meant.has_goods(heard.who.noun)
     and heard.has_goods(meant.who.noun)
   if is_swapped {
-    found.push(:swapped(meant.who, heard.who))
-  } else {
-    if heard.who != meant.who { found.push(:wrong_traveler(meant.who, heard.who)) }
-    if not heard.has_same_goods(meant) { found.append(goods_differences(language, meant, heard)) }
+    // Change them back, so that only the other mistakes are left.
+    heard = with_traveler(said, meant.who.noun)
+    found.push(:swapped(heard.who, said.who))
   }
 
+  if heard.who != meant.who { found.push(:wrong_traveler(meant.who, heard.who)) }
+  if not heard.has_same_goods(meant) { found.append(goods_differences(language, meant, heard)) }
   if heard.verb != meant.verb { found.push(:wrong_verb(heard.verb)) }
   if heard.is_denied != meant.is_denied {
     found.push(if heard.is_denied { :denied } else { :not_denied })
   }
 
   found
+}
+
+// Swaps the traveler with the goods that have this noun.
+fn with_traveler(said: Statement, noun: Noun) -> Statement {
+  require said.has_goods(noun)
+
+  if said.more_goods is some(more) and more.noun == noun {
+    Statement { ..said, who: more, more_goods: said.who }
+  } else {
+    Statement { ..said, who: said.goods, goods: said.who }
+  }
 }
 
 fn goods_differences(language: Language, meant: Statement, heard: Statement) -> List<Mixup> {

@@ -52,7 +52,7 @@ pub fn tell(what: Mixup, saying: Idiom) -> Text {
     :wrong_ending(noun) => "The {noun.plural} have the ending for living things. A vet is sent for, and can find no pulse."
     :out_of_order => "You have all the right tiles, but not in the right order. The queue takes it for poetry, and applauds."
     :gibberish => "There is a long silence. Somebody brings you a glass of water and a phrase book."
-    :swapped(meant, said) => "Passport control warmly welcomes the {said.bare()}. The porters weigh the {meant.bare()}, and stick on a label that says THIS WAY UP."
+    :swapped(goods, who) => "Passport control warmly welcomes the {who.bare()}. The porters weigh the {goods.bare()}, and stick on a label that says THIS WAY UP."
     :wrong_traveler(meant, said) if meant.noun == said.noun => "The visa is made out to {said.english()}. The guard sees {meant.english()}, and suspects a disguise."
     :wrong_traveler(meant, said) => "The visa goes to {said.english()}, which leaves the {meant.bare()} to live in the waiting room. {havoc(said.noun)}"
     :wrong_verb(verb) => misunderstanding(verb)
