@@ -69,6 +69,11 @@ test "swapping the traveler and the goods hides no other mistake" {
     == [:swapped(bakers, goat), :wrong_traveler(baker, bakers)]
 }
 
+test "a goat and a goat are still two goats when their color is wrong" {
+  expect mixups("baker bring two red goat -s", "pano kapra kai kapra porta")
+    is [:miscolored(_, _), :miscolored(_, _)]
+}
+
 test "the idiom can be missed, or said by accident" {
   expect mixups("baker bring hat", "pano tri luna -ko porta") == [:accidental_idiom, :left_out(hat)]
   arrival = Arrival {
