@@ -152,3 +152,27 @@ test "each noun that's added, dropped or changed has a mix-up, whatever else is 
     }
   }
 }
+
+test "goods are blamed for their number or their color only if that's wrong" (
+  shapes: (Statement, Statement),
+  a: (Few, Few, Few),
+  b: (Few, Few, Few),
+) {
+  meant = Statement { ..with_nouns(shapes.0, a), who: baker }
+  heard = Statement { ..with_nouns(shapes.1, b), who: baker }
+  told = differences(testish(), meant, heard)
+  for noun in Noun.all {
+    blames = told.filter(what => is_about(what, noun))
+    expect blames.any(what => what is not :miscolored(_, _))
+      == (census(colorless_goods(meant), noun) != census(colorless_goods(heard), noun))
+
+    named = (meant.all_goods() + heard.all_goods()).filter(goods => goods.noun == noun)
+    if blames.any(what => what is :miscolored(_, _)) {
+      expect named.any(goods => goods.color != named[0].color)
+    }
+  }
+}
+
+fn colorless_goods(said: Statement) -> List<Phrase> {
+  said.all_goods().map(goods => Phrase { ..goods, color: none })
+}
