@@ -13,7 +13,7 @@ pub type Mixup =
   | gibberish
   // It's a sentence that means something else.
   | swapped(Phrase, Phrase)  // what was given as the goods, and what as the traveler
-  // Where these have two phrases, the first is what was meant and the second is what was said.
+  // Where these have two values, the first is what was meant and the second is what was said.
   | wrong_traveler(Phrase, Phrase)
   | wrong_verb(Verb)
   | denied
@@ -22,8 +22,8 @@ pub type Mixup =
   | accidental_idiom
   | unwanted(Phrase)
   | left_out(Phrase)
-  | miscounted(Phrase, Phrase)
-  | miscolored(Phrase, Phrase)
+  | miscounted(List<Phrase>, List<Phrase>)
+  | miscolored(Phrase)
 
 // Returns everything that's wrong with an answer, which for a right one is nothing.
 pub fn find(language: Language, arrival: Arrival, verdict: Verdict) -> List<Mixup> {
@@ -73,23 +73,26 @@ fn with_traveler(said: Statement, noun: Noun) -> Statement {
   }
 }
 
+// Goods are compared a noun at a time, since an answer may count them one by one.
 fn goods_differences(language: Language, meant: Statement, heard: Statement) -> List<Mixup> {
   idiom = language.idiom
-  var found = List<Mixup>(), unclaimed = meant.all_goods(), unmatched = List<Phrase>()
-  for said in heard.all_goods() {
-    if unclaimed.find(said) is some(at) { _ = unclaimed.remove(at) } else { unmatched.push(said) }
-  }
+  var found = List<Mixup>()
+  var unclaimed = meant.all_goods().filter(goods => not heard.has_goods(goods.noun))
+  for noun, declared in heard.all_goods().group_by(goods => goods.noun) {
+    wanted = meant.all_goods().filter(goods => goods.noun == noun)
+    if not wanted.is_empty() and not statement.are_as_many(wanted, declared) {
+      found.push(:miscounted(wanted, declared))
+    }
 
-  for said in unmatched {
-    if said == idiom.literal() and unclaimed.find(idiom.meaning()) is some(at) {
-      _ = unclaimed.remove(at)
-      found.push(:taken_literally)
-    } else if unclaimed.find_where(phrase => phrase.noun == said.noun) is some(at) {
-      wanted = unclaimed.remove(at)
-      if said.amount != wanted.amount { found.push(:miscounted(wanted, said)) }
-      if said.color != wanted.color { found.push(:miscolored(wanted, said)) }
-    } else {
-      found.push(if said == idiom.meaning() { :accidental_idiom } else { :unwanted(said) })
+    for said in declared {
+      if not wanted.is_empty() {
+        if wanted.any(goods => goods.color != said.color) { found.push(:miscolored(said)) }
+      } else if said == idiom.literal() and unclaimed.find(idiom.meaning()) is some(at) {
+        _ = unclaimed.remove(at)
+        found.push(:taken_literally)
+      } else {
+        found.push(if said == idiom.meaning() { :accidental_idiom } else { :unwanted(said) })
+      }
     }
   }
 

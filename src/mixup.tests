@@ -56,7 +56,7 @@ test "each difference in meaning is a mix-up" {
   ]
   red_goats = Phrase { noun: :goat, amount: :several, color: :red }
   expect mixups("baker not bring goat and hat", "pano chapo kai kapra -ni ruja porta")
-    == [:miscounted(goat, red_goats), :miscolored(goat, red_goats), :not_denied]
+    == [:miscounted([goat], [red_goats]), :miscolored(red_goats), :not_denied]
 }
 
 test "swapping the traveler and the goods hides no other mistake" {
@@ -71,7 +71,7 @@ test "swapping the traveler and the goods hides no other mistake" {
 
 test "a goat and a goat are still two goats when their color is wrong" {
   expect mixups("baker bring two red goat -s", "pano kapra kai kapra porta")
-    is [:miscolored(_, _), :miscolored(_, _)]
+    == [:miscolored(goat), :miscolored(goat)]
 }
 
 test "the idiom can be missed, or said by accident" {
@@ -114,8 +114,8 @@ test "there's a mix-up exactly when the meaning differs" (
 fn is_about(what: Mixup, noun: Noun) -> Bool {
   match what {
     :wrong_traveler(meant, said) => noun == meant.noun or noun == said.noun
-    :unwanted(goods) | :left_out(goods) | :miscounted(goods, _) | :miscolored(goods, _) =>
-      noun == goods.noun
+    :unwanted(goods) | :left_out(goods) | :miscolored(goods) => noun == goods.noun
+    :miscounted(goods, _) => noun == goods[0].noun
     :taken_literally => noun is :moon | :snowman
     :accidental_idiom => noun is :snowman
     else => false
@@ -163,11 +163,11 @@ test "goods are blamed for their number or their color only if that's wrong" (
   told = differences(testish(), meant, heard)
   for noun in Noun.all {
     blames = told.filter(what => is_about(what, noun))
-    expect blames.any(what => what is not :miscolored(_, _))
+    expect blames.any(what => what is not :miscolored(_))
       == (census(colorless_goods(meant), noun) != census(colorless_goods(heard), noun))
 
     named = (meant.all_goods() + heard.all_goods()).filter(goods => goods.noun == noun)
-    if blames.any(what => what is :miscolored(_, _)) {
+    if blames.any(what => what is :miscolored(_)) {
       expect named.any(goods => goods.color != named[0].color)
     }
   }

@@ -64,6 +64,12 @@ table counted(amount: Amount) -> Int {
   :exactly(:three) => 3
 }
 
+// Compares only how many things there are, whatever their nouns and colors.
+pub fn are_as_many(a: [Phrase], b: [Phrase]) -> Bool {
+  a.sum(goods => counted(goods.amount)) == b.sum(goods => counted(goods.amount))
+    and a.any(goods => goods.amount is :several) == b.any(goods => goods.amount is :several)
+}
+
 // How much of one kind of thing is declared. `has_more` is for a plural with no number.
 data Tally { count: Int = 0, has_more: Bool = false }
 

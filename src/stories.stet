@@ -63,14 +63,16 @@ pub fn tell(what: Mixup, saying: Idiom) -> Text {
     :unwanted(said) => "The porters wheel in {said.english()}, as ordered. {havoc(said.noun)}"
     :left_out(meant) => "The form says nothing of the {meant.bare()}, now at large in Lost Property. {havoc(meant.noun)}"
     :miscounted(meant, said) => "The form says {colorless(said)}, and the auditor was expecting {colorless(meant)}. Nobody may leave until it adds up."
-    :miscolored(meant, said) => repainting(meant, said)
+    :miscolored(said) => repainting(said)
   }
 }
 
-fn colorless(phrase: Phrase) -> Text { Phrase { ..phrase, color: none }.english() }
+fn colorless(goods: [Phrase]) -> Text {
+  goods.map(phrase => Phrase { ..phrase, color: none }.english()).join(" and ")
+}
 
-fn repainting(meant: Phrase, said: Phrase) -> Text {
-  goods = Phrase { ..meant, color: none }.bare()
+fn repainting(said: Phrase) -> Text {
+  goods = Phrase { ..said, color: none }.bare()
   if said.color is some(color) {
     "A form can't be wrong, so an intern is sent to paint the {goods} {color.name}."
   } else {
@@ -105,11 +107,12 @@ test "a story keeps what was said apart from what was meant" {
     (Mixup.unwanted(hats), "wheel in two red hats, as ordered"),
     (Mixup.left_out(hats), "says nothing of the two red hats"),
     (
-      Mixup.miscounted(Phrase { noun: :hat }, hats),
+      Mixup.miscounted([Phrase { noun: :hat }], [hats]),
       "says two hats, and the auditor was expecting a hat.",
     ),
-    (Mixup.miscolored(Phrase { ..hats, color: :blue }, hats), "paint the two hats red."),
-    (Mixup.miscolored(hats, Phrase { ..hats, color: none }), "scrub it off the two hats."),
+    (Mixup.miscounted([goat], [goat, goat]), "says a goat and a goat, and the auditor"),
+    (Mixup.miscolored(hats), "paint the two hats red."),
+    (Mixup.miscolored(Phrase { ..hats, color: none }), "scrub it off the two hats."),
   )
 
   expect tell(what, :snowman).contains(expected)
