@@ -46,8 +46,12 @@ pub fn Desk.hand_in(edit self, game: Puzzle) {
 }
 
 pub fn Desk.give_up(edit self) {
-  claim self == Desk { ..old self, phase: @phase }
-  claim @phase == old @phase or @phase is :shown_answer
+  // The answer can always be had after a mix-up, and at no other time.
+  claim if old @phase is :judged(given) and not given.is_right {
+    self == Desk { ..old self, phase: :shown_answer }
+  } else {
+    self == old self
+  }
 
   if @phase is :judged(verdict) and not verdict.is_right { @phase = :shown_answer }
 }
