@@ -3,6 +3,9 @@
 ## Open questions
 - SPEC.md doesn't say which way the player translates. Arrivals take turns: one speaks and is put into English, and the next needs an English note put into their language.
 - SPEC.md names "three moons". If that were always the idiom, there would be nothing to spot in a second game. So it's always the idiom at the first posting, with a meaning that varies, and the later postings have other idioms.
+- Should leaving the report ask first? Enter leaves both the last verdict and the report, so pressing it twice loses the rank and the seed for good.
+- Should a small terminal show everything? On a short one, the top of the title's briefing can't be reached, and the list of meanings can hide the example's translation. Below about 70 columns, the header's stamps cover the posting and the language's name.
+- May the casebook show one example twice? About 3 puzzles in a million do, such as seed 4751 at the first posting, and they can still be solved.
 
 ## Rules that must always hold
 1. I'm never tested on a word, an ending or an idiom that the examples didn't show me.
