@@ -1,8 +1,6 @@
 # Notes
 
 ## Open questions
-- SPEC.md doesn't say which way the player translates. Arrivals take turns: one speaks and is put into English, and the next needs an English note put into their language.
-- SPEC.md names "three moons". If that were always the idiom, there would be nothing to spot in a second game. So it's always the idiom at the first posting, with a meaning that varies, and the later postings have other idioms.
 - Should leaving the report ask first? Enter leaves both the last verdict and the report, so pressing it twice loses the rank and the seed for good.
 - Should a small terminal show everything? On a short one, the top of the title's briefing can't be reached, and the list of meanings can hide the example's translation. Below about 70 columns, the header's stamps cover the posting and the language's name.
 - May the casebook show one example twice? About 3 puzzles in a million do, such as seed 4751 at the first posting, and they can still be solved.
@@ -18,6 +16,8 @@
 
 ## Other rules
 - A shift has one language, with 6, 7 or 8 examples and 6, 8 or 10 arrivals, by posting. Nothing is saved.
+- Arrivals take turns in direction: one speaks and is put into English, and the next needs an English note put into their language.
+- "Three moons" is always the idiom at the first posting, with a meaning that varies. The later postings have other idioms.
 - The word order is never English's. The first posting has one plural ending, and the others have one for living nouns and one for things.
 - A noun needs its plural ending even after a number. Without it, or with the wrong one, the row is no sentence and is wrong.
 - The idiom is an exact number and noun. With another number, or with a color, the words are literal. What it means has no word of its own.
