@@ -120,3 +120,15 @@ test "the report only credits a mark on the idiom's own example" {
   expect officer.look().prose().contains("You spotted it")
     == (marked == officer.state.puzzle.idiom_example())
 }
+
+test "Enter leaves the last answer but not the report, and n offers another shift" {
+  var officer = Player.new(seed: 7)
+  officer.press("\t{"a\rs\r".repeat(5)}a\rs")
+  expect officer.sees("The chief inspector sighs")
+  officer.press("\r".repeat(5))
+  expect officer.sees("International Incident") and officer.sees("--posting footbridge --seed 7")
+  expect officer.sees("n another shift")
+  officer.press("n")
+  expect officer.sees("NOTHING TO DECLARE BUT IDIOMS")
+  expect officer.sees("▸ The Harbor") and officer.sees("Llevethic")
+}
