@@ -66,7 +66,8 @@ pub fn Player.look(self) -> Sight { Sight.of(@frame) }
 fn Player.look_at_body(self) -> Sight {
   screen = @look()
   help = screen.rows.find_where(row => row.any(piece => {
-    piece.style == page.accent and piece.text is "↑↓" | "←→" | "Enter"
+    (piece.style == page.accent and piece.text is "↑↓" | "←→" | "Enter")
+      or piece.text.contains("another shift")
   })) else panic("the keys aren't in sight:\n{@screen}")
 
   screen.part(1, help)

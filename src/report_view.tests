@@ -1,6 +1,6 @@
 import ./linguist
 import ./newcomer
-import ./player { Player, down }
+import ./player { Columns, Player, Rows, down, left, right, up }
 import ./posting { Posting }
 import ./puzzle { Seed }
 
@@ -131,4 +131,27 @@ test "Enter leaves the last answer but not the report, and n offers another shif
   officer.press("n")
   expect officer.sees("NOTHING TO DECLARE BUT IDIOMS")
   expect officer.sees("▸ The Harbor") and officer.sees("Llevethic")
+}
+
+test "no key but n or q loses the report, however the shift ended" (
+  posting: Posting,
+  seed: Seed,
+  size: (Columns, Rows),
+  gives_up_last: Bool,
+  choices: List<u8>,
+) {
+  set_time_limit(120s)
+  var officer = Player.new(posting, seed, size)
+  officer.press("\t{"a\rs\r".repeat(2 * posting.rounds - 1)}")
+  if gives_up_last { officer.press("a\rs\r") } else { officer.clear_arrival() }
+  report = officer.read_page()
+  expect report.prose().contains("Your rank: ")
+
+  keys: List<Str> =
+    ["\r", "?", " ", "\t", "\x1b", "\x7f", up, down, left, right] + "a h i s y < >".words().list()
+  for choice in choices.first_items(30) { officer.press(keys[choice % keys.size]) }
+
+  // The first of these closes the help, if it's open.
+  officer.press("\r".repeat(3))
+  expect officer.sees("another shift") and officer.read_page() == report
 }
