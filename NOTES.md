@@ -1,7 +1,6 @@
 # Notes
 
 ## Open questions
-- Should leaving the report ask first? Enter leaves both the last verdict and the report, so pressing it twice loses the rank and the seed for good.
 - Should a small terminal show everything? On a short one, the top of the title's briefing can't be reached, and the list of meanings can hide the example's translation. Below about 70 columns, the header's stamps cover the posting and the language's name.
 - May the casebook show one example twice? About 3 puzzles in a million do, such as seed 4751 at the first posting, and they can still be solved.
 
@@ -13,6 +12,7 @@
 5. Exactly one example can't be taken literally, and its words have their plain meanings in other examples.
 6. I can work everything out from the examples, and never have to guess between two words or two word orders.
 7. My notebook is mine: it never changes a verdict, and never gives an answer away unless I ask for a hint.
+8. However often I press Enter, I never lose the report.
 
 ## Other rules
 - A shift has one language, with 6, 7 or 8 examples and 6, 8 or 10 arrivals, by posting. Nothing is saved.

@@ -25,8 +25,10 @@ pub fn show(edit state: App, columns: Size) {
     "To play this language again: --posting {state.puzzle.posting.name} --seed {state.puzzle.seed}",
     faint,
   )
-  body.show_to_read("report", [("Enter", "another shift"), ("q", "quit")])
-  if ui.is_pressed(:enter) { state.offer_next_shift() }
+
+  // Enter leaves every verdict, so it's pressed by habit, and does nothing here.
+  body.show_to_read("report", [("n", "another shift"), ("q", "quit")])
+  if ui.is_pressed(:char('n')) { state.offer_next_shift() }
 }
 
 fn has_spotted_idiom(state: App) -> Bool { state.notes.suspect == state.puzzle.idiom_example() }

@@ -35,7 +35,7 @@ test "after a shift, the next posting is offered with a clean notebook and a new
   var officer = Player.new()
   officer.press("h\t{"a\rs\r".repeat(6)}\t")
   expect officer.sees("International Incident")
-  officer.press("\r")
+  officer.press("n")
   expect officer.sees("▸ The Harbor") and officer.state.puzzle.seed != 1
   expect officer.state.notes.links.is_empty() and officer.state.desk.stamps.is_empty()
 }
@@ -68,7 +68,7 @@ test "any keys can be pressed on a screen of any size" (
     player.left,
     player.right,
     "a\rs\r",
-  ] + "a b c d e f h i m s v z q ? < > é".words().list()
+  ] + "a b c d e f h i m n s v z q ? < > é".words().list()
   var officer = Player.new(level, size: size)
   for choice in choices.first_items(100) {
     officer.press(keys[choice % keys.size])
