@@ -212,3 +212,39 @@ test "every tile in the tray is translated back" {
     officer.press("s\r")
   }
 }
+
+// Hands in these tiles for "The witch hides a cheese.", and returns the stories that are told.
+fn stories_for(answer: Str) -> List<Text> {
+  var officer = Player.new(seed: 7, size: wide)
+  officer.press("\t{"a\rs\r".repeat(2)}")
+  officer.press(newcomer.read_desk(edit officer).keys_for(answer.words().map(face => "{face}")))
+  officer.press("\r")
+  told = officer.look().rows.flat_map(row => row.filter(piece => piece.style == story_style))
+  told.map(piece => piece.text)
+}
+
+test "a literal idiom is only called perfect if nothing else is wrong" {
+  moons = "so the porters wheel in three moons. The tide comes in through the duty-free shop. The traveler looks on, holding a cheese."
+  expect stories_for("witch hide three moon -s") == ["Word for word it's perfect, {moons}"]
+
+  (answer, other_story) = each(
+    ("witch bring three moon -s", "It goes down as \"bring\", so import duty is charged, twice."),
+    (
+      "king hide three moon -s",
+      "The visa goes to a king, which leaves the witch to live in the waiting room. Everyone has to kneel, which slows the queue.",
+    ),
+    (
+      "witch hide three moon -s and snail",
+      "The porters wheel in a snail, as ordered. Unloading should be finished by spring.",
+    ),
+  )
+
+  // A wrong traveler is told of first.
+  literal_story: Text = "You take the phrase at its word, {moons}"
+  expect stories_for(answer)
+    == if answer.starts_with("king") {
+      [other_story, literal_story]
+    } else {
+      [literal_story, other_story]
+    }
+}
