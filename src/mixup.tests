@@ -1,7 +1,10 @@
+import ./desk
 import ./fixtures { english_tiles, foreign_tiles, testish }
 import ./grammar { english }
 import ./posting { Posting }
 import ./puzzle { Puzzle, Seed }
+import ./stories
+import ./words { Word }
 
 const goat = Phrase { noun: :goat }
 const hat = Phrase { noun: :hat }
@@ -175,4 +178,57 @@ test "goods are blamed for their number or their color only if that's wrong" (
 
 fn colorless_goods(said: Statement) -> List<Phrase> {
   said.all_goods().map(goods => Phrase { ..goods, color: none })
+}
+
+fn is_told(language: Language, arrival: Arrival, tiles: [Word], words: Str) -> Bool {
+  find(language, arrival, judge.judge(language, arrival, tiles))
+    .any(what => stories.tell(what, language.idiom).contains(words))
+}
+
+// Returns every statement that can be made of a few phrases, among them the idiom in both senses.
+fn small_world() -> List<Statement> {
+  moons = testish().idiom.literal()
+  phrases = [baker, hat, moons, Phrase { ..moons, color: :red }, Phrase { noun: :snowman }]
+  var all = List<Statement>()
+  for who in phrases {
+    for goods in phrases {
+      for verb in [Verb.bring, :sell] {
+        for is_denied in [false, true] {
+          said = Statement { who, verb, goods, is_denied }
+          all.push(said)
+          for more_goods in phrases { all.push(Statement { ..said, more_goods }) }
+        }
+      }
+    }
+  }
+
+  all
+}
+
+test "an answer is called perfect exactly when reading its idiom would make it right" {
+  wanted = each("baker bring snowman", "baker not sell hat and snowman", "baker bring hat")
+  language = testish()
+  arrival = Arrival { direction: :into_english, statement: english.read(english_tiles(wanted)) }
+  for said in small_world() {
+    is_right = said.means_same(arrival.statement)
+    would_be_right = language.idiom.resolve(said).means_same(arrival.statement)
+    expect is_told(language, arrival, english.write(said), "perfect")
+      == (would_be_right and not is_right)
+  }
+}
+
+test "a row is only said to have all the right tiles if it has" (posting: Posting, seed: Seed) {
+  game = Puzzle.new(posting, seed)
+  for arrival in game.arrivals {
+    backwards = judge.model_answer(game.language, arrival).reversed()
+    faulty: List<List<Word>> = [backwards[1..]]
+      + desk.tray(game, arrival).flat_map(tile => [backwards + [tile], backwards[1..] + [tile]])
+    for tiles in faulty {
+      if is_told(game.language, arrival, tiles, "all the right tiles") {
+        expect (tiles + backwards).all(tile => {
+          tiles.count(other => other == tile) == backwards.count(other => other == tile)
+        })
+      }
+    }
+  }
 }
