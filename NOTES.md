@@ -13,6 +13,7 @@
 6. I can work everything out from the examples, and never have to guess between two words or two word orders.
 7. My notebook is mine: it never changes a verdict, and never gives an answer away unless I ask for a hint.
 8. However often I press Enter, I never lose the report.
+9. A mix-up never tells me that something was right when it was wrong.
 
 ## Other rules
 - A shift has one language, with 6, 7 or 8 examples and 6, 8 or 10 arrivals, by posting. Nothing is saved.
@@ -21,6 +22,7 @@
 - The word order is never English's. The first posting has one plural ending, and the others have one for living nouns and one for things.
 - A noun needs its plural ending even after a number. Without it, or with the wrong one, the row is no sentence and is wrong.
 - The idiom is an exact number and noun. With another number, or with a color, the words are literal. What it means has no word of its own.
+- An answer that takes the idiom literally is called perfect, word for word, only if that's its one mistake.
 - The idiom is tested once in each direction, and the first arrival in each direction is a short one.
 - A meaning can be linked to one tile at a time. A link is marked with a ? wherever the translation lacks its meaning, and otherwise a wrong link looks like a right one.
 - An empty answer isn't handed in. A wrong one can be retried any number of times, and only first tries count toward the rank. The top rank also needs the idiom marked and no hints, and a hint still counts once its link is removed.

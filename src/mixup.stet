@@ -19,6 +19,7 @@ pub type Mixup =
   | denied
   | not_denied
   | taken_literally
+  | only_taken_literally  // and nothing else is wrong
   | accidental_idiom
   | unwanted(Phrase)
   | left_out(Phrase)
@@ -59,7 +60,7 @@ fn differences(language: Language, meant: Statement, said: Statement) -> List<Mi
     found.push(if heard.is_denied { :denied } else { :not_denied })
   }
 
-  found
+  if found == [:taken_literally] { [:only_taken_literally] } else { found }
 }
 
 // Swaps the traveler with the goods that have this noun.

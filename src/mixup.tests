@@ -85,7 +85,7 @@ test "the idiom can be missed, or said by accident" {
   }
 
   verdict = judge.judge(testish(), arrival, english_tiles("baker bring three moon -s"))
-  expect find(testish(), arrival, verdict) == [:taken_literally]
+  expect find(testish(), arrival, verdict) == [:only_taken_literally]
 }
 
 // With few nouns, the two statements often overlap.
@@ -119,7 +119,7 @@ fn is_about(what: Mixup, noun: Noun) -> Bool {
     :wrong_traveler(meant, said) => noun == meant.noun or noun == said.noun
     :unwanted(goods) | :left_out(goods) | :miscolored(goods) => noun == goods.noun
     :miscounted(goods, _) => noun == goods[0].noun
-    :taken_literally => noun is :moon | :snowman
+    :taken_literally | :only_taken_literally => noun is :moon | :snowman
     :accidental_idiom => noun is :snowman
     else => false
   }

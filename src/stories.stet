@@ -58,13 +58,18 @@ pub fn tell(what: Mixup, saying: Idiom) -> Text {
     :wrong_verb(verb) => misunderstanding(verb)
     :denied => "You've added a \"not\". The whole affair is now officially not happening, and everyone has to walk around it."
     :not_denied => "You've lost the \"not\", which turns a firm denial into a signed confession."
-    :taken_literally => "Word for word it's perfect, so the porters wheel in {saying.literal().english()}. {havoc(saying.noun)} The traveler looks on, holding {saying.meaning().english()}."
+    :taken_literally => "You take the phrase at its word, so {literal_delivery(saying)}"
+    :only_taken_literally => "Word for word it's perfect, so {literal_delivery(saying)}"
     :accidental_idiom => "The porters wheel in {saying.meaning().english()}, which is what {saying.literal().english()} means in these parts. {havoc(saying.sense)}"
     :unwanted(said) => "The porters wheel in {said.english()}, as ordered. {havoc(said.noun)}"
     :left_out(meant) => "The form says nothing of the {meant.bare()}, now at large in Lost Property. {havoc(meant.noun)}"
     :miscounted(meant, said) => "The form says {colorless(said)}, and the auditor was expecting {colorless(meant)}. Nobody may leave until it adds up."
     :miscolored(said) => repainting(said)
   }
+}
+
+fn literal_delivery(saying: Idiom) -> Text {
+  "the porters wheel in {saying.literal().english()}. {havoc(saying.noun)} The traveler looks on, holding {saying.meaning().english()}."
 }
 
 fn colorless(goods: [Phrase]) -> Text {
@@ -81,7 +86,7 @@ fn repainting(said: Phrase) -> Text {
 }
 
 test "taking the idiom literally imports three moons" {
-  expect tell(:taken_literally, :snowman)
+  expect tell(:only_taken_literally, :snowman)
     == "Word for word it's perfect, so the porters wheel in three moons. The tide comes in through the duty-free shop. The traveler looks on, holding a snowman."
 }
 
