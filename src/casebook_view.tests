@@ -74,3 +74,14 @@ test "a hint links the chosen tile rightly, and is counted once" {
   tile = officer.state.chosen_tile()
   expect officer.state.notes.links.get(tile) == tile and officer.state.notes.hinted.size == 1
 }
+
+test "the smallest screen keeps the translation in sight while a meaning is chosen" {
+  var officer = Player.new(:terminal, 7, (40, 12))
+  officer.press("{down}{down}{player.left}")
+  expect officer.sees("[skaruz]") and officer.state.cursor.example == 1
+  officer.press("\r")
+  expect officer.sees("skaruz") and officer.sees("The spy does not hide a red goose.")
+  meanings = officer.look().cut("a baker").1.prose()
+  expect meanings.starts_with("a baker") and meanings.ends_with("v not")
+  expect meanings.words().list().count(word => word.size == 1) == 22
+}
