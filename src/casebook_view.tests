@@ -1,4 +1,6 @@
-import ./player { Player, down, right, up }
+import ./player { Columns, Player, Rows, down, right, up }
+import ./posting { Posting }
+import ./puzzle { Seed }
 
 test "the casebook shows each example with its translation" {
   officer = Player.new()
@@ -84,4 +86,35 @@ test "the smallest screen keeps the translation in sight while a meaning is chos
   meanings = officer.look().cut("a baker").1.prose()
   expect meanings.starts_with("a baker") and meanings.ends_with("v not")
   expect meanings.words().list().count(word => word.size == 1) == 22
+}
+
+// Opens the list of meanings at every tile of the casebook. Each example is marked as the idiom and
+// each tile gets a note, since those take up more room.
+fn expect_all_in_sight_while_linking(edit officer: Player) {
+  game = officer.state.puzzle
+  var meanings = List<Text>()
+  for at, meaning in game.meanings() { meanings.push("{tiles_view.letter(at)} {meaning.label()}") }
+  for example in game.examples {
+    officer.press("i")
+    for tile in game.language.say(example) {
+      officer.press("\r")
+      seen = officer.look().prose()
+      expect seen.contains("What does {game.language.spell(tile)} mean?")
+      expect seen.contains(example.english())
+      expect seen.ends_with(meanings.join(" "))
+      officer.press("\rh{right}")
+    }
+  }
+}
+
+test "a tile's spelling, its translation and every meaning are in sight together" (
+  posting: Posting,
+  seed: Seed,
+  size: (Columns, Rows),
+) {
+  set_time_limit(120s)
+  for screen in [size, (40, 12)] {
+    var officer = Player.new(posting, seed, screen)
+    expect_all_in_sight_while_linking(edit officer)
+  }
 }
