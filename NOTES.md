@@ -1,7 +1,7 @@
 # Notes
 
 ## Open questions
-- Should a small terminal show everything? On a short one, the top of the title's briefing can't be reached, and the list of meanings can hide the example's translation. Below about 70 columns, the header's stamps cover the posting and the language's name.
+- Should a small terminal show everything? On a short one, the top of the title's briefing can't be reached. Below about 70 columns, the header's stamps cover the posting and the language's name.
 - May the casebook show one example twice? About 3 puzzles in a million do, such as seed 4751 at the first posting, and they can still be solved.
 
 ## Rules that must always hold
@@ -25,6 +25,7 @@
 - An answer that takes the idiom literally is called perfect, word for word, only if that's its one mistake.
 - The idiom is tested once in each direction, and the first arrival in each direction is a short one.
 - A meaning can be linked to one tile at a time. A link is marked with a ? wherever the translation lacks its meaning, and otherwise a wrong link looks like a right one.
+- While I choose a meaning, the tile's spelling, its example's whole translation and every meaning are in sight together. A short screen may hide the example's tiles to make room.
 - An empty answer isn't handed in. A wrong one can be retried any number of times, and only first tries count toward the rank. The top rank also needs the idiom marked and no hints, and a hint still counts once its link is removed.
 - Any answer that's handed in, right or wrong, shows what its tiles really mean.
 - English that the language can't say, such as two snowmen, or three moons where those words are the idiom, is translated back only tile for tile.

@@ -63,6 +63,9 @@ fn examples_page(state: App, columns: Size, has_gaps: Bool) -> Page {
   var body = Page.new(columns)
   for example, meaning in state.puzzle.examples {
     if has_gaps { body.blank() }
+
+    // The question spells the tile out, so the translation comes first if there's no room for both.
+    if state.screen is :linking and example == state.cursor.example { body.pin_next_row() }
     mark = run(if state.notes.suspect == example { "  ★ idiom" } else { "" }, idiom_style)
     body.paragraph([run("{example + 1}  ", faint), run(meaning.english(), strong), mark])
     var blocks = List<Block>()

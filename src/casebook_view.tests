@@ -83,9 +83,8 @@ test "the smallest screen keeps the translation in sight while a meaning is chos
   expect officer.sees("[skaruz]") and officer.state.cursor.example == 1
   officer.press("\r")
   expect officer.sees("skaruz") and officer.sees("The spy does not hide a red goose.")
-  meanings = officer.look().cut("a baker").1.prose()
-  expect meanings.starts_with("a baker") and meanings.ends_with("v not")
-  expect meanings.words().list().count(word => word.size == 1) == 22
+  expect officer.look().cut("a baker").1.prose()
+    == "a baker b king c pirate d spy e bring f hide g sell h dragon i goose j stove k teapot l whale m blue n green o red p three r two s -s alive t -s thing u and v not"
 }
 
 // Opens the list of meanings at every tile of the casebook. Each example is marked as the idiom and

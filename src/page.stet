@@ -33,12 +33,13 @@ pub fn Block.with_key(take self, key: Str) -> Block {
   self
 }
 
-// `focus` is the row that has to stay in sight.
-pub type Page { width: Size, rows: List<List<Run>> = [], focus: Size = 0 }
+// `focus` is the row that has to stay in sight, unless that would scroll `pinned` off the top.
+pub type Page { width: Size, rows: List<List<Run>> = [], focus: Size = 0, pinned: Size? = none }
 
 pub fn Page.new(width: Size) -> Page { Page { width } }
 pub fn Page.height(self) -> Size { @rows.size }
 pub fn Page.blank(edit self) { @rows.push([]) }
+pub fn Page.pin_next_row(edit self) { @pinned = @rows.size }
 pub fn Page.append(edit self, take below: Page) { @rows.append(below.rows) }
 
 pub fn Page.paragraph(edit self, runs: [Run], indent: Size = 1) {
@@ -96,7 +97,8 @@ pub fn Page.show(self) {
 // Takes the rows that are left, and keeps the focus near their middle if the page is taller.
 pub fn Page.show_around_focus(self) {
   ui.canvas((edit frame) => {
-    first = (@focus - frame.rows / 2).clamp(0, max(@rows.size - frame.rows, 0))
+    centered = (@focus - frame.rows / 2).clamp(0, max(@rows.size - frame.rows, 0))
+    first = min(centered, @pinned else centered)
     for at, row in @rows[first..] { frame.put_row(0, at, row) }
     if first > 0 { frame.put(frame.columns - 1, 0, "▲", accent) }
     if first + frame.rows < @rows.size { frame.put(frame.columns - 1, frame.rows - 1, "▼", accent) }
