@@ -65,7 +65,7 @@ pub fn Player.sees(self, text: Str) -> Bool { @screen.contains(text) }
 pub fn Player.look(self) -> Sight { Sight.of(@frame) }
 
 // Returns the rows between the header and the help at the bottom.
-fn Player.look_at_body(self) -> Sight {
+pub fn Player.look_at_body(self) -> Sight {
   screen = @look()
   help = screen.rows.find_where(row => row.any(piece => {
     (piece.style == page.accent and piece.text is "↑↓" | "←→" | "Enter")
