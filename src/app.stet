@@ -18,6 +18,7 @@ pub type App {
   pub notes: Notebook = Notebook.new(),
   pub desk: Desk = Desk.new(),
   pub screen: Screen = :title,
+  pub title_top: Size? = none,  // the row that the player has scrolled the title to
   pub is_reading_help: Bool = false,
   pub is_confirming_quit: Bool = false,
 }

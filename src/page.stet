@@ -1,6 +1,6 @@
 // Lays out text and tiles as rows of a given width, and puts those rows on the screen.
 import extra/term_ui as ui
-import extra/tui { Color, Run, Style }
+import extra/tui { Color, Frame, Run, Style }
 
 pub const plain = Style {}
 pub const strong = Style { bold: true }
@@ -94,15 +94,30 @@ pub fn Page.show(self) {
   })
 }
 
+// Returns the nearest row to `wanted` that the page can be scrolled to, if `room` rows are shown.
+pub fn Page.top_near(self, wanted: Int, room: Size) -> Size {
+  wanted.clamp(0, max(@rows.size - room, 0))
+}
+
+pub fn Page.top_around_focus(self, room: Size) -> Size {
+  centered = @top_near(@focus - room / 2, room)
+  min(centered, @pinned else centered)
+}
+
 // Takes the rows that are left, and keeps the focus near their middle if the page is taller.
 pub fn Page.show_around_focus(self) {
-  ui.canvas((edit frame) => {
-    centered = (@focus - frame.rows / 2).clamp(0, max(@rows.size - frame.rows, 0))
-    first = min(centered, @pinned else centered)
-    for at, row in @rows[first..] { frame.put_row(0, at, row) }
-    if first > 0 { frame.put(frame.columns - 1, 0, "▲", accent) }
-    if first + frame.rows < @rows.size { frame.put(frame.columns - 1, frame.rows - 1, "▼", accent) }
-  })
+  ui.canvas((edit frame) => @draw_from(@top_around_focus(frame.rows), edit frame))
+}
+
+// Takes the rows that are left, and starts at this one.
+pub fn Page.show_from(self, first: Size) {
+  ui.canvas((edit frame) => @draw_from(first, edit frame))
+}
+
+fn Page.draw_from(self, first: Size, edit frame: Frame) {
+  for at, row in @rows[first..] { frame.put_row(0, at, row) }
+  if first > 0 { frame.put(frame.columns - 1, 0, "▲", accent) }
+  if first + frame.rows < @rows.size { frame.put(frame.columns - 1, frame.rows - 1, "▼", accent) }
 }
 
 // Shows a page that has no cursor, so the arrows scroll it, above a line of help. A page with a new

@@ -14,7 +14,14 @@ table pitch(level: Posting) -> Str {
   :terminal   => "adds denials and more words"
 }
 
-pub fn show(edit state: App, columns: Size) {
+const key_help: [(Str, Str)] = [
+  ("↑↓", "choose"),
+  ("Enter", "start"),
+  ("?", "how to play"),
+  ("q", "quit"),
+]
+
+pub fn show(edit state: App, columns: Size, rows: Size) {
   var body = Page.new(columns), footer = Page.new(columns)
   moons = Phrase { noun: :moon, amount: :exactly(:three), color: :gold }
   body.blank()
@@ -37,13 +44,26 @@ pub fn show(edit state: App, columns: Size) {
     ])
   }
 
-  footer.keys([("↑↓", "choose"), ("Enter", "start"), ("?", "how to play"), ("q", "quit")])
-  body.show_around_focus()
+  footer.keys(key_help)
+  if body.height() + footer.height() > rows {
+    footer = Page.new(columns)
+    footer.keys(key_help + [("PgUp PgDn", "scroll")])
+  }
+
+  show_scrolling(edit state, body, max(rows - footer.height(), 0))
   footer.show()
 
   if ui.is_pressed(:up) { state.choose_posting(state.puzzle.posting.easier()) }
   if ui.is_pressed(:down) { state.choose_posting(state.puzzle.posting.harder()) }
   if ui.is_pressed(:enter) or ui.is_pressed(:char(' ')) { state.screen = :casebook }
+}
+
+// The chosen posting stays in sight until the player scrolls away from it.
+fn show_scrolling(edit state: App, body: Page, room: Size) {
+  top = body.top_near(state.title_top else body.top_around_focus(room), room)
+  body.show_from(top)
+  if ui.is_pressed(:page_up) { state.title_top = body.top_near(top - room, room) }
+  if ui.is_pressed(:page_down) { state.title_top = body.top_near(top + room, room) }
 }
 
 const instructions: [(Str, Str)] = [

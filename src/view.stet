@@ -40,7 +40,7 @@ pub fn show(edit state: App) {
 fn show_screen(edit state: App, columns: Size, rows: Size) {
   if state.is_reading_help { return title_view.show_help(edit state, columns) }
   match state.screen {
-    :title => title_view.show(edit state, columns)
+    :title => title_view.show(edit state, columns, rows)
     :casebook | :linking => casebook_view.show(edit state, columns, rows)
     :desk => show_desk(edit state, columns, rows)
   }
