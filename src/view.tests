@@ -47,6 +47,18 @@ test "the header has a mark for how each arrival went" {
   expect officer.sees(" ✗◐●○○○ ")
 }
 
+fn header_line(officer: Player) -> Text { officer.screen.lines()[0] }
+
+test "a narrow header leaves out CUSTOMS, and then the posting" {
+  (columns, expected) = each(
+    (80, " CUSTOMS · The Grand Terminal · Povuzish             ○○○○○○○○○○  ? help  q quit"),
+    (62, " The Grand Terminal · Povuzish     ○○○○○○○○○○  ? help  q quit"),
+    (40, " Povuzish    ○○○○○○○○○○  ? help  q quit"),
+  )
+
+  expect header_line(Player.new(:terminal, 7, (columns, 12))) == expected
+}
+
 type Extent = Int where 1 <= it <= 100
 
 test "any keys can be pressed on a screen of any size" (
