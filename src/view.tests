@@ -59,6 +59,31 @@ test "a narrow header leaves out CUSTOMS, and then the posting" {
   expect header_line(Player.new(:terminal, 7, (columns, 12))) == expected
 }
 
+test "at every width, the header has whole parts, and lacks only those that it has no room for" (
+  level: Posting,
+  seed: Seed,
+) {
+  set_time_limit(120s)
+  var officer = Player.at_title(level, seed)
+  name = copy officer.state.puzzle.language.name()
+  for columns in 40..=80 {
+    officer.session.resize((columns, 12))
+    officer.press("")
+    line = header_line(officer)
+    corner = " {"○".repeat(2 * level.rounds)}  ? help  q quit"
+    expect line.ends_with(corner) and line.char_count() == columns - 1
+
+    // What's left out is the start of the whole, and its last part is wider than the gap.
+    start = line.trim_suffix(corner)
+    shown = start.trim().split_text(" · ").list()
+    whole: List<Str> = ["CUSTOMS", level.title, name]
+    expect shown.last() == name and shown == whole.last_items(shown.size)
+    if whole[..whole.size - shown.size].last() is some(dropped) {
+      expect "{dropped} · ".char_count() > start.size - start.trim_end().size
+    }
+  }
+}
+
 type Extent = Int where 1 <= it <= 100
 
 test "any keys can be pressed on a screen of any size" (
