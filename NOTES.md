@@ -1,7 +1,6 @@
 # Notes
 
 ## Open questions
-- Should a small terminal show everything? Below about 70 columns, the header's stamps cover the posting and the language's name.
 - May the casebook show one example twice? About 3 puzzles in a million do, such as seed 4751 at the first posting, and they can still be solved.
 
 ## Rules that must always hold

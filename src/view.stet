@@ -1,6 +1,6 @@
 // What every screen has, and which screen is shown.
 import extra/term_ui as ui
-import extra/tui { Style }
+import extra/tui { Run, Style }
 import ./app { App }
 import ./casebook_view
 import ./desk { Stamp }
@@ -75,17 +75,24 @@ table stamp_mark(stamp: Stamp) -> Str {
   :given_up  => "✗"
 }
 
+// Leaves out whole parts, the least needed first, until the rest fits.
 fn header(state: App) {
   ui.canvas(height: :fixed(1), (edit frame) => {
-    frame.put(0, 0, " ".repeat(frame.columns), banner)
-    frame.put_row(1, 0, [
-      run("CUSTOMS", Style { ..banner, bold: true }),
-      run(" · {state.puzzle.posting.title} · {state.puzzle.language.name()}", banner),
-    ])
+    var names: List<List<Run>> = [
+      [run("CUSTOMS", Style { ..banner, bold: true }), run(" · ", banner)],
+      [run("{state.puzzle.posting.title} · ", banner)],
+      [run(state.puzzle.language.name(), banner)],
+    ]
 
     waiting = state.puzzle.arrivals.size - state.desk.stamps.size
     queue = state.desk.stamps.map(stamp => stamp_mark(stamp)).join("") + "○".repeat(waiting)
-    corner = " {queue}  ? help  q quit "
+    var corner = " {queue}  ? help  q quit "
+    room = frame.columns - 1 - corner.char_count()
+    while names.size > 1 and names.sum(name => tui.row_width(name)) > room { _ = names.remove(0) }
+    if tui.row_width(names[0]) > room { corner = " {queue}  ? help " }
+
+    frame.put(0, 0, " ".repeat(frame.columns), banner)
+    frame.put_row(1, 0, names.join([]))
     frame.put(frame.columns - corner.char_count(), 0, corner, banner)
   })
 }

@@ -84,6 +84,19 @@ test "at every width, the header has whole parts, and lacks only those that it h
   }
 }
 
+// No language's name is yet so long that this happens at 40 columns.
+test "the last part that the header leaves out is q quit" {
+  (columns, expected) =
+    each((37, " Povuzish ○○○○○○○○○○  ? help  q quit"), (36, " Povuzish        ○○○○○○○○○○  ? help"))
+
+  var session = ui.Session.new((columns, 1))
+  frame = session.render((edit provider) => with ui.View = edit provider {
+    header(App.new(:terminal, 7))
+  })
+
+  expect frame.text().lines() == [expected]
+}
+
 type Extent = Int where 1 <= it <= 100
 
 test "any keys can be pressed on a screen of any size" (
