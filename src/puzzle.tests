@@ -1,3 +1,6 @@
+import codec
+import sha256
+
 test "every sentence is heard as its translation says" (posting: Posting, seed: Seed) {
   puzzle = Puzzle.new(posting, seed)
   for meant in puzzle.examples + puzzle.arrivals.map(arrival => arrival.statement) {
@@ -61,4 +64,88 @@ test "a run of seeds all give puzzles" {
       expect Puzzle.new(posting, seed).examples.size == posting.examples
     }
   }
+}
+
+// Returns each example and then each arrival, in the language and in English.
+fn in_print(puzzle: Puzzle) -> Text {
+  (puzzle.examples + puzzle.arrivals.map(arrival => arrival.statement))
+    .map(meant => "{puzzle.language.spell_all(puzzle.language.say(meant))}: {meant.english()}")
+    .join("\n")
+}
+
+// People pass seeds on, so a change that fails the next three tests spoils their games.
+test "seed 7 keeps its examples and arrivals" {
+  expected: List<Str> = [
+    """
+      seryn-ia nylis illis: The witches bring a snail.
+      ysryn fasil eysil-ia sywen: The king hides a cheese.
+      fesil-ia rhywen sywen: The bakers hide a teapot.
+      ysryn suveth eysil-ia illis: The king brings two moons.
+      ysryn fasil rhywen-ia wyryn nylis sywen: The king hides three teapots and a snail.
+      seryn nylis-ia wyryn suveth rhywen-ia illis: The witch brings snails and two teapots.
+      fesil eysil-ia illis: The baker brings moons.
+      seryn-ia eysil illis: The witches bring a moon.
+      seryn fasil eysil-ia sywen: The witch hides a cheese.
+      seryn eysil wyryn fasil rhywen-ia sywen: The witch hides a moon and three teapots.
+      fesil suveth eysil-ia sywen: The baker hides two moons.
+      seryn fasil eysil-ia illis: The witch brings a cheese.
+      """,
+    """
+      eylis theveth suryn faveth yswen: The poet sells a moon and a teapot.
+      maeryn lleveth suryn sylis phisil: The baker brings a goose and a whale.
+      eylis sylis-or wyveth hywen: The pirate sells a sofa.
+      eylis ceveth lleveth-or hywen: The pirate sells red geese.
+      maeryn thawen theveth-yn wyveth hywen: The pirate brings two gold moons.
+      eylis thawen faveth-yn nylis yswen-or: The poets sell three gold teapots.
+      maeryn theveth suryn ceveth faveth-yn nylis phisil: The baker brings a moon and three red teapots.
+      eylis lleveth-or yswen: The poet sells geese.
+      eylis sylis phisil-or: The bakers sell a whale.
+      eylis sylis-or nylis phisil: The baker sells three whales.
+      eylis lleveth suryn faveth-yn wyveth phisil: The baker sells a goose and two teapots.
+      maeryn sylis-or wyveth yswen: The poet brings a sofa.
+      maeryn thawen theveth-yn nylis hywen: The pirate brings three gold moons.
+      eylis yswen lleveth: The goose sells a poet.
+      maeryn sylis-or wyveth hywen-or: The pirates bring a sofa.
+      """,
+    """
+      borov drabash kezak tuvak: The king does not bring a dragon.
+      vekek krelak kavash kezak skaruz: The spy does not hide a red goose.
+      ulak mogash torash-og rogov tuvak: The pirate brings two green teapots.
+      gorak brinak torash-og kavash tuvak: The spy brings three blue teapots.
+      ulak brinak orzash-ki zunek kezak tuvak: The baker does not bring two blue whales.
+      borov duruz gorak krelak-ki rogov bezak: The pirate sells a dragon and three geese.
+      ulak borov-ki zunek skaruz: The baker hides a stove.
+      orzash-ki duruz brinak torash kavash kezak skaruz: The spy does not hide whales and a blue teapot.
+      torash zunek skaruz: The baker hides a teapot.
+      borov drabash kezak bezak: The king does not sell a dragon.
+      zunek krelak bezak: The goose sells a baker.
+      ulak borov-ki drabash skaruz: The king hides a stove.
+      krelak-ki duruz borov zunek kezak skaruz: The baker does not hide geese and a dragon.
+      ulak vekek krelak-ki zunek skaruz: The baker hides two red geese.
+      gorak vekek borov-ki zunek skaruz: The baker hides three red dragons.
+      krelak-ki zunek kezak skaruz: The baker does not hide geese.
+      ulak borov-ki rogov tuvak: The pirate brings a stove.
+      mogash borov duruz orzash rogov-ki tuvak: The pirates bring a green dragon and a whale.
+      """,
+  ]
+
+  posting = each(Posting.all)
+  expect in_print(Puzzle.new(posting, 7)) == expected[Int(posting)]
+}
+
+test "the first 300 seeds keep their puzzles" {
+  set_time_limit(120s)
+  var hash = sha256.Sha256.new()
+  for seed in 0..300 {
+    for posting in Posting.all { hash.add(in_print(Puzzle.new(posting, seed))) }
+  }
+
+  expect codec.hex(hash.digest())
+    == "6baa3a23f880474b44d466a2d451424f8e98eb07c418639b749e244bad60c531"
+}
+
+test "a casebook keeps two sentences that have the same goods in another order" {
+  examples = Puzzle.new(:footbridge, 75097).examples
+  expect examples[1].english() == "The baker hides a moon and a cat."
+  expect examples[3].english() == "The baker hides a cat and a moon."
 }
