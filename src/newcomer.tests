@@ -132,3 +132,23 @@ test "the casebook alone gives every word and the idiom" (posting: Posting, seed
   expect theory.literally == game.language.idiom.literal()
   expect theory.sense == game.language.idiom.meaning()
 }
+
+// These are all the fresh seeds whose first full set of clues has a sentence twice.
+test "a casebook that drew a repeat has different examples, and leaves nothing to guess" {
+  set_time_limit(120s)
+  (posting, seed) = each(
+    (Posting.footbridge, 4751),
+    (Posting.footbridge, 225451),
+    (Posting.footbridge, 439212),
+    (Posting.footbridge, 792508),
+    (Posting.footbridge, 868119),
+    (Posting.harbor, 432852),
+    (Posting.terminal, 208552),
+  )
+
+  var officer = Player.new(posting, seed)
+  casebook = read_casebook(edit officer)
+  expect Set.of(casebook.map(example => example.english)).size == posting.examples
+  _ = play_shift(edit officer)
+  expect officer.sees("Ambassador at Large")
+}
