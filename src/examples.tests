@@ -118,3 +118,23 @@ test "it's a gap if a word is never seen, or never apart from another" {
   unjoined = affirmed.filter(row => not row.contains("and"))
   expect gaps_in(unjoined + ["baker not sell red hat and moon"]) == 1
 }
+
+// A game's language is too large for a drawn seed to meet a repeat, so this takes part of Testish.
+test "no sentence is chosen twice, even when there are few to choose from" (seed: Int) {
+  var language = testish()
+  unused = english_tiles("moon sell red not")
+  language.spellings.by_word.retain((word, _) => not unused.has(word))
+  players = Cast {
+    posting: :harbor,
+    language,
+    travelers: [:baker, :witch],
+    goods: [:goat, :hat],
+    animal: :goat,
+    verbs: [:bring],
+    colors: [],
+  }
+
+  var rng = random.new(seed)
+  printed = choose(players, edit rng).map(example => example.english())
+  expect Set.of(printed).size == Posting.harbor.examples
+}

@@ -29,6 +29,11 @@ pub type Puzzle {
     }
   }
 
+  // No two examples are the same sentence.
+  claim every i in 0..@examples.size {
+    every j in 0..i { @examples[i] != @examples[j] }
+  }
+
   // Just one example has the idiom.
   claim @examples.count(example => example.mentions(@language.idiom.meaning())) == 1
 
