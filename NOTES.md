@@ -1,7 +1,7 @@
 # Notes
 
 ## Open questions
-- May the casebook show one example twice? About 3 puzzles in a million do, such as seed 4751 at the first posting, and they can still be solved.
+- Are two examples a repeat if they name the same goods in another order? I took them as different sentences, so their puzzle stays as it was. Of the seeds below a million, only 75097 at the first posting has such a pair: "The baker hides a moon and a cat." and "The baker hides a cat and a moon."
 
 ## Rules that must always hold
 1. I'm never tested on a word, an ending or an idiom that the examples didn't show me.
@@ -13,9 +13,11 @@
 7. My notebook is mine: it never changes a verdict, and never gives an answer away unless I ask for a hint.
 8. However often I press Enter, I never lose the report.
 9. A mix-up never tells me that something was right when it was wrong.
+10. No casebook has the same sentence twice.
 
 ## Other rules
 - A shift has one language, with 6, 7 or 8 examples and 6, 8 or 10 arrivals, by posting. Nothing is saved.
+- People pass seeds on, so a posting and a seed give the same puzzle from one version to the next.
 - Arrivals take turns in direction: one speaks and is put into English, and the next needs an English note put into their language.
 - "Three moons" is always the idiom at the first posting, with a meaning that varies. The later postings have other idioms.
 - The word order is never English's. The first posting has one plural ending, and the others have one for living nouns and one for things.

@@ -25,14 +25,28 @@ fn count_gaps(cast: Cast, examples: [Statement]) -> Int {
   gaps
 }
 
-// Returns examples that leave nothing to guess, with the idiom somewhere among them.
+// The same goods in another order make another sentence, which isn't a repeat.
+pub fn has_repeat(examples: [Statement]) -> Bool {
+  claim result == any i in 0..examples.size {
+    any j in 0..i { examples[i] == examples[j] }
+  }
+
+  for at, example in examples {
+    if examples[..at].has(example) { return true }
+  }
+
+  false
+}
+
+// Returns different examples that leave nothing to guess, with the idiom somewhere among them.
 pub fn choose(cast: Cast, edit rng: Rng) -> List<Statement> {
   var examples = List<Statement>()
   for _ in 1..cast.posting.examples { examples.push(cast.draw_literal(edit rng)) }
 
   // Redraw one at a time. Now and then a worse draw is kept, so the search can leave a dead end.
+  // A repeat isn't counted as a gap, since that would steer other seeds away from their puzzles.
   var gaps = count_gaps(cast, examples)
-  while gaps > 0 {
+  while gaps > 0 or has_repeat(examples) {
     var changed = copy examples
     changed[rng.below(changed.size)] = cast.draw_literal(edit rng)
     changed_gaps = count_gaps(cast, changed)

@@ -4,7 +4,7 @@ part puzzle_spec
 import random
 import ./arrivals { Arrival }
 import ./cast { Cast }
-import ./examples
+import ./examples { has_repeat }
 import ./grammar { Grammar }
 import ./language { Language }
 import ./posting { Posting }
@@ -88,6 +88,7 @@ fn Puzzle.checked(
   take arrivals: List<Arrival>,
 ) -> Puzzle? {
   idiom = language.idiom
+  if has_repeat(examples) { return none }
   if examples.count(example => example.mentions(idiom.meaning())) != 1 { return none }
   if examples.any(example => example.mentions(idiom.literal())) { return none }
   if arrivals.any(arrival => arrival.statement.mentions(idiom.literal())) { return none }

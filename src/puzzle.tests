@@ -57,6 +57,12 @@ test "the check refuses an untaught word, a missing idiom and a literal one" {
   expect Puzzle.checked(:footbridge, 1, fair.language, no_idiom, [first]) is none
 }
 
+test "the check refuses an example that's shown twice" {
+  fair = Puzzle.new(:footbridge, 1)
+  repeated = fair.examples + [fair.examples[0]]
+  expect Puzzle.checked(:footbridge, 1, fair.language, repeated, fair.arrivals) is none
+}
+
 test "a run of seeds all give puzzles" {
   set_time_limit(120s)
   for seed in 0..300 {
