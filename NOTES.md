@@ -1,23 +1,24 @@
 # Notes
 
 ## Open questions
-- Are two examples a repeat if they name the same goods in another order? I took them as different sentences, so their puzzle stays as it was. Of the seeds below a million, only 75097 at the first posting has such a pair: "The baker hides a moon and a cat." and "The baker hides a cat and a moon."
+- At the Night Ferry, an answer can happen on the idiom's words before the idiom's boat is in. The ticket has it read as the idiom, but also lets no verdict show that boat's meanings. To keep both, the answer is judged as the idiom, and the verdict calls what it means "a mystery". Should the verdict name the meaning instead?
 
 ## Rules that must always hold
-1. I'm never tested on a word, an ending or an idiom that the examples didn't show me.
+1. I'm never tested on a word, an ending or an idiom that the examples so far haven't shown me.
 2. The language keeps one grammar: every example and every arrival reads as its translation says.
 3. My answer is accepted exactly when it means the right thing, however I put it.
 4. A wrong answer is translated back exactly as I built it, with nothing mended, dropped or moved.
-5. Exactly one example can't be taken literally, and its words have their plain meanings in other examples.
-6. I can work everything out from the examples, and never have to guess between two words or two word orders.
+5. Exactly one example of a shift can't be taken literally, and its words have their plain meanings in other examples that are in by then.
+6. I can work every arrival out from the examples that are in by then, and never have to guess between two words or two word orders.
 7. My notebook is mine: it never changes a verdict, and never gives an answer away unless I ask for a hint.
 8. However often I press Enter, I never lose the report.
 9. A mix-up never tells me that something was right when it was wrong.
-10. No casebook has the same sentence twice.
+10. No casebook has the same sentence twice. The same goods in another order make a different sentence.
+11. Nothing from a boat shows before it's in: not in the casebook, the list of meanings, a tray or a verdict.
+12. People pass seeds on, so a posting and a seed give the same puzzle and verdicts from one version to the next.
 
 ## Other rules
-- A shift has one language, with 6, 7 or 8 examples and 6, 8 or 10 arrivals, by posting. Nothing is saved.
-- People pass seeds on, so a posting and a seed give the same puzzle from one version to the next.
+- A shift has one language, with 6, 7, 8 or 14 examples and 6, 8, 10 or 12 arrivals, by posting. Nothing is saved.
 - Arrivals take turns in direction: one speaks and is put into English, and the next needs an English note put into their language.
 - "Three moons" is always the idiom at the first posting, with a meaning that varies. The later postings have other idioms.
 - The word order is never English's. The first posting has one plural ending, and the others have one for living nouns and one for things.
@@ -32,3 +33,13 @@
 - English that the language can't say, such as two snowmen, or three moons where those words are the idiom, is translated back only tile for tile.
 - The casebook is closed once the last arrival has left, since the report gives everything away.
 - During a shift, q asks before it quits.
+- The report's n offers the next posting, and the Night Ferry again after itself.
+
+At the Night Ferry:
+- Each later boat brings at least four new tiles, and each of its arrivals needs a tile or the idiom that came with it.
+- A boat comes in when the last arrival of the one before has left, cleared or given up. The casebook then opens at the first new example, under a line that says which boat is in. Old examples keep their numbers, and links, hints and the idiom's mark stay.
+- A row that has the past's mark anywhere but in its place, or twice, is no sentence. Tense is part of the meaning, and a wrong one has its own mix-up, one for each way round.
+- The third boat's examples show the past both with "not" and without. Its arrivals test the past in both directions, and the present at least once.
+- The idiom's example may come on any boat, with a decoy: another noun that idioms stand for, which here has its own tile. Each is named in just one example, singular and with no color, and only the tiles tell them apart.
+- The idiom is never tested before its example is in, and no arrival has the noun of its words before then. It stands beside other goods when it's put into English. One English note names the idiom's meaning, and one the decoy.
+- The report covers the whole shift, and says how the past is marked.
