@@ -2,7 +2,7 @@
 import ./fixtures { english_tiles, testish }
 import ./grammar { Grammar, Order, Side, english }
 import ./posting { Posting }
-import ./words { Noun, Word }
+import ./words { Noun, Verb, Word }
 
 fn printed_words(statement: Statement) -> List<Text> {
   statement.english().replace(".", "").words().map(word => "{word}")
@@ -13,7 +13,8 @@ fn is_in_translation(meaning: Word, statement: Statement) -> Bool {
   printed = printed_words(statement)
   match meaning {
     :noun(noun) => printed.has(noun.name) or printed.has(noun.plural)
-    :verb(verb) => printed.has(verb.name) or printed.has("{verb.name}s")
+    :verb(verb) => printed.has(verb.name) or printed.has("{verb.name}s") or printed.has(verb.past)
+    :past => printed.has("did") or Verb.all.any(verb => printed.has(verb.past))
     :ending(ending) => Noun.all.any(noun => {
       printed.has(noun.plural) and (ending is :all_nouns or noun.is_alive == (ending is :living))
     })

@@ -3,7 +3,7 @@
 part grammar_spec
 
 import ./statement { Amount, Phrase, Statement }
-import ./words { Color, Ending, Noun, Number, Verb, Word }
+import ./words { Color, Ending, Noun, Number, Word }
 
 pub type Role = who | verb | goods
 
@@ -18,6 +18,9 @@ pub table Order  | first: Role | second: Role | third: Role {
 
 pub type Side = before | after
 
+// The past is marked by an ending straight after the verb, or by a word that opens the sentence.
+pub type PastMark = ending | opener
+
 // A number and a color each go on one side of their noun, and "not" on one side of its verb. If a
 // number and a color share a side, the color is nearer to the noun.
 pub data Grammar {
@@ -26,6 +29,7 @@ pub data Grammar {
   colors: Side,
   negation: Side,
   has_two_endings: Bool,
+  past: PastMark = :ending,
 }
 
 pub const english = Grammar {
@@ -34,6 +38,7 @@ pub const english = Grammar {
   colors: :before,
   negation: :before,
   has_two_endings: false,
+  past: :ending,
 }
 
 // Returns every grammar that a language could have, and English's.
@@ -41,12 +46,8 @@ pub fn Grammar.all() -> List<Grammar> {
   claim every grammar: Grammar { result.has(grammar) }
 
   Order.all.flat_map(order => Side.all.flat_map(numbers => Side.all.flat_map(colors => {
-    Side.all.flat_map(negation => [false, true].map(has_two_endings => Grammar {
-      order,
-      numbers,
-      colors,
-      negation,
-      has_two_endings,
+    Side.all.flat_map(negation => [false, true].flat_map(has_two_endings => {
+      PastMark.all.map(past => Grammar { order, numbers, colors, negation, has_two_endings, past })
     }))
   })))
 }
@@ -61,7 +62,9 @@ pub fn Grammar.ending_for(self, noun: Noun) -> Ending {
 pub fn Grammar.write(self, statement: Statement) -> List<Word> {
   claim result == sentence_tiles(self, statement)
 
-  @write_part(@order.first, statement)
+  opener: List<Word> = if statement.is_past and @past is :opener { [:past] } else { [] }
+  opener
+    + @write_part(@order.first, statement)
     + @write_part(@order.second, statement)
     + @write_part(@order.third, statement)
 }
@@ -71,14 +74,18 @@ fn Grammar.write_part(self, role: Role, statement: Statement) -> List<Word> {
 
   match role {
     :who => @write_phrase(statement.who)
-    :verb => @write_verb(statement.verb, statement.is_denied)
+    :verb => @write_verb(statement)
     :goods => @write_goods(statement.goods, statement.more_goods)
   }
 }
 
-fn Grammar.write_verb(self, verb: Verb, is_denied: Bool) -> List<Word> {
-  if not is_denied { return [:verb(verb)] }
-  if @negation is :before { [:negation, :verb(verb)] } else { [:verb(verb), :negation] }
+fn Grammar.write_verb(self, statement: Statement) -> List<Word> {
+  var tiles = List<Word>()
+  if @negation is :before and statement.is_denied { tiles.push(:negation) }
+  tiles.push(:verb(statement.verb))
+  if @past is :ending and statement.is_past { tiles.push(:past) }
+  if @negation is :after and statement.is_denied { tiles.push(:negation) }
+  tiles
 }
 
 fn Grammar.write_goods(self, goods: Phrase, more_goods: Phrase?) -> List<Word> {
@@ -118,6 +125,7 @@ pub fn Grammar.read(self, tiles: [Word]) -> Statement {
     parts_are_apart(self, tiles, statement)
   }
 
+  if @past is :opener { found.is_past = skip(tiles, edit at, :past) }
   @read_part(@order.first, tiles, edit at, edit found)
   @read_part(@order.second, tiles, edit at, edit found)
   @read_part(@order.third, tiles, edit at, edit found)
@@ -132,26 +140,27 @@ fn Grammar.read_part(self, role: Role, tiles: [Word], edit at: Size, edit found:
     old at <= at <= tiles.size and tiles[old at..at] == part_tiles(self, role, found)
   }
 
-  claim if succeeds { found == with_part(old found, role, found) }
+  claim if succeeds { found == with_part(self, old found, role, found) }
   claim every statement: Statement {
     if is_next(self, tiles, old at, part_tiles(self, role, statement), role) {
-      succeeds and found == with_part(old found, role, statement)
+      succeeds and found == with_part(self, old found, role, statement)
     }
   }
 
   match role {
     :who => found.who = @read_phrase(tiles, edit at)
-    :verb => (found.verb, found.is_denied) = @read_verb(tiles, edit at)
+    :verb => @read_verb(tiles, edit at, edit found)
     :goods => (found.goods, found.more_goods) = @read_goods(tiles, edit at)
   }
 }
 
-fn Grammar.read_verb(self, tiles: [Word], edit at: Size) -> (Verb, Bool) {
-  var is_denied = @negation is :before and skip(tiles, edit at, :negation)
+fn Grammar.read_verb(self, tiles: [Word], edit at: Size, edit found: Statement) {
+  if @negation is :before { found.is_denied = skip(tiles, edit at, :negation) }
   some(:verb(verb)) = tiles.get(at) else fail Garble.jumbled
+  found.verb = verb
   at += 1
-  if @negation is :after { is_denied = skip(tiles, edit at, :negation) }
-  (verb, is_denied)
+  if @past is :ending { found.is_past = skip(tiles, edit at, :past) }
+  if @negation is :after { found.is_denied = skip(tiles, edit at, :negation) }
 }
 
 fn Grammar.read_goods(self, tiles: [Word], edit at: Size) -> (Phrase, Phrase?) {

@@ -53,3 +53,29 @@ test "tiles that are missing, left over or out of order are no sentence" {
   expect english.read([:noun(:spy), :verb(:hide), :noun(:hat), :noun(:hat)]) fails :jumbled
   expect backward.read([:noun(:spy), :verb(:hide), :noun(:hat)]) fails :jumbled
 }
+
+test "the past is an ending straight after the verb, or a word that opens the sentence" {
+  past = Statement { ..denial, is_past: true }
+  expect labels(english.write(past)) == "spy -s not hide -ed two red hat -s and goat"
+  expect labels(backward.write(past)) == "hat -s thing red two and goat spy -s alive hide -ed not"
+  expect labels(Grammar { ..backward, past: :opener }.write(past))
+    == "-ed hat -s thing red two and goat spy -s alive hide not"
+}
+
+test "a row with the past's mark anywhere else, or twice, is no sentence" (
+  rules: Grammar,
+  said: Statement,
+) {
+  present = rules.write(Statement { ..said, is_past: false })
+  verb = present.find(:verb(said.verb)) else panic("a sentence has a verb")
+  place = if rules.past is :opener { 0 } else { verb + 1 }
+  past = present[..place] + [Word.past] + present[place..]
+  expect rules.read(past) == Statement { ..said, is_past: true }
+  expect not rules.read(present).is_past
+  for row in [present, past] {
+    for at in 0..=row.size {
+      marked = row[..at] + [Word.past] + row[at..]
+      if marked != past { expect rules.read(marked) fails _ }
+    }
+  }
+}

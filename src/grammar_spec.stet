@@ -2,16 +2,21 @@
 part of grammar
 
 pub spec fn sentence_tiles(grammar: Grammar, statement: Statement) -> [Word] {
-  part_tiles(grammar, grammar.order.first, statement)
+  past_tiles(grammar, :opener, statement)
+    + part_tiles(grammar, grammar.order.first, statement)
     + part_tiles(grammar, grammar.order.second, statement)
     + part_tiles(grammar, grammar.order.third, statement)
+}
+
+spec fn past_tiles(grammar: Grammar, place: PastMark, statement: Statement) -> [Word] {
+  if statement.is_past and grammar.past == place { [:past] } else { [] }
 }
 
 spec fn part_tiles(grammar: Grammar, role: Role, statement: Statement) -> [Word] {
   match role {
     :who => phrase_tiles(grammar, statement.who)
     :verb => beside(
-      [:verb(statement.verb)],
+      beside([:verb(statement.verb)], :after, past_tiles(grammar, :ending, statement)),
       grammar.negation,
       if statement.is_denied { [:negation] } else { [] },
     )
@@ -40,10 +45,15 @@ spec fn beside(core: [Word], side: Side, extra: [Word]) -> [Word] {
   if side is :before { extra + core } else { core + extra }
 }
 
-spec fn with_part(base: Statement, role: Role, source: Statement) -> Statement {
+spec fn with_part(grammar: Grammar, base: Statement, role: Role, source: Statement) -> Statement {
   match role {
     :who => Statement { ..base, who: source.who }
-    :verb => Statement { ..base, verb: source.verb, is_denied: source.is_denied }
+    :verb => Statement {
+      ..base,
+      verb: source.verb,
+      is_denied: source.is_denied,
+      is_past: if grammar.past is :ending { source.is_past } else { base.is_past },
+    }
     :goods => Statement { ..base, goods: source.goods, more_goods: source.more_goods }
   }
 }
@@ -59,7 +69,7 @@ spec fn is_next(grammar: Grammar, tiles: [Word], at: Int, part: [Word], role: Ro
 
 spec fn continues(grammar: Grammar, role: Role, word: Word) -> Bool {
   match word {
-    :ending(_) => true
+    :ending(_) | :past => true
     :color(_) => grammar.colors is :after
     :number(_) => grammar.numbers is :after
     :negation => grammar.negation is :after
@@ -73,10 +83,12 @@ spec fn has_parts(grammar: Grammar, tiles: [Word], statement: Statement) -> Bool
   first = part_tiles(grammar, order.first, statement)
   second = part_tiles(grammar, order.second, statement)
   third = part_tiles(grammar, order.third, statement)
-  is_next(grammar, tiles, 0, first, order.first)
-    and is_next(grammar, tiles, first.size, second, order.second)
-    and is_next(grammar, tiles, first.size + second.size, third, order.third)
-    and tiles.size == first.size + second.size + third.size
+  start = past_tiles(grammar, :opener, statement).size
+  (tiles.get(0) == :past) == (start == 1)
+    and is_next(grammar, tiles, start, first, order.first)
+    and is_next(grammar, tiles, start + first.size, second, order.second)
+    and is_next(grammar, tiles, start + first.size + second.size, third, order.third)
+    and tiles.size == start + first.size + second.size + third.size
 }
 
 // No part begins with a tile that could belong to the part before it.
@@ -90,6 +102,7 @@ proof fn parts_are_apart(grammar: Grammar, tiles: [Word], statement: Statement) 
 
   claim has_parts(grammar, tiles, statement)
 
+  starts_afresh(grammar, grammar.order.first, grammar.order.first, statement)
   starts_afresh(grammar, grammar.order.second, grammar.order.first, statement)
   starts_afresh(grammar, grammar.order.third, grammar.order.second, statement)
 }

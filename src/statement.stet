@@ -10,6 +10,7 @@ pub data Statement {
   goods: Phrase,
   more_goods: Phrase? = none,
   is_denied: Bool = false,
+  is_past: Bool = false,
 }
 
 pub fn Statement.all_goods(self) -> List<Phrase> {
@@ -47,13 +48,19 @@ pub fn Phrase.english(self) -> Text {
 
 pub fn Statement.english(self) -> Text {
   is_singular = @who.amount is :one
-  verb = if @is_denied {
+  verb = if @is_past {
+    @past_verb()
+  } else if @is_denied {
     "{if is_singular { "does" } else { "do" }} not {@verb.name}"
   } else {
     "{@verb.name}{if is_singular { "s" } else { "" }}"
   }
 
   "The {@who.bare()} {verb} {@all_goods().map(phrase => phrase.english()).join(" and ")}."
+}
+
+pub fn Statement.past_verb(self) -> Text {
+  if @is_denied { "did not {@verb.name}" } else { @verb.past }
 }
 
 // The number of things that an amount counts. "Several" counts none of them.
@@ -98,12 +105,18 @@ pub fn Statement.means_same(self, other: Statement) -> Bool {
   @who == other.who
     and @verb == other.verb
     and @is_denied == other.is_denied
+    and @is_past == other.is_past
     and @has_same_goods(other)
 }
 
-// Two statements mean the same if the same people do the same thing to the same goods.
+// Two statements mean the same if the same people do the same thing to the same goods, in the
+// same tense.
 pub spec fn has_same_meaning(a: Statement, b: Statement) -> Bool {
-  a.who == b.who and a.verb == b.verb and a.is_denied == b.is_denied and lists_same_goods(a, b)
+  a.who == b.who
+    and a.verb == b.verb
+    and a.is_denied == b.is_denied
+    and a.is_past == b.is_past
+    and lists_same_goods(a, b)
 }
 
 pub spec fn lists_same_goods(a: Statement, b: Statement) -> Bool {

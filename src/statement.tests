@@ -16,6 +16,16 @@ test "a denial agrees with its subject" {
     == "The geese do not want a goat."
 }
 
+test "the past is the same for one traveler and for several" {
+  who = each(baker, geese)
+  (verb, printed) =
+    each((Verb.bring, "brought"), (Verb.hide, "hid"), (Verb.sell, "sold"), (Verb.want, "wanted"))
+  said = Statement { who, verb, goods: goat, is_past: true }
+  expect said.english() == "The {who.bare()} {printed} a goat."
+  expect Statement { ..said, is_denied: true }.english()
+    == "The {who.bare()} did not {verb.name} a goat."
+}
+
 test "no noun or color needs the article an" {
   names = Noun.all.map(noun => noun.name) + Color.all.map(color => color.name)
   expect names.all(name => not "aeiou".has(name[0]))
@@ -40,6 +50,7 @@ test "any other change is a change of meaning" {
     bringing(two_red_hats, two_red_hats),
     Statement { ..right, verb: :sell },
     Statement { ..right, is_denied: true },
+    Statement { ..right, is_past: true },
     Statement { ..right, who: geese, more_goods: baker },
   )
   expect not right.means_same(wrong) and not wrong.means_same(right)

@@ -35,7 +35,13 @@ pub table Noun | plural: Str | sort: Sort  | is_alive: Bool {
   tuba         | "tubas"     | :figurative | false
 }
 
-pub type Verb = bring | hide | sell | want
+pub table Verb | past: Str {
+  bring        | "brought"
+  hide         | "hid"
+  sell         | "sold"
+  want         | "wanted"
+}
+
 pub type Color = blue | gold | green | red
 pub type Number = two | three
 
@@ -55,6 +61,7 @@ pub type Word =
   | ending(Ending)
   | conjunction
   | negation
+  | past
 
 // Returns what's printed on the English tile.
 pub fn Word.label(self) -> Text {
@@ -66,6 +73,7 @@ pub fn Word.label(self) -> Text {
     :ending(ending) => ending.label
     :conjunction => "and"
     :negation => "not"
+    :past => "-ed"
   }
 }
 
@@ -76,7 +84,7 @@ pub fn Word.group(self) -> Int {
     :verb(_) => 1
     :color(_) => 3
     :number(_) => 4
-    :ending(_) => 5
+    :ending(_) | :past => 5
     :conjunction | :negation => 6
   }
 }
