@@ -1,6 +1,7 @@
 // These tests play a careful reader, who has only the printed examples to go on.
 import ./fixtures { english_tiles, testish }
 import ./grammar { Grammar, Order, Side, english }
+import ./language { Language }
 import ./posting { Posting }
 import ./words { Noun, Verb, Word }
 
@@ -73,7 +74,7 @@ test "just one example doesn't match its translation word for word" (posting: Po
   }) == 1
 }
 
-// These show every word of Testish, each apart from the others.
+// These show every word of Testish but the past, each apart from the others.
 const word_lessons: List<Str> = [
   "baker bring goat",
   "witch sell hat",
@@ -85,10 +86,17 @@ const word_lessons: List<Str> = [
   "witch sell red goat",
 ]
 
+fn testish_without(labels: Str) -> Language {
+  var language = testish()
+  unused = english_tiles(labels)
+  language.spellings.by_word.retain((word, _) => not unused.has(word))
+  language
+}
+
 fn gaps_in(rows: [Str]) -> Int {
   players = Cast {
     posting: :terminal,
-    language: testish(),
+    language: testish_without("-ed"),
     travelers: [:baker, :witch],
     goods: [:goat, :hat, :moon],
     animal: :goat,
@@ -122,12 +130,9 @@ test "it's a gap if a word is never seen, or never apart from another" {
 
 // A game's language is too large for a drawn seed to meet a repeat, so this takes part of Testish.
 test "no sentence is chosen twice, even when there are few to choose from" (seed: Int) {
-  var language = testish()
-  unused = english_tiles("moon sell red not")
-  language.spellings.by_word.retain((word, _) => not unused.has(word))
   players = Cast {
     posting: :harbor,
-    language,
+    language: testish_without("moon sell red not -ed"),
     travelers: [:baker, :witch],
     goods: [:goat, :hat],
     animal: :goat,

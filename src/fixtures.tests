@@ -19,6 +19,7 @@ const lexicon: List<(Word, Text)> = [
   (:ending(:lifeless), "-ko"),
   (:conjunction, "kai"),
   (:negation, "ne"),
+  (:past, "-ta"),
 ]
 
 pub fn testish() -> Language {
@@ -29,6 +30,7 @@ pub fn testish() -> Language {
       colors: :after,
       negation: :after,
       has_two_endings: true,
+      past: :ending,
     },
     idiom: :snowman,
     spellings: Spellings { language_name: "Testish", by_word: Map.of_pairs(lexicon) },

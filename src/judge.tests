@@ -42,6 +42,13 @@ test "wrong English is translated back too" {
     is none
 }
 
+test "the tense is part of the meaning, and is translated back" {
+  expect in_testish("baker not bring -ed goat", "pano kapra porta -ta ne").is_right
+  verdict = in_english("pano kapra porta", "baker bring -ed goat")
+  expect not verdict.is_right and verdict.glosses == ["pano", "porta", "-ta", "kapra"]
+  expect verdict.back_translation(testish(), :into_english) == "pano kapra porta-ta"
+}
+
 // Those words always mean a snowman, so they aren't what the player built.
 test "three real moons aren't translated back as the idiom" {
   given = each("pano tri luna -ko porta", "pano du luna -ko porta")

@@ -18,6 +18,8 @@ pub type Mixup =
   | wrong_verb(Verb)
   | denied
   | not_denied
+  | put_in_past
+  | put_in_present
   | taken_literally
   | only_taken_literally  // and nothing else is wrong
   | accidental_idiom
@@ -58,6 +60,10 @@ fn differences(language: Language, meant: Statement, said: Statement) -> List<Mi
   if heard.verb != meant.verb { found.push(:wrong_verb(heard.verb)) }
   if heard.is_denied != meant.is_denied {
     found.push(if heard.is_denied { :denied } else { :not_denied })
+  }
+
+  if heard.is_past != meant.is_past {
+    found.push(if heard.is_past { :put_in_past } else { :put_in_present })
   }
 
   if found == [:taken_literally] { [:only_taken_literally] } else { found }

@@ -62,6 +62,14 @@ test "each difference in meaning is a mix-up" {
     == [:miscounted([goat], [red_goats]), :miscolored(red_goats), :not_denied]
 }
 
+test "a wrong tense has a mix-up for each way round" {
+  expect mixups("baker bring -ed goat", "pano kapra porta") == [:put_in_present]
+  expect mixups("baker bring goat", "pano kapra porta -ta") == [:put_in_past]
+  expect mixups("baker not bring goat", "pano kapra porta -ta") == [:not_denied, :put_in_past]
+  expect mixups("baker not bring -ed goat", "pano kapra porta ne -ta") == [:out_of_order]
+  expect mixups("baker bring -ed goat", "pano kapra porta -ta -ta") == [:gibberish]
+}
+
 test "swapping the traveler and the goods hides no other mistake" {
   expect mixups("baker bring goat and hat", "kapra pano porta")
     == [:swapped(baker, goat), :left_out(hat)]
@@ -105,12 +113,15 @@ test "there's a mix-up exactly when the meaning differs" (
   shape: Statement,
   goods: Phrase,
   more_goods: Phrase?,
+  is_past: Bool,
   a: (Few, Few, Few),
   b: (Few, Few, Few),
 ) {
   meant = with_nouns(shape, a)
   heard = with_nouns(Statement { ..shape, goods, more_goods }, b)
-  expect differences(testish(), meant, heard).is_empty() == heard.means_same(meant)
+  for said in [heard, Statement { ..heard, is_past }] {
+    expect differences(testish(), meant, said).is_empty() == said.means_same(meant)
+  }
 }
 
 // Returns whether a mix-up tells of this noun's number, color or presence.
@@ -202,11 +213,16 @@ fn small_world() -> List<Statement> {
     }
   }
 
-  all
+  all + all.map(said => Statement { ..said, is_past: true })
 }
 
 test "an answer is called perfect exactly when reading its idiom would make it right" {
-  wanted = each("baker bring snowman", "baker not sell hat and snowman", "baker bring hat")
+  wanted = each(
+    "baker bring snowman",
+    "baker not sell hat and snowman",
+    "baker sell -ed snowman and hat",
+    "baker bring hat",
+  )
   language = testish()
   arrival = Arrival { direction: :into_english, statement: english.read(english_tiles(wanted)) }
   for said in small_world() {

@@ -60,7 +60,8 @@ fn phrase_blocks(phrase: Phrase) -> List<Block> {
 }
 
 pub fn scene(said: Statement) -> List<Block> {
-  action = "─{if said.is_denied { "not " } else { "" }}{said.verb.name}→"
+  present = "{if said.is_denied { "not " } else { "" }}{said.verb.name}"
+  action = "─{if said.is_past { said.past_verb() } else { present }}→"
   var blocks = phrase_blocks(said.who) + [caption(action)] + phrase_blocks(said.goods)
   if said.more_goods is some(more) { blocks.append([caption("+")] + phrase_blocks(more)) }
   blocks
@@ -102,8 +103,10 @@ test "a scene shows who does what to which goods, each in its own color" (said: 
 
   captions =
     scene(said).filter(block => block.rows[0].is_empty()).map(block => block.rows[1][0].text)
-  expect captions.has("─not {said.verb.name}→") == said.is_denied
-  expect captions.has("─{said.verb.name}→") != said.is_denied
+  expect captions.has("─not {said.verb.name}→") == (said.is_denied and not said.is_past)
+  expect captions.has("─{said.verb.name}→") == (not said.is_denied and not said.is_past)
+  expect captions.has("─did not {said.verb.name}→") == (said.is_denied and said.is_past)
+  expect captions.has("─{said.verb.past}→") == (not said.is_denied and said.is_past)
   expect captions.count(text => text == "…")
     == ([said.who] + said.all_goods()).count(phrase => phrase.amount is :several)
 }

@@ -58,6 +58,9 @@ pub fn tell(what: Mixup, saying: Idiom) -> Text {
     :wrong_verb(verb) => misunderstanding(verb)
     :denied => "You've added a \"not\". The whole affair is now officially not happening, and everyone has to walk around it."
     :not_denied => "You've lost the \"not\", which turns a firm denial into a signed confession."
+    :put_in_past => "You've put it in the past tense. The form is filed under History, and the traveler is moved to the museum."
+    :put_in_present =>
+      "You've lost the past tense. The guards rush out to watch it happen, and are a week late."
     :taken_literally => "You take the phrase at its word, so {literal_delivery(saying)}"
     :only_taken_literally => "Word for word it's perfect, so {literal_delivery(saying)}"
     :accidental_idiom => "The porters wheel in {saying.meaning().english()}, which is what {saying.literal().english()} means in these parts. {havoc(saying.sense)}"
@@ -108,6 +111,8 @@ test "a story keeps what was said apart from what was meant" {
     (Mixup.wrong_verb(:sell), "goes down as \"sell\""),
     (Mixup.denied, "added a \"not\""),
     (Mixup.not_denied, "lost the \"not\""),
+    (Mixup.put_in_past, "put it in the past tense"),
+    (Mixup.put_in_present, "lost the past tense"),
     (Mixup.accidental_idiom, "wheel in a snowman, which is what three moons means"),
     (Mixup.unwanted(hats), "wheel in two red hats, as ordered"),
     (Mixup.left_out(hats), "says nothing of the two red hats"),
