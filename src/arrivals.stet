@@ -14,10 +14,11 @@ type Challenge =
   | colorful
   | turned_around  // the animal declares a traveler
   | denial
+  | past
 
 // A posting with n rounds has the first n of each list.
-const into_english: [Challenge] = [:warm_up, :idiomatic, :near_miss, :turned_around, :denial]
-const into_foreign: [Challenge] = [:warm_up, :idiomatic, :pair, :colorful, :denial]
+const into_english: [Challenge] = [:warm_up, :idiomatic, :near_miss, :turned_around, :denial, :past]
+const into_foreign: [Challenge] = [:warm_up, :idiomatic, :pair, :colorful, :denial, :past]
 
 fn draw(cast: Cast, challenge: Challenge, edit rng: Rng) -> Statement {
   if challenge is :idiomatic { return cast.draw_idiomatic(edit rng) }
@@ -34,6 +35,7 @@ fn suits(cast: Cast, challenge: Challenge, statement: Statement) -> Bool {
     :pair => statement.more_goods is not none
     :colorful => goods.color is not none and goods.amount is :exactly(_)
     :denial => statement.is_denied
+    :past => statement.is_past
     :idiomatic | :turned_around => true
   }
 }

@@ -1,6 +1,6 @@
 // Invents a language for a posting, and draws statements that it can make.
 import random { Rng }
-import ./grammar { Grammar, Order, Side }
+import ./grammar { Grammar, Order, PastMark, Side }
 import ./idiom { Idiom }
 import ./language { Language }
 import ./posting { Posting }
@@ -34,6 +34,8 @@ fn invent_grammar(posting: Posting, edit rng: Rng) -> Grammar {
     colors: pick(Side.all, edit rng),
     negation: pick(Side.all, edit rng),
     has_two_endings: posting.has_two_endings(),
+    // A draw that a posting has no use for would change the puzzle that each of its seeds gives.
+    past: if posting.has_past() { pick(PastMark.all, edit rng) } else { :ending },
   }
 }
 
@@ -60,10 +62,16 @@ pub fn Cast.new(posting: Posting, edit rng: Rng) -> Cast {
   for verb in verbs { vocabulary.push(:verb(verb)) }
   for color in colors { vocabulary.push(:color(color)) }
   if posting.has_negation() { vocabulary.push(:negation) }
+  if posting.has_past() { vocabulary.push(:past) }
   rules = invent_grammar(posting, edit rng)
   for noun in [animal, thing] { _ = vocabulary.push_unique(:ending(rules.ending_for(noun))) }
 
-  language = Language { grammar: rules, idiom, spellings: spelling.invent(vocabulary, edit rng) }
+  language = Language {
+    grammar: rules,
+    idiom,
+    spellings: spelling.invent(vocabulary, rules.past, edit rng),
+  }
+
   Cast { posting, language, travelers, goods, animal, verbs, colors }
 }
 
@@ -92,7 +100,8 @@ pub fn Cast.draw_literal(self, edit rng: Rng) -> Statement {
       verb: pick(@verbs, edit rng),
       goods,
       more_goods: if rng.chance(0.3) { @draw_goods(others, edit rng) } else { none },
-      is_denied: @posting.has_negation() and rng.chance(0.25),
+      is_denied: @language.has(:negation) and rng.chance(0.25),
+      is_past: @language.has(:past) and rng.chance(0.5),
     }
 
     if drawn.all_goods().any(phrase => @resembles_idiom(phrase)) { continue }

@@ -22,6 +22,16 @@ fn count_gaps(cast: Cast, examples: [Statement]) -> Int {
   // If only travelers had the living ending, it could be one for people, or for subjects.
   if not goods.any(phrase => phrase.noun == cast.animal and phrase.amount is not :one) { gaps += 1 }
 
+  // The past has to be seen with "not", to show which goes where, and without, or it could be
+  // "did".
+  if cast.language.has(:past) {
+    for is_denied in [false, true] {
+      if not examples.any(example => example.is_past and example.is_denied == is_denied) {
+        gaps += 1
+      }
+    }
+  }
+
   gaps
 }
 

@@ -93,10 +93,10 @@ fn testish_without(labels: Str) -> Language {
   language
 }
 
-fn gaps_in(rows: [Str]) -> Int {
+fn gaps_in(rows: [Str], language: Language? = none) -> Int {
   players = Cast {
     posting: :terminal,
-    language: testish_without("-ed"),
+    language: language else testish_without("-ed"),
     travelers: [:baker, :witch],
     goods: [:goat, :hat, :moon],
     animal: :goat,
@@ -115,6 +115,14 @@ test "it's a gap if no phrase has both a number and a color, or if no animals ar
   expect gaps_in(word_lessons + [animals, "witch sell red hat -s and two moon -s"]) == 1
   expect gaps_in(word_lessons + [both]) == 1
   expect gaps_in(word_lessons + [both, "baker -s sell goat and moon -s"]) == 1
+}
+
+test "it's a gap if the past is never seen with \"not\", or never without" {
+  lessons = word_lessons + ["witch sell two red hat -s", "baker sell goat -s"]
+  (denied, affirmed) = ("baker not sell -ed hat", "witch bring -ed moon")
+  expect gaps_in(lessons + [denied, affirmed], testish()) == 0
+  expect gaps_in(lessons + [denied], testish()) == 1
+  expect gaps_in(lessons + [affirmed], testish()) == 1
 }
 
 test "it's a gap if a word is never seen, or never apart from another" {

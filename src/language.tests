@@ -16,7 +16,7 @@ fn language_from(seed: Int) -> Language {
   Language {
     grammar: Grammar { ..english, order: :goods_verb_who },
     idiom: :snowman,
-    spellings: spelling.invent(vocabulary, edit rng),
+    spellings: spelling.invent(vocabulary, :ending, edit rng),
   }
 }
 

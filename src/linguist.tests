@@ -10,6 +10,10 @@ pub data Example { english: Text, faces: List<Text> }
 // player doesn't know that.
 pub type Plurals = all_alike | by_life | by_person | by_role
 
+// Where the mark of the past goes. The game only has the first two. The last two have any "not"
+// between the mark and the verb.
+pub type PastPlace = after_verb | first | last | before_verb | after_not | before_not
+
 // `order` has an s, a v and an o, for the subject, the verb and the object.
 pub data Rules {
   order: Text,
@@ -18,6 +22,7 @@ pub data Rules {
   is_color_nearer: Bool,
   is_not_first: Bool,
   plurals: Plurals,
+  past: PastPlace,
 }
 
 pub fn english_rules() -> Rules {
@@ -28,6 +33,7 @@ pub fn english_rules() -> Rules {
     is_color_nearer: true,
     is_not_first: true,
     plurals: :all_alike,
+    past: :after_verb,
   }
 }
 
@@ -59,15 +65,32 @@ pub fn Rules.phrase(self, phrase: Phrase, is_subject: Bool = false) -> List<Word
   }
 }
 
+fn Rules.marked(
+  self,
+  said: Statement,
+  core: [Word],
+  before: PastPlace,
+  after: PastPlace,
+) -> List<Word> {
+  if said.is_past and (@past == before or @past == after) {
+    beside(core, Word.past, @past == before)
+  } else {
+    core
+  }
+}
+
 pub fn Rules.write(self, said: Statement) -> List<Word> {
   negation: Word? = if said.is_denied { Word.negation } else { none }
   var goods = @phrase(said.goods)
   if said.more_goods is some(more) { goods += [Word.conjunction] + @phrase(more) }
-  @order.char_list().flat_map(part => match part {
+  verb = @marked(said, [:verb(said.verb)], :before_verb, :after_verb)
+  row = @order.char_list().flat_map(part => match part {
     's' => @phrase(said.who, is_subject: true)
-    'v' => beside([:verb(said.verb)], negation, @is_not_first)
+    'v' => @marked(said, beside(verb, negation, @is_not_first), :before_not, :after_not)
     else => goods
   })
+
+  @marked(said, row, :first, :last)
 }
 
 // Returns the phrase that has these words, whatever their order.
@@ -99,6 +122,7 @@ pub fn Rules.read(self, row: [Word]) -> Statement? {
         goods: gather(goods[0]) else continue,
         more_goods: gather(goods.get(1) else []),
         is_denied: row.has(:negation),
+        is_past: row.has(:past),
       }
 
       if @write(said) == row { return said }
@@ -120,18 +144,25 @@ fn printed_phrase(printed: [Str]) -> Phrase {
   }
 }
 
+fn printed_verb(printed: Str) -> Verb? {
+  Verb.all.first_where(verb => printed.trim_suffix("s") == verb.name or printed == verb.past)
+}
+
 // Reads a sentence such as "The kings do not sell a hat and two goats."
 pub fn understand(english: Str) -> Statement {
-  printed = english.trim_suffix(".").words().filter(word => word is not "does" | "do" | "not")
-  at = printed.find_where(word => Verb.from_name(word.trim_suffix("s")) is not none)
+  printed =
+    english.trim_suffix(".").words().filter(word => word is not "does" | "do" | "did" | "not")
+  at = printed.find_where(word => printed_verb(word) is not none)
     else panic("there's no verb in {english}")
   goods = printed[at + 1..].split_where(word => word == "and").map(part => printed_phrase(part))
+  verb = printed_verb(printed[at]) else panic("it was just found")
   Statement {
     who: printed_phrase(printed[..at]),
-    verb: Verb.from_name(printed[at].trim_suffix("s")) else panic("it was just found"),
+    verb,
     goods: goods[0],
     more_goods: goods.get(1),
     is_denied: english.contains(" not "),
+    is_past: english.contains(" did ") or printed[at] == verb.past,
   }
 }
 
@@ -180,6 +211,7 @@ pub fn theories(casebook: [Example]) -> List<Theory> {
   endings =
     Set.of(casebook.flat_map(example => example.faces.filter(face => face.starts_with("-"))))
   meant = casebook.map(example => understand(example.english))
+  places = PastPlace.all.filter(place => place is :after_verb or meant.any(said => said.is_past))
   var fitting = List<Theory>()
   for order in ["svo", "sov", "vso", "vos", "osv", "ovs"] {
     for plurals in Plurals.all.filter(rule => (rule is :all_alike) == (endings.size == 1)) {
@@ -191,9 +223,10 @@ pub fn theories(casebook: [Example]) -> List<Theory> {
           is_color_nearer: (bits & 4) != 0,
           is_not_first: (bits & 8) != 0,
           plurals,
+          past: :after_verb,
         }
 
-        if explain(rules, casebook, meant) is some(theory) { fitting.push(theory) }
+        fitting.append(places.filter_map(past => explain(Rules { ..rules, past }, casebook, meant)))
       }
     }
   }

@@ -30,7 +30,10 @@ pub fn read_casebook(edit officer: Player) -> List<Example> {
       if not heading.starts_with("{casebook.size} ") {
         if heading.starts_with("1 ") and not casebook.is_empty() { return casebook }
         expect heading.starts_with("{casebook.size + 1} The ")
-        casebook.push(Example { english: "{heading[2..].cut('.').0}.", faces: [] })
+        casebook.push(Example {
+          english: "{heading.trim_prefix("{casebook.size + 1} ").cut('.').0}.",
+          faces: [],
+        })
       }
     }
 

@@ -10,7 +10,7 @@ import ./puzzle { Seed }
 import ./sight { Sight }
 
 // Wide and tall enough that nothing wraps or scrolls.
-const large: (Int, Int) = (200, 40)
+const large: (Int, Int) = (200, 50)
 
 // How far to move the cursor, and which of the offered meanings to link its tile to.
 type Move = Int where 0 <= it <= 9
@@ -55,7 +55,7 @@ fn examples_in(officer: Player, rules: linguist.Rules) -> List<(Sight, List<Text
   view = officer.look()
   tops = view.tiles().map(tile => tile.row - 1)
   Set.of(tops).keys().map(top => {
-    meant = linguist.understand(view.line(top).trim()[3..])
+    meant = linguist.understand(view.line(top).trim()[2..].trim())
     (view.part(top, top + 3), rules.write(meant).map(word => word.label()))
   })
 }

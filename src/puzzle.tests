@@ -25,7 +25,8 @@ test "arrivals are all new, and the idiom is tested both ways" (posting: Posting
 
 test "a shift has the shape that NOTES.md gives it" (posting: Posting, seed: Seed) {
   puzzle = Puzzle.new(posting, seed)
-  expect (puzzle.examples.size, puzzle.arrivals.size) == [(6, 6), (7, 8), (8, 10)][Int(posting)]
+  expect (puzzle.examples.size, puzzle.arrivals.size)
+    == [(6, 6), (7, 8), (8, 10), (14, 12)][Int(posting)]
   expect puzzle.language.grammar.order is not :who_verb_goods
   expect puzzle.language.grammar.has_two_endings == (posting is not :footbridge)
   for at, arrival in puzzle.arrivals {
@@ -78,6 +79,8 @@ fn in_print(puzzle: Puzzle) -> Text {
     .map(meant => "{puzzle.language.spell_all(puzzle.language.say(meant))}: {meant.english()}")
     .join("\n")
 }
+
+const first_postings: [Posting] = [:footbridge, :harbor, :terminal]
 
 // People pass seeds on, so a change that fails the next three tests spoils their games.
 test "seed 7 keeps its examples and arrivals" {
@@ -135,7 +138,7 @@ test "seed 7 keeps its examples and arrivals" {
       """,
   ]
 
-  posting = each(Posting.all)
+  posting = each(first_postings)
   expect in_print(Puzzle.new(posting, 7)) == expected[Int(posting)]
 }
 
@@ -143,7 +146,7 @@ test "the first 300 seeds keep their puzzles" {
   set_time_limit(120s)
   var hash = sha256.Sha256.new()
   for seed in 0..300 {
-    for posting in Posting.all { hash.add(in_print(Puzzle.new(posting, seed))) }
+    for posting in first_postings { hash.add(in_print(Puzzle.new(posting, seed))) }
   }
 
   expect codec.hex(hash.digest())

@@ -102,6 +102,13 @@ fn describe(state: App) -> Text {
   var text = "The order is {order.join(", ")}. Numbers go {rules.numbers.name} the noun."
   if state.puzzle.posting.colors > 0 { text.add(" Colors go just {rules.colors.name} it.") }
   if language.has(:negation) { text.add(" \"Not\" goes {rules.negation.name} the verb.") }
+  if language.has(:past) {
+    text.add(match rules.past {
+      :ending => " In the past, verbs end in {language.spell(:past)}."
+      :opener => " In the past, a sentence opens with {language.spell(:past)}."
+    })
+  }
+
   text
     + if rules.has_two_endings {
       " Plurals end in {language.spell(:ending(:living))} if they're alive, and {language.spell(:ending(:lifeless))} if not."

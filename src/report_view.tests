@@ -91,8 +91,15 @@ fn check_revealed_language(posting: Posting, seed: Seed) {
 
   var told = "The order is {order.join(", ")}. Numbers go {side(rules.is_number_first)} the noun."
   if posting is not :footbridge { told.add(" Colors go just {side(rules.is_color_first)} it.") }
-  if posting is :terminal {
+  if posting is :terminal | :ferry {
     told.add(" \"Not\" goes {side(rules.is_not_first)} the verb.")
+  }
+
+  if theory.spell([:past]) is some([mark]) {
+    expect rules.past == if mark.starts_with("-") { :after_verb } else { :first }
+    told.add(
+      " In the past, {if rules.past is :first { "a sentence opens with" } else { "verbs end in" }} {mark}."
+    )
   }
 
   match theory.spell([:ending(:living), :ending(:lifeless)]) {

@@ -1,5 +1,6 @@
 // Invents the sound of a language.
 import random { Rng }
+import ./grammar { PastMark }
 import ./words { Word }
 
 // A word is a head and a tail. No head is used twice, so no two words are spelled alike. The
@@ -13,7 +14,7 @@ table Accent | heads: Str | tails: Str | endings: Str | name_ending: Str {
 
 pub data Spellings { language_name: Text, by_word: Map<Word, Text> }
 
-pub fn invent(vocabulary: [Word], edit rng: Rng) -> Spellings {
+pub fn invent(vocabulary: [Word], past: PastMark, edit rng: Rng) -> Spellings {
   accent = Accent.all[rng.below(Accent.all.size)]
   var heads = shuffled(accent.heads, edit rng), endings = shuffled(accent.endings, edit rng)
   stem = next_word(accent, edit heads, edit rng)
@@ -21,7 +22,7 @@ pub fn invent(vocabulary: [Word], edit rng: Rng) -> Spellings {
 
   var by_word = Map<Word, Text>()
   for word in vocabulary {
-    by_word[word] = if word is :ending(_) {
+    by_word[word] = if word is :ending(_) or (word is :past and past is :ending) {
       "-{endings.pop() else panic("an accent has a syllable for every ending")}"
     } else {
       next_word(accent, edit heads, edit rng)

@@ -12,6 +12,7 @@ table pitch(level: Posting) -> Str {
   :footbridge => "word order, numbers and a plural"
   :harbor     => "adds colors and a second plural"
   :terminal   => "adds denials and more words"
+  :ferry      => "adds the past, a boat at a time"
 }
 
 const key_help: [(Str, Str)] = [

@@ -33,7 +33,7 @@ test "all of the title's text can be read, and a posting comes into sight when i
   expect whole.starts_with("NOTHING TO DECLARE BUT IDIOMS") and whole.contains(briefing)
   expect Posting.all.all(offered => whole.contains("{offered.title} {pitch(offered)}"))
 
-  for key in [up, up, down, down] {
+  for key in [up, up, up, down, down, down] {
     _ = read_by(edit officer, page_up)
     officer.press(key)
     chosen = officer.state.puzzle.posting

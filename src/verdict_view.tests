@@ -192,6 +192,7 @@ test "any sentence is translated back and drawn as it was built" (
       goods: in_known_words(shape.goods, theory),
       more_goods: shape.more_goods.map(more => in_known_words(more, theory)),
       is_denied: shape.is_denied and posting.has_negation(),
+      is_past: shape.is_past and posting.has_past(),
     }
 
     // Two snowmen can only be said in English.

@@ -5,7 +5,9 @@ import ./sight { Sight }
 
 test "a posting is chosen on the title screen" {
   var officer = Player.at_title()
-  officer.press("\t{up}{down}{down}{down}{up}")
+  officer.press("\t{up}{down.repeat(4)}")
+  expect officer.sees("▸ The Night Ferry")
+  officer.press("{up}{up}")
   expect officer.sees("▸ The Harbor")
   officer.press("\r")
   expect officer.sees("CUSTOMS · The Harbor")
@@ -70,7 +72,13 @@ test "at every width, the header has whole parts, and lacks only those that it h
     officer.session.resize((columns, 12))
     officer.press("")
     line = header_line(officer)
-    corner = " {"○".repeat(2 * level.rounds)}  ? help  q quit"
+    full = " {"○".repeat(2 * level.rounds)}  ? help  q quit"
+    corner = if " {name}{full} ".char_count() <= columns {
+      full
+    } else {
+      full.trim_suffix("  q quit")
+    }
+
     expect line.ends_with(corner) and line.char_count() == columns - 1
 
     // What's left out is the start of the whole, and its last part is wider than the gap.
@@ -84,7 +92,7 @@ test "at every width, the header has whole parts, and lacks only those that it h
   }
 }
 
-// No language's name is yet so long that this happens at 40 columns.
+// At 40 columns, this only happens beside the Night Ferry's twelve stamps.
 test "the last part that the header leaves out is q quit" {
   (columns, expected) =
     each((37, " Povuzish ○○○○○○○○○○  ? help  q quit"), (36, " Povuzish        ○○○○○○○○○○  ? help"))
