@@ -15,13 +15,23 @@ type Challenge =
   | turned_around  // the animal declares a traveler
   | denial
   | past
+  | idiom_and_more
+  | decoy
 
 // A posting with n rounds has the first n of each list.
-const into_english: [Challenge] = [:warm_up, :idiomatic, :near_miss, :turned_around, :denial, :past]
-const into_foreign: [Challenge] = [:warm_up, :idiomatic, :pair, :colorful, :denial, :past]
+const into_english: [Challenge] = [:warm_up, :idiomatic, :near_miss, :turned_around, :denial]
+const into_foreign: [Challenge] = [:warm_up, :idiomatic, :pair, :colorful, :denial]
+
+const ferry_english: [Challenge] = [:warm_up, :idiom_and_more, :near_miss, :pair, :denial, :past]
+const ferry_foreign: [Challenge] = [:warm_up, :idiomatic, :decoy, :colorful, :denial, :past]
 
 fn draw(cast: Cast, challenge: Challenge, edit rng: Rng) -> Statement {
   if challenge is :idiomatic { return cast.draw_idiomatic(edit rng) }
+  if challenge is :idiom_and_more { return cast.draw_idiom_and_more(edit rng) }
+  if challenge is :decoy {
+    return cast.draw_about(cast.decoy?.meaning() else panic("the ferry has a decoy"), edit rng)
+  }
+
   drawn = cast.draw_literal(edit rng)
   if challenge is not :turned_around { return drawn }
   Statement { ..drawn, who: Phrase { noun: cast.animal }, goods: drawn.who, more_goods: none }
@@ -36,7 +46,7 @@ fn suits(cast: Cast, challenge: Challenge, statement: Statement) -> Bool {
     :colorful => goods.color is not none and goods.amount is :exactly(_)
     :denial => statement.is_denied
     :past => statement.is_past
-    :idiomatic | :turned_around => true
+    :idiomatic | :turned_around | :idiom_and_more | :decoy => true
   }
 }
 
@@ -50,8 +60,14 @@ fn in_playing_order(challenges: [Challenge], edit rng: Rng) -> List<Challenge> {
 // the player could just copy it.
 pub fn choose(cast: Cast, examples: [Statement], edit rng: Rng) -> List<Arrival> {
   rounds = cast.posting.rounds
-  heard = in_playing_order(into_english[..rounds], edit rng)
-  spoken = in_playing_order(into_foreign[..rounds], edit rng)
+  heard = in_playing_order(
+    if cast.posting is :ferry { ferry_english } else { into_english[..rounds] },
+    edit rng,
+  )
+  spoken = in_playing_order(
+    if cast.posting is :ferry { ferry_foreign } else { into_foreign[..rounds] },
+    edit rng,
+  )
 
   var arrivals = List<Arrival>(), seen = copy examples
   for round in 0..rounds {

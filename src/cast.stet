@@ -20,6 +20,10 @@ pub data Cast {
   animal: Noun,
   verbs: List<Verb>,
   colors: List<Color>,
+  // An idiom that this language hasn't got. Its meaning is a plain word here, and its words are
+  // treated like the real idiom's, so that even someone who knows every idiom has to read the
+  // tiles.
+  decoy: Idiom? = none,
 }
 
 fn pick<T: Copy>(choices: [T], edit rng: Rng) -> T {
@@ -47,13 +51,25 @@ fn pick_idiom(posting: Posting, edit rng: Rng) -> Idiom {
   )
 }
 
+// Both are redrawn together, so that either is as likely to be the real one.
+fn pick_idiom_and_decoy(posting: Posting, edit rng: Rng) -> (Idiom, Idiom?) {
+  loop {
+    idiom = pick_idiom(posting, edit rng)
+    if not posting.has_decoy() { return (idiom, none) }
+    decoy = pick_idiom(posting, edit rng)
+    if decoy.noun != idiom.noun { return (idiom, decoy) }
+  }
+}
+
 pub fn Cast.new(posting: Posting, edit rng: Rng) -> Cast {
-  idiom = pick_idiom(posting, edit rng)
+  (idiom, decoy) = pick_idiom_and_decoy(posting, edit rng)
   travelers = rng.sample(Noun.all.filter(noun => noun.sort is :traveler), posting.travelers)
   animal = pick(Noun.all.filter(noun => noun.sort is :cargo and noun.is_alive), edit rng)
   thing = pick(Noun.all.filter(noun => noun.sort is :cargo and not noun.is_alive), edit rng)
-  other_marvels = Noun.all.filter(noun => noun.sort is :marvel and noun != idiom.noun)
-  goods = [animal, thing, idiom.noun] + rng.sample(other_marvels, posting.marvels - 1)
+  var marvels: List<Noun> = [idiom.noun]
+  if decoy is some(other) { marvels.push(other.noun) }
+  other_marvels = Noun.all.filter(noun => noun.sort is :marvel and not marvels.has(noun))
+  goods = [animal, thing] + marvels + rng.sample(other_marvels, posting.marvels - marvels.size)
   verbs = [Verb.bring] + rng.sample(Verb.all.filter(verb => verb != :bring), posting.verbs - 1)
   colors = rng.sample(Color.all, posting.colors)
 
@@ -63,6 +79,7 @@ pub fn Cast.new(posting: Posting, edit rng: Rng) -> Cast {
   for color in colors { vocabulary.push(:color(color)) }
   if posting.has_negation() { vocabulary.push(:negation) }
   if posting.has_past() { vocabulary.push(:past) }
+  if decoy is some(other) { vocabulary.push(:noun(other.sense)) }
   rules = invent_grammar(posting, edit rng)
   for noun in [animal, thing] { _ = vocabulary.push_unique(:ending(rules.ending_for(noun))) }
 
@@ -72,7 +89,7 @@ pub fn Cast.new(posting: Posting, edit rng: Rng) -> Cast {
     spellings: spelling.invent(vocabulary, rules.past, edit rng),
   }
 
-  Cast { posting, language, travelers, goods, animal, verbs, colors }
+  Cast { posting, language, travelers, goods, animal, verbs, colors, decoy }
 }
 
 const goods_amounts: [Amount] = [:one, :one, :several, :exactly(:two), :exactly(:three)]
@@ -86,7 +103,8 @@ fn Cast.draw_goods(self, nouns: [Noun], edit rng: Rng) -> Phrase {
 // Nobody could tell from the examples whether three red moons are still the idiom, so nothing
 // that's meant literally has both the idiom's number and its noun.
 fn Cast.resembles_idiom(self, phrase: Phrase) -> Bool {
-  Phrase { ..phrase, color: none } == @language.idiom.literal()
+  colorless = Phrase { ..phrase, color: none }
+  colorless == @language.idiom.literal() or colorless == @decoy?.literal()
 }
 
 // Returns a statement in which a traveler does something with goods, and which is meant literally.
@@ -109,7 +127,22 @@ pub fn Cast.draw_literal(self, edit rng: Rng) -> Statement {
   }
 }
 
-// Returns a statement whose only goods are what the idiom means.
+// Returns a statement that has just these goods.
+pub fn Cast.draw_about(self, goods: Phrase, edit rng: Rng) -> Statement {
+  Statement { ..@draw_literal(edit rng), goods, more_goods: none }
+}
+
 pub fn Cast.draw_idiomatic(self, edit rng: Rng) -> Statement {
-  Statement { ..@draw_literal(edit rng), goods: @language.idiom.meaning(), more_goods: none }
+  @draw_about(@language.idiom.meaning(), edit rng)
+}
+
+// The other goods never have the idiom's noun, which could be taken for part of its count.
+pub fn Cast.draw_idiom_and_more(self, edit rng: Rng) -> Statement {
+  idiom = @language.idiom
+  loop {
+    var drawn = @draw_literal(edit rng)
+    if drawn.more_goods is none or drawn.has_goods(idiom.noun) { continue }
+    if rng.chance(0.5) { drawn.goods = idiom.meaning() } else { drawn.more_goods = idiom.meaning() }
+    if @language.say(drawn).size <= max_tiles { return drawn }
+  }
 }

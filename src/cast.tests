@@ -1,7 +1,7 @@
 test "the vocabulary grows with the posting" (seed: Int) {
   var rng = random.new(seed)
   expect Posting.all.map(posting => Cast.new(posting, edit rng).language.vocabulary().size)
-    == [12, 16, 20, 21]
+    == [12, 16, 20, 22]
 }
 
 test "the idiom is three moons at the first posting only" (posting: Posting, seed: Int) {

@@ -1,7 +1,7 @@
 // Chooses the translated declarations that the player learns from.
 import random { Rng }
 import ./cast { Cast }
-import ./statement { Statement }
+import ./statement { Phrase, Statement }
 
 // Counts what these literal examples would leave the player to guess.
 fn count_gaps(cast: Cast, examples: [Statement]) -> Int {
@@ -48,23 +48,63 @@ pub fn has_repeat(examples: [Statement]) -> Bool {
   false
 }
 
-// Returns different examples that leave nothing to guess, with the idiom somewhere among them.
-pub fn choose(cast: Cast, edit rng: Rng) -> List<Statement> {
+// Says whether the English alone would make this example look like the idiom's.
+fn is_suspect(example: Statement) -> Bool { example.goods.noun.sort is :figurative }
+
+// The examples have to leave no gaps whichever suspect is the decoy. Otherwise the one that teaches
+// something would be known, by its English, to be literal.
+fn count_gaps_either_way(cast: Cast, examples: [Statement]) -> Int {
+  decoy = cast.decoy else return count_gaps(cast, examples)
+  plain = examples.filter(example => not is_suspect(example))
+  examples
+    .filter(example => is_suspect(example))
+    .sum(
+      suspect => count_gaps(cast, copy plain + [Statement { ..suspect, goods: decoy.meaning() }])
+    )
+}
+
+// Returns so many examples, which differ and leave no gaps. One is about each of the suspects.
+fn search(cast: Cast, count: Size, suspects: [Phrase], edit rng: Rng) -> List<Statement> {
   var examples = List<Statement>()
-  for _ in 1..cast.posting.examples { examples.push(cast.draw_literal(edit rng)) }
+  for at in 0..count { examples.push(draw(cast, suspects.get(at), edit rng)) }
 
   // Redraw one at a time. Now and then a worse draw is kept, so the search can leave a dead end.
   // A repeat isn't counted as a gap, since that would steer other seeds away from their puzzles.
-  var gaps = count_gaps(cast, examples)
+  var gaps = count_gaps_either_way(cast, examples)
   while gaps > 0 or has_repeat(examples) {
     var changed = copy examples
-    changed[rng.below(changed.size)] = cast.draw_literal(edit rng)
-    changed_gaps = count_gaps(cast, changed)
+    at = rng.below(changed.size)
+    changed[at] = draw(cast, suspects.get(at), edit rng)
+    changed_gaps = count_gaps_either_way(cast, changed)
     if changed_gaps <= gaps or rng.chance(0.02) { (examples, gaps) = (changed, changed_gaps) }
   }
 
-  // The shortest come first, as a way in. The idiom never does.
-  examples.sort_by(example => cast.language.say(example).size)
+  // The shortest come first, as a way in. A suspect never does.
+  var ordered = examples[suspects.size..].sorted_by(example => cast.language.say(example).size)
+  for suspect in examples[..suspects.size] { ordered.insert(rng.between(1, ordered.size), suspect) }
+  ordered
+}
+
+fn draw(cast: Cast, suspect: Phrase?, edit rng: Rng) -> Statement {
+  if suspect is some(goods) {
+    cast.draw_about(goods, edit rng)
+  } else {
+    cast.draw_literal(edit rng)
+  }
+}
+
+// Returns different examples that leave nothing to guess, with the idiom somewhere among them.
+pub fn choose(cast: Cast, edit rng: Rng) -> List<Statement> {
+  if cast.decoy is some(decoy) {
+    return search(
+      cast,
+      cast.posting.examples,
+      [cast.language.idiom.meaning(), decoy.meaning()],
+      edit rng,
+    )
+  }
+
+  var examples = search(cast, cast.posting.examples - 1, [], edit rng)
   examples.insert(rng.between(1, examples.size), cast.draw_idiomatic(edit rng))
   examples
 }

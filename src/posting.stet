@@ -11,6 +11,7 @@ pub table Posting | title: Str | travelers: Size | marvels: Size | verbs: Size |
 pub fn Posting.has_two_endings(self) -> Bool { self is not :footbridge }
 pub fn Posting.has_negation(self) -> Bool { self is :terminal | :ferry }
 pub fn Posting.has_past(self) -> Bool { self is :ferry }
+pub fn Posting.has_decoy(self) -> Bool { self is :ferry }
 
 pub fn Posting.easier(self) -> Posting { Posting.all.get(Int(self) - 1) else self }
 

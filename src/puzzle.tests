@@ -1,5 +1,6 @@
 import codec
 import sha256
+import ./idiom { Idiom }
 
 test "every sentence is heard as its translation says" (posting: Posting, seed: Seed) {
   puzzle = Puzzle.new(posting, seed)
@@ -18,8 +19,9 @@ test "arrivals are all new, and the idiom is tested both ways" (posting: Posting
     expect all.count(other => other.means_same(arrival.statement)) == 1
   }
 
-  idiomatic =
-    puzzle.arrivals.filter(arrival => arrival.statement.goods == puzzle.language.idiom.meaning())
+  idiomatic = puzzle.arrivals.filter(
+    arrival => arrival.statement.all_goods().has(puzzle.language.idiom.meaning())
+  )
   expect idiomatic.size == 2 and idiomatic[0].direction != idiomatic[1].direction
 }
 
@@ -33,6 +35,49 @@ test "a shift has the shape that NOTES.md gives it" (posting: Posting, seed: See
     expect arrival.direction == if at % 2 == 0 { :into_english } else { :into_foreign }
     if at < 2 { expect puzzle.language.say(arrival.statement).size <= 4 }
   }
+}
+
+fn decoy_of(puzzle: Puzzle) -> Idiom {
+  [decoy] = Idiom.all.filter(idiom => puzzle.language.has(:noun(idiom.sense)))
+    else panic("there isn't just one decoy")
+  decoy
+}
+
+test "the idiom and its decoy are each named in one example, singular and with no color" (
+  seed: Seed,
+) {
+  puzzle = Puzzle.new(:ferry, seed)
+  phrases = puzzle.examples.flat_map(example => [example.who] + example.all_goods())
+  named = phrases.filter(phrase => phrase.noun.sort is :figurative)
+  expect named.size == 2 and named[0] != named[1]
+  expect named.has(Phrase { noun: puzzle.language.idiom.sense })
+  expect named.has(Phrase { noun: decoy_of(puzzle).sense })
+}
+
+test "the same English would make a fair casebook if the decoy were the idiom" (seed: Seed) {
+  puzzle = Puzzle.new(:ferry, seed)
+  var swapped = Language { ..puzzle.language, idiom: decoy_of(puzzle) }
+  spelled = swapped.spellings.by_word.swap_remove(:noun(swapped.idiom.sense))
+    else panic("a decoy has a tile")
+  swapped.spellings.by_word[:noun(puzzle.language.idiom.sense)] = spelled
+  expect Puzzle.checked(:ferry, seed, swapped, puzzle.examples, puzzle.arrivals) is not none
+}
+
+test "the ferry's idiom is put into English beside other goods, and one note names the decoy" (
+  seed: Seed,
+) {
+  puzzle = Puzzle.new(:ferry, seed)
+  idiom = puzzle.language.idiom
+  expect puzzle.arrivals.any(
+    arrival => arrival.direction is :into_english
+      and arrival.statement.has_goods(idiom.sense)
+      and arrival.statement.more_goods is not none
+      and not arrival.statement.has_goods(idiom.noun)
+  )
+  expect puzzle.arrivals
+      .filter(arrival => arrival.statement.has_goods(decoy_of(puzzle).sense))
+      .map(arrival => arrival.direction)
+    == [:into_foreign]
 }
 
 test "a seed repeats its puzzle, and another seed has another" {

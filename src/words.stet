@@ -1,6 +1,6 @@
 // Everything that a tile can mean. A language gives each of these a spelling of its own.
 
-// A `figurative` noun has no foreign word, and only an idiom can name it.
+// A `figurative` noun is one that idioms stand for. It only has a foreign word if it's a decoy.
 pub type Sort = traveler | cargo | marvel | figurative
 
 pub table Noun | plural: Str | sort: Sort  | is_alive: Bool {
