@@ -1,6 +1,7 @@
 // Chooses the travelers that the player is tested on.
 import random { Rng }
 import ./cast { Cast }
+import ./posting { Boat }
 import ./statement { Phrase, Statement }
 
 pub type Direction = into_english | into_foreign
@@ -14,7 +15,6 @@ type Challenge =
   | colorful
   | turned_around  // the animal declares a traveler
   | denial
-  | past
   | idiom_and_more
   | decoy
 
@@ -22,8 +22,11 @@ type Challenge =
 const into_english: [Challenge] = [:warm_up, :idiomatic, :near_miss, :turned_around, :denial]
 const into_foreign: [Challenge] = [:warm_up, :idiomatic, :pair, :colorful, :denial]
 
-const ferry_english: [Challenge] = [:warm_up, :idiom_and_more, :near_miss, :pair, :denial, :past]
-const ferry_foreign: [Challenge] = [:warm_up, :idiomatic, :decoy, :colorful, :denial, :past]
+// The ferry has two rounds to a boat. The idiom's two challenges take the place of two of these.
+const ferry_english: [Challenge] = [:warm_up, :turned_around, :colorful, :denial, :pair, :denial]
+const ferry_foreign: [Challenge] = [:warm_up, :pair, :denial, :colorful, :turned_around, :pair]
+
+data Task { challenge: Challenge, is_past: Bool = false }
 
 fn draw(cast: Cast, challenge: Challenge, edit rng: Rng) -> Statement {
   if challenge is :idiomatic { return cast.draw_idiomatic(edit rng) }
@@ -45,37 +48,58 @@ fn suits(cast: Cast, challenge: Challenge, statement: Statement) -> Bool {
     :pair => statement.more_goods is not none
     :colorful => goods.color is not none and goods.amount is :exactly(_)
     :denial => statement.is_denied
-    :past => statement.is_past
     :idiomatic | :turned_around | :idiom_and_more | :decoy => true
   }
 }
 
-fn in_playing_order(challenges: [Challenge], edit rng: Rng) -> List<Challenge> {
-  var order = copy challenges
+fn in_playing_order(challenges: [Challenge], edit rng: Rng) -> List<Task> {
+  var order = challenges.map(challenge => Task { challenge })
   rng.shuffle(edit order[1..])
   order
+}
+
+// The idiom's challenges come after the warm-up, and no sooner than its example. The last boat has
+// one round in the past, and one in the present.
+fn by_boat(
+  cast: Cast,
+  challenges: [Challenge],
+  of_idiom: [Challenge],
+  edit rng: Rng,
+) -> List<Task> {
+  var order = challenges.map(challenge => Task { challenge })
+  var rounds = List.filled_by(order.size, round => round)
+  rounds.retain(
+    round => round > 0 and cast.idiom_boat().is_in_by(cast.posting.boat_after(2 * round))
+  )
+  for at, round in rng.sample(rounds, of_idiom.size) { order[round].challenge = of_idiom[at] }
+  past_round = rng.between(order.size - 2, order.size - 1)
+  order[past_round].is_past = true
+  order
+}
+
+fn plan(cast: Cast, direction: Direction, edit rng: Rng) -> List<Task> {
+  rounds = cast.posting.rounds
+  match (cast.posting, direction) {
+    (:ferry, :into_english) => by_boat(cast, ferry_english, [:idiom_and_more, :near_miss], edit rng)
+    (:ferry, :into_foreign) => by_boat(cast, ferry_foreign, [:idiomatic, :decoy], edit rng)
+    (_, :into_english) => in_playing_order(into_english[..rounds], edit rng)
+    (_, :into_foreign) => in_playing_order(into_foreign[..rounds], edit rng)
+  }
 }
 
 // Returns arrivals that take turns in direction. None repeats an example or an earlier arrival, or
 // the player could just copy it.
 pub fn choose(cast: Cast, examples: [Statement], edit rng: Rng) -> List<Arrival> {
-  rounds = cast.posting.rounds
-  heard = in_playing_order(
-    if cast.posting is :ferry { ferry_english } else { into_english[..rounds] },
-    edit rng,
-  )
-  spoken = in_playing_order(
-    if cast.posting is :ferry { ferry_foreign } else { into_foreign[..rounds] },
-    edit rng,
-  )
+  heard = plan(cast, :into_english, edit rng)
+  spoken = plan(cast, :into_foreign, edit rng)
 
   var arrivals = List<Arrival>(), seen = copy examples
-  for round in 0..rounds {
-    for (direction, challenge) in [
+  for round in 0..cast.posting.rounds {
+    for (direction, task) in [
       (Direction.into_english, heard[round]),
       (Direction.into_foreign, spoken[round]),
     ] {
-      statement = draw_new(cast, challenge, seen, edit rng)
+      statement = draw_new(cast, cast.posting.boat_after(arrivals.size), task, seen, edit rng)
       seen.push(statement)
       arrivals.push(Arrival { direction, statement })
     }
@@ -84,10 +108,21 @@ pub fn choose(cast: Cast, examples: [Statement], edit rng: Rng) -> List<Arrival>
   arrivals
 }
 
-fn draw_new(cast: Cast, challenge: Challenge, seen: [Statement], edit rng: Rng) -> Statement {
+// An arrival needs something that came on its own boat. Until the idiom is in, none has the idiom's
+// noun, or a right answer could be spoiled by a phrase that nobody has seen.
+fn belongs_on(cast: Cast, boat: Boat, statement: Statement) -> Bool {
+  is_risky = statement.all_goods()
+    .any(goods => goods.noun == cast.language.idiom.noun or goods.noun == cast.decoy?.noun)
+  if is_risky and not cast.idiom_boat().is_in_by(boat) { return false }
+  cast.language.grammar.write(statement).any(meaning => cast.boat_of(meaning) == boat)
+}
+
+fn draw_new(cast: Cast, boat: Boat, task: Task, seen: [Statement], edit rng: Rng) -> Statement {
+  so_far = cast.by(boat)
   loop {
-    drawn = draw(cast, challenge, edit rng)
-    if suits(cast, challenge, drawn) and not seen.any(other => other.means_same(drawn)) {
+    drawn = draw(so_far, task.challenge, edit rng)
+    if drawn.is_past != task.is_past or not belongs_on(cast, boat, drawn) { continue }
+    if suits(cast, task.challenge, drawn) and not seen.any(other => other.means_same(drawn)) {
       return drawn
     }
   }

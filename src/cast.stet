@@ -3,7 +3,7 @@ import random { Rng }
 import ./grammar { Grammar, Order, PastMark, Side }
 import ./idiom { Idiom }
 import ./language { Language }
-import ./posting { Posting }
+import ./posting { Boat, Posting }
 import ./spelling
 import ./statement { Amount, Phrase, Statement }
 import ./words { Color, Noun, Verb, Word }
@@ -24,6 +24,7 @@ pub data Cast {
   // treated like the real idiom's, so that even someone who knows every idiom has to read the
   // tiles.
   decoy: Idiom? = none,
+  timetable: Map<Word, Boat> = Map(),  // any meaning that isn't here comes on the first boat
 }
 
 fn pick<T: Copy>(choices: [T], edit rng: Rng) -> T {
@@ -89,7 +90,39 @@ pub fn Cast.new(posting: Posting, edit rng: Rng) -> Cast {
     spellings: spelling.invent(vocabulary, rules.past, edit rng),
   }
 
-  Cast { posting, language, travelers, goods, animal, verbs, colors, decoy }
+  var cast = Cast { posting, language, travelers, goods, animal, verbs, colors, decoy }
+  if decoy is some(other) { cast.timetable = cast.draw_timetable(other, edit rng) }
+  cast
+}
+
+// Each later boat brings four tiles, and any one boat brings the idiom and its decoy.
+fn Cast.draw_timetable(self, decoy: Idiom, edit rng: Rng) -> Map<Word, Boat> {
+  var timetable = Map<Word, Boat>()
+  timetable[:negation] = :second
+  for color in @colors { timetable[:color(color)] = :second }
+  for noun in @goods.last_items(1) { timetable[:noun(noun)] = :second }
+
+  timetable[:past] = :third
+  for verb in @verbs.last_items(1) { timetable[:verb(verb)] = :third }
+  for noun in @travelers.last_items(2) { timetable[:noun(noun)] = :third }
+
+  idiom_boat = pick(Boat.all, edit rng)
+  for noun in [@language.idiom.sense, decoy.sense] { timetable[:noun(noun)] = idiom_boat }
+  timetable
+}
+
+pub fn Cast.boat_of(self, meaning: Word) -> Boat { @timetable.get(meaning) else :first }
+pub fn Cast.idiom_boat(self) -> Boat { @boat_of(:noun(@language.idiom.sense)) }
+
+// Returns the part of the cast that has come once this boat is in.
+pub fn Cast.by(self, boat: Boat) -> Cast {
+  var part = self
+  part.language.spellings.by_word.retain((word, _) => @boat_of(word).is_in_by(boat))
+  part.travelers.retain(noun => @boat_of(:noun(noun)).is_in_by(boat))
+  part.goods.retain(noun => @boat_of(:noun(noun)).is_in_by(boat))
+  part.verbs.retain(verb => @boat_of(:verb(verb)).is_in_by(boat))
+  part.colors.retain(color => @boat_of(:color(color)).is_in_by(boat))
+  part
 }
 
 const goods_amounts: [Amount] = [:one, :one, :several, :exactly(:two), :exactly(:three)]

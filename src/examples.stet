@@ -1,6 +1,8 @@
 // Chooses the translated declarations that the player learns from.
 import random { Rng }
 import ./cast { Cast }
+import ./idiom { Idiom }
+import ./posting { Boat }
 import ./statement { Phrase, Statement }
 
 // Counts what these literal examples would leave the player to guess.
@@ -55,6 +57,7 @@ fn is_suspect(example: Statement) -> Bool { example.goods.noun.sort is :figurati
 // something would be known, by its English, to be literal.
 fn count_gaps_either_way(cast: Cast, examples: [Statement]) -> Int {
   decoy = cast.decoy else return count_gaps(cast, examples)
+  if not cast.language.has(:noun(decoy.sense)) { return count_gaps(cast, examples) }
   plain = examples.filter(example => not is_suspect(example))
   examples
     .filter(example => is_suspect(example))
@@ -63,19 +66,26 @@ fn count_gaps_either_way(cast: Cast, examples: [Statement]) -> Int {
     )
 }
 
-// Returns so many examples, which differ and leave no gaps. One is about each of the suspects.
-fn search(cast: Cast, count: Size, suspects: [Phrase], edit rng: Rng) -> List<Statement> {
+// Returns so many new examples, which leave no gaps once they're added to the earlier ones. One is
+// about each of the suspects.
+fn search(
+  cast: Cast,
+  earlier: [Statement],
+  count: Size,
+  suspects: [Phrase],
+  edit rng: Rng,
+) -> List<Statement> {
   var examples = List<Statement>()
   for at in 0..count { examples.push(draw(cast, suspects.get(at), edit rng)) }
 
   // Redraw one at a time. Now and then a worse draw is kept, so the search can leave a dead end.
   // A repeat isn't counted as a gap, since that would steer other seeds away from their puzzles.
-  var gaps = count_gaps_either_way(cast, examples)
-  while gaps > 0 or has_repeat(examples) {
+  var gaps = count_gaps_either_way(cast, earlier + examples)
+  while gaps > 0 or has_repeat(earlier + copy examples) {
     var changed = copy examples
     at = rng.below(changed.size)
     changed[at] = draw(cast, suspects.get(at), edit rng)
-    changed_gaps = count_gaps_either_way(cast, changed)
+    changed_gaps = count_gaps_either_way(cast, earlier + changed)
     if changed_gaps <= gaps or rng.chance(0.02) { (examples, gaps) = (changed, changed_gaps) }
   }
 
@@ -95,16 +105,25 @@ fn draw(cast: Cast, suspect: Phrase?, edit rng: Rng) -> Statement {
 
 // Returns different examples that leave nothing to guess, with the idiom somewhere among them.
 pub fn choose(cast: Cast, edit rng: Rng) -> List<Statement> {
-  if cast.decoy is some(decoy) {
-    return search(
-      cast,
-      cast.posting.examples,
-      [cast.language.idiom.meaning(), decoy.meaning()],
-      edit rng,
+  if cast.decoy is some(decoy) { return choose_by_boat(cast, decoy, edit rng) }
+  var examples = search(cast, [], cast.posting.examples - 1, [], edit rng)
+  examples.insert(rng.between(1, examples.size), cast.draw_idiomatic(edit rng))
+  examples
+}
+
+fn choose_by_boat(cast: Cast, decoy: Idiom, edit rng: Rng) -> List<Statement> {
+  var examples = List<Statement>()
+  for boat in Boat.all {
+    suspects: List<Phrase> = if boat == cast.idiom_boat() {
+      [cast.language.idiom.meaning(), decoy.meaning()]
+    } else {
+      []
+    }
+
+    examples.append(
+      search(cast.by(boat), examples, boat.examples - examples.size, suspects, edit rng)
     )
   }
 
-  var examples = search(cast, cast.posting.examples - 1, [], edit rng)
-  examples.insert(rng.between(1, examples.size), cast.draw_idiomatic(edit rng))
   examples
 }

@@ -16,3 +16,23 @@ pub fn Posting.has_decoy(self) -> Bool { self is :ferry }
 pub fn Posting.easier(self) -> Posting { Posting.all.get(Int(self) - 1) else self }
 
 pub fn Posting.harder(self) -> Posting { Posting.all.get(Int(self) + 1) else self }
+
+// The Night Ferry's boats, with how many examples and arrivals have come once each is in. At the
+// other postings, everything comes on the first.
+pub table Boat | examples: Size | arrivals: Size {
+  first        | 6              | 4
+  second       | 10             | 8
+  third        | 14             | 12
+}
+
+pub fn Boat.is_in_by(self, latest: Boat) -> Bool { Int(self) <= Int(latest) }
+
+pub fn Posting.boats(self) -> List<Boat> {
+  if self is :ferry { Boat.all } else { [:first] }
+}
+
+// Returns the latest boat that's in, once so many arrivals have left.
+pub fn Posting.boat_after(self, served: Size) -> Boat {
+  if self is not :ferry or served < Boat.first.arrivals { return :first }
+  if served < Boat.second.arrivals { :second } else { :third }
+}

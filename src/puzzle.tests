@@ -80,6 +80,64 @@ test "the ferry's idiom is put into English beside other goods, and one note nam
     == [:into_foreign]
 }
 
+// Returns the tiles and the meanings that these statements have.
+fn words_in(puzzle: Puzzle, statements: [Statement]) -> Set<Word> {
+  language = puzzle.language
+  Set.of(statements.flat_map(said => language.say(said) + language.grammar.write(said)))
+}
+
+fn expect_three_boats(puzzle: Puzzle) {
+  idiom = puzzle.language.idiom
+  var before = Set<Word>()
+  for boat, examples in [6, 10, 14] {
+    known = words_in(puzzle, puzzle.examples[..examples])
+    brought = known.difference(before)
+    expect brought.count(word => puzzle.language.has(word)) >= 4
+    expect brought.has_all(Set.of([
+      Word.number(:two),
+      :number(:three),
+      :conjunction,
+      :ending(:living),
+      :ending(:lifeless),
+    ])) == (boat == 0)
+    expect brought.any(word => word is :color(_)) == (boat == 1)
+    expect brought.has(:negation) == (boat == 1) and brought.has(:past) == (boat == 2)
+    expect brought.has(:noun(idiom.sense)) == brought.has(:noun(decoy_of(puzzle).sense))
+
+    for arrival in puzzle.arrivals[4 * boat..4 * boat + 4] {
+      needed = words_in(puzzle, [arrival.statement])
+      expect needed.all(word => known.has(word)) and needed.any(word => brought.has(word))
+      expect known.has(:noun(idiom.sense)) or not needed.has(:noun(idiom.noun))
+    }
+
+    before = known
+  }
+
+  tenses = puzzle.arrivals[8..].map(arrival => (arrival.direction, arrival.statement.is_past))
+  expect tenses.has((:into_english, true)) and tenses.has((:into_foreign, true))
+  expect tenses.any(((_, is_past)) => not is_past)
+}
+
+test "each boat brings new tiles, and its arrivals need them and none that are still to come" (
+  seed: Seed,
+) {
+  expect_three_boats(Puzzle.new(:ferry, seed))
+}
+
+test "the first 100 seeds have the idiom on each boat, on either side of its decoy, and both marks" {
+  var boats = Set<Int>(), sides = Set<Bool>(), marks = Set<Bool>()
+  for seed in 0..100 {
+    puzzle = Puzzle.new(:ferry, seed)
+    expect_three_boats(puzzle)
+    at = puzzle.idiom_example()
+    _ = boats.add([6, 10].count(first => at >= first))
+    _ = sides.add(puzzle.examples[..at].any(example => example.has_goods(decoy_of(puzzle).sense)))
+    _ = marks.add(puzzle.language.spell(:past).starts_with("-"))
+  }
+
+  expect (boats.size, sides.size, marks.size) == (3, 2, 2)
+}
+
 test "a seed repeats its puzzle, and another seed has another" {
   expect Puzzle.new(:harbor, 7).examples == Puzzle.new(:harbor, 7).examples
   expect Puzzle.new(:harbor, 7).examples != Puzzle.new(:harbor, 8).examples
