@@ -27,10 +27,6 @@ pub table Boat | examples: Size | arrivals: Size {
 
 pub fn Boat.is_in_by(self, latest: Boat) -> Bool { Int(self) <= Int(latest) }
 
-pub fn Posting.boats(self) -> List<Boat> {
-  if self is :ferry { Boat.all } else { [:first] }
-}
-
 // Returns the latest boat that's in, once so many arrivals have left.
 pub fn Posting.boat_after(self, served: Size) -> Boat {
   if self is not :ferry or served < Boat.first.arrivals { return :first }

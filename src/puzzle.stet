@@ -7,9 +7,9 @@ import ./cast { Cast }
 import ./examples { has_repeat }
 import ./grammar { Grammar }
 import ./language { Language }
-import ./posting { Posting }
+import ./posting { Boat, Posting }
 import ./statement { Phrase, Statement }
-import ./words { Color, Word }
+import ./words { Color, Noun, Word }
 
 pub type Seed = Int where it >= 0
 
@@ -70,6 +70,15 @@ pub type Puzzle {
   }
   claim any example in @examples { is_animals(example.goods) or is_animals(example.more_goods) }
 
+  // At the ferry, no boat's arrivals lean on an example that comes later.
+  claim @posting is not :ferry or every boat: Boat {
+    can_be_worked_out(
+      @language,
+      @examples.first_items(boat.examples),
+      @arrivals.first_items(boat.arrivals),
+    )
+  }
+
 // The same posting and seed always give the same puzzle.
 pub fn Puzzle.new(posting: Posting, seed: Seed) -> Puzzle {
   var rng = random.stream(seed, Int(posting))
@@ -92,24 +101,67 @@ fn Puzzle.checked(
   if examples.count(example => example.mentions(idiom.meaning())) != 1 { return none }
   if examples.any(example => example.mentions(idiom.literal())) { return none }
   if arrivals.any(arrival => arrival.statement.mentions(idiom.literal())) { return none }
-  if not arrivals.all(arrival => is_taught(language, examples, arrival.statement)) { return none }
-  if not examples.all(example => is_taught(language, examples, example)) { return none }
   if examples.any(example => colors_idiom(language, example)) { return none }
   if arrivals.any(arrival => colors_idiom(language, arrival.statement)) { return none }
-  if not tells_words_apart(language, examples) { return none }
-  if Grammar.all().any(rival => misleads(language, examples, arrivals, rival)) { return none }
+  if not language.spellings.by_word.all((word, _) => is_shown(language, examples, word)) {
+    return none
+  }
+
   if posting.colors > 0 and not examples.any(example => counts_colored_goods(example)) {
     return none
   }
 
-  if not examples.any(example => declares_animals(example)) { return none }
+  if not leaves_no_guess(language, examples, arrivals) { return none }
+  if posting is :ferry and not Boat.all.all(boat => {
+    leaves_no_guess(
+      language,
+      examples.first_items(boat.examples),
+      arrivals.first_items(boat.arrivals),
+    )
+  }) {
+    return none
+  }
+
   Puzzle { posting, seed, language, examples, arrivals }
 }
 
+fn leaves_no_guess(language: Language, examples: [Statement], arrivals: [Arrival]) -> Bool {
+  claim if result { can_be_worked_out(language, examples, arrivals) }
+
+  idiom = language.idiom
+  has_idiom = examples.any(example => example.mentions(idiom.meaning()))
+  has_colors = examples.any(example => example.all_goods().any(goods => goods.color is not none))
+  has_past = examples.any(example => example.is_past)
+  arrivals.all(arrival => is_taught(language, examples, arrival.statement))
+    and examples.all(example => is_taught(language, examples, example))
+    and tells_words_apart(language, examples)
+    and not Grammar.all().any(rival => misleads(language, examples, arrivals, rival))
+    and (has_idiom or not arrivals.any(arrival => touches_idiom(language, arrival.statement)))
+    and (not has_colors or examples.any(example => counts_colored_goods(example)))
+    and (not has_past or examples.any(example => denies_past(language, example)))
+    and examples.any(example => declares_animals(example))
+}
+
+fn is_shown(language: Language, examples: [Statement], word: Word) -> Bool {
+  claim result == shows(language, examples, word)
+
+  examples.any(
+    example => not example.mentions(language.idiom.meaning()) and language.say(example).has(word)
+  )
+}
+
 fn is_taught(language: Language, examples: [Statement], statement: Statement) -> Bool {
-  language.say(statement).all(word => examples.any(example => {
-    not example.mentions(language.idiom.meaning()) and language.say(example).has(word)
-  }))
+  language.say(statement).all(word => is_shown(language, examples, word))
+}
+
+fn touches_idiom(language: Language, statement: Statement) -> Bool {
+  [language.idiom.noun, language.idiom.sense].any(
+    noun => statement.who.noun == noun or statement.has_goods(noun)
+  )
+}
+
+fn denies_past(language: Language, example: Statement) -> Bool {
+  example.is_past and example.is_denied and not example.mentions(language.idiom.meaning())
 }
 
 fn colors_idiom(language: Language, statement: Statement) -> Bool {
@@ -117,21 +169,15 @@ fn colors_idiom(language: Language, statement: Statement) -> Bool {
 }
 
 fn tells_words_apart(language: Language, examples: [Statement]) -> Bool {
-  claim if result {
-    every a, _ in language.spellings.by_word {
-      shows(language, examples, a) and every b, _ in language.spellings.by_word {
-        a == b or shows_apart(language, examples, a, b)
-      }
-    }
-  }
+  claim if result { shows_each_apart(language, examples) }
 
   sentences = examples
     .filter(example => not example.mentions(language.idiom.meaning()))
     .map(example => language.say(example))
   words = language.spellings.by_word
   words.all((a, _) => {
-    sentences.any(tiles => tiles.has(a))
-      and words.all((b, _) => a == b or sentences.any(tiles => tiles.has(a) != tiles.has(b)))
+    not sentences.any(tiles => tiles.has(a))
+      or words.all((b, _) => a == b or sentences.any(tiles => tiles.has(a) != tiles.has(b)))
   })
 }
 

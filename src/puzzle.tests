@@ -167,6 +167,24 @@ test "the check refuses an example that's shown twice" {
   expect Puzzle.checked(:footbridge, 1, fair.language, repeated, fair.arrivals) is none
 }
 
+test "the check refuses an arrival, or the idiom's noun, that comes before its boat" {
+  fair = Puzzle.new(:ferry, each(0..6))
+  expect Puzzle.checked(:ferry, 0, fair.language, fair.examples, fair.arrivals) is not none
+  for (early, late) in [(3, 4), (7, 8)] {
+    var arrivals = copy fair.arrivals
+    arrivals.swap(early, late)
+    expect Puzzle.checked(:ferry, 0, fair.language, fair.examples, arrivals) is none
+  }
+
+  idiom = fair.language.idiom
+  for noun in [idiom.noun, idiom.sense] {
+    var first = fair.arrivals[0]
+    first.statement.goods = Phrase { noun }
+    expect (Puzzle.checked(:ferry, 0, fair.language, fair.examples, [first]) is none)
+      == (fair.idiom_example() >= 6)
+  }
+}
+
 test "a run of seeds all give puzzles" {
   set_time_limit(120s)
   for seed in 0..300 {

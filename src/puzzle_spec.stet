@@ -14,6 +14,14 @@ spec fn shows_apart(language: Language, examples: [Statement], a: Word, b: Word)
   }
 }
 
+spec fn shows_each_apart(language: Language, examples: [Statement]) -> Bool {
+  every a, _ in language.spellings.by_word {
+    not shows(language, examples, a) or every b, _ in language.spellings.by_word {
+      a == b or shows_apart(language, examples, a, b)
+    }
+  }
+}
+
 spec fn writes_alike(language: Language, rival: Grammar, statement: Statement) -> Bool {
   grammar.sentence_tiles(rival, language.idiom.apply(statement)) == language.sentence(statement)
 }
@@ -40,4 +48,48 @@ spec fn is_animals(goods: Phrase?) -> Bool {
   goods is some(phrase)
     and phrase.noun is :cat | :goat | :goose | :snail
     and phrase.amount is not :one
+}
+
+spec fn shows_all(language: Language, examples: [Statement], statement: Statement) -> Bool {
+  every word in language.sentence(statement) { shows(language, examples, word) }
+}
+
+spec fn names(statement: Statement, noun: Noun) -> Bool {
+  statement.who.noun == noun or statement.goods.noun == noun or statement.more_goods?.noun == noun
+}
+
+// Says that these examples, with no others, settle every word and rule that these arrivals need.
+spec fn can_be_worked_out(language: Language, examples: [Statement], arrivals: [Arrival]) -> Bool {
+  idiom = language.idiom
+  teaches_words = every arrival in arrivals { shows_all(language, examples, arrival.statement) }
+    and every example in examples { shows_all(language, examples, example) }
+    and shows_each_apart(language, examples)
+  teaches_grammar = every rival: Grammar { not is_trap(language, examples, arrivals, rival) }
+  teaches_idiom = any example in examples { example.mentions(idiom.meaning()) }
+    or every arrival in arrivals {
+      not names(arrival.statement, idiom.sense) and not names(arrival.statement, idiom.noun)
+    }
+
+  // These rules are the same in every grammar, but the player doesn't know that.
+  places_colors = every example in examples {
+    example.goods.color is none and example.more_goods?.color is none
+  }
+    or any example in examples {
+      has_number_and_color(example.goods) or has_number_and_color(example.more_goods)
+    }
+
+  places_past = every example in examples { not example.is_past } or any example in examples {
+    example.is_past and example.is_denied and not example.mentions(idiom.meaning())
+  }
+
+  sorts_animals = any example in examples {
+    is_animals(example.goods) or is_animals(example.more_goods)
+  }
+
+  teaches_words
+    and teaches_grammar
+    and teaches_idiom
+    and places_colors
+    and places_past
+    and sorts_animals
 }
