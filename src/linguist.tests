@@ -169,13 +169,17 @@ pub fn understand(english: Str) -> Statement {
 // Joins each ending to its word.
 pub fn print(faces: [Text]) -> Text { faces.join(" ").replace(" -", "-") }
 
-// One way to explain a casebook. The example at `odd_one` says `literally`, and means `sense`.
-pub data Theory {
-  rules: Rules,
-  meanings: Map<Text, Word>,
-  odd_one: Size,
-  literally: Phrase,
-  sense: Phrase,
+// The example at `odd_one` says `literally`, and means `sense`.
+pub data Saying { odd_one: Size, literally: Phrase, sense: Phrase }
+
+// One way to explain a casebook, which needn't have the idiom yet.
+pub data Theory { rules: Rules, meanings: Map<Text, Word>, saying: Saying? }
+
+pub fn Theory.idiom(self) -> Saying { @saying else panic("the casebook has no idiom") }
+
+// Returns the nouns that the English has, and that have no tile.
+pub fn Theory.senses(self) -> List<Noun> {
+  if @saying is some(known) { [known.sense.noun] } else { [] }
 }
 
 fn reworded(said: Statement, from: Phrase, to: Phrase) -> Statement {
@@ -187,7 +191,8 @@ fn reworded(said: Statement, from: Phrase, to: Phrase) -> Statement {
 }
 
 pub fn Theory.say(self, meant: Statement) -> List<Text>? {
-  @spell(@rules.write(reworded(meant, @sense, @literally)))
+  known = @saying else return @spell(@rules.write(meant))
+  @spell(@rules.write(reworded(meant, known.sense, known.literally)))
 }
 
 // It's none if the casebook has no tile for one of the words.
@@ -203,7 +208,9 @@ pub fn Theory.spell(self, row: [Word]) -> List<Text>? {
 pub fn Theory.hear(self, faces: [Text]) -> Statement? {
   var row = List<Word>()
   for face in faces { row.push(try @meanings.get(face)) }
-  reworded(try @rules.read(row), @literally, @sense)
+  said = try @rules.read(row)
+  known = @saying else return said
+  reworded(said, known.literally, known.sense)
 }
 
 // Returns every theory that fits the examples.
@@ -234,8 +241,9 @@ pub fn theories(casebook: [Example]) -> List<Theory> {
   fitting
 }
 
-// All but one of the examples have to match word for word, with one meaning for each spelling and
-// one spelling for each meaning. The last has to be made of words that the others have taught.
+// All but at most one of the examples have to match word for word, with one meaning for each
+// spelling and one spelling for each meaning. The last has to be made of words that the others have
+// taught.
 fn explain(rules: Rules, casebook: [Example], meant: [Statement]) -> Theory? {
   var meanings = Map<Text, Word>(), faces = Map<Word, Text>(), odd_ones = List<Size>()
   for at, example in casebook {
@@ -251,13 +259,18 @@ fn explain(rules: Rules, casebook: [Example], meant: [Statement]) -> Theory? {
     }
   }
 
+  if odd_ones.is_empty() { return Theory { rules, meanings, saying: none } }
   [odd_one] = odd_ones else return none
   for noun in Noun.all {
     for number in Number.all {
       literally = Phrase { noun, amount: :exactly(number) }
       row = rules.write(Statement { ..meant[odd_one], goods: literally })
       if row.map(word => "{faces.get(word) else "?"}") == casebook[odd_one].faces {
-        return Theory { rules, meanings, odd_one, literally, sense: meant[odd_one].goods }
+        return Theory {
+          rules,
+          meanings,
+          saying: Saying { odd_one, literally, sense: meant[odd_one].goods },
+        }
       }
     }
   }

@@ -107,9 +107,16 @@ pub fn translate(edit officer: Player, theories: [Theory]) {
 // Plays from the casebook's first tile to the report, and returns one of the theories.
 pub fn play_shift(edit officer: Player) -> Theory {
   theories = study(edit officer)
-  officer.press("{down.repeat(theories[0].odd_one)}i\t")
+  officer.press("{down.repeat(theories[0].idiom().odd_one)}i\t")
   while officer.sees("○") { translate(edit officer, theories) }
   theories[0]
+}
+
+test "the model explains a casebook that has no idiom, and finds none in it" {
+  var officer = Player.new(:ferry, each(0..6))
+  casebook = read_casebook(edit officer).first_items(6)
+  expect linguist.theories(casebook).map(theory => theory.saying is none).first()
+    == (officer.state.puzzle.idiom_example() >= 6)
 }
 
 test "the screen alone is enough for a perfect shift, with nothing to guess" (
@@ -131,9 +138,9 @@ test "the casebook alone gives every word and the idiom" (posting: Posting, seed
   game = officer.state.puzzle
   expect theory.meanings
     == Map.of(game.language.vocabulary(), word => ("{game.language.spell(word)}", word))
-  expect theory.odd_one == game.idiom_example()
-  expect theory.literally == game.language.idiom.literal()
-  expect theory.sense == game.language.idiom.meaning()
+  expect theory.idiom().odd_one == game.idiom_example()
+  expect theory.idiom().literally == game.language.idiom.literal()
+  expect theory.idiom().sense == game.language.idiom.meaning()
 }
 
 // These are all the fresh seeds whose first full set of clues has a sentence twice.

@@ -77,11 +77,11 @@ fn check_revealed_language(posting: Posting, seed: Seed) {
   expect Map.of(report.tiles(), tile => (tile.face, tile.note))
     == Map.of_pairs(theory.meanings.map((face, meaning) => (face, meaning.label())))
 
-  rules = theory.rules
-  spelled = linguist.print(theory.spell(rules.phrase(theory.literally)) else [])
+  (rules, saying) = (theory.rules, theory.idiom())
+  spelled = linguist.print(theory.spell(rules.phrase(saying.literally)) else [])
   expect report.prose()
-    .contains("{spelled}, or \"{theory.literally.english()}\", means {theory.sense.english()}.")
-  expect report.prose().contains("in example {theory.odd_one + 1}.")
+    .contains("{spelled}, or \"{saying.literally.english()}\", means {saying.sense.english()}.")
+  expect report.prose().contains("in example {saying.odd_one + 1}.")
 
   order = rules.order.char_list().map(part => match part {
     's' => "subject"

@@ -59,15 +59,17 @@ test "a very long answer can be scrolled through" {
 const wide: (Int, Int) = (200, 40)
 
 fn english_word(theory: Theory, face: Str) -> Word {
-  offered = theory.meanings.values() + [Word.noun(theory.sense.noun), Word.ending(:all_nouns)]
+  offered = theory.meanings.values()
+    + theory.senses().map(noun => Word.noun(noun))
+    + [Word.ending(:all_nouns)]
   offered.first_where(word => word.label() == face) else panic("{face} shouldn't be offered")
 }
 
 fn expected_gloss(theory: Theory, is_into_english: Bool, face: Str) -> Text {
   if not is_into_english { return theory.meanings[face].label() }
   word = english_word(theory, face)
-  row: List<Word> = if word == :noun(theory.sense.noun) {
-    theory.rules.phrase(theory.literally)
+  row: List<Word> = if theory.saying is some(known) and word == :noun(known.sense.noun) {
+    theory.rules.phrase(known.literally)
   } else if word is :ending(_) and theory.rules.plurals is :by_life {
     [:ending(:living), :ending(:lifeless)]
   } else {
@@ -165,7 +167,7 @@ test "a right answer that's been tampered with is translated back as it stands" 
 
 // Swaps the words of a phrase for ones that are offered.
 fn in_known_words(shape: Phrase, theory: Theory) -> Phrase {
-  nouns = Noun.all.filter(noun => theory.spell([:noun(noun)]) is not none) + [theory.sense.noun]
+  nouns = Noun.all.filter(noun => theory.spell([:noun(noun)]) is not none) + theory.senses()
   colors = Color.all.filter(color => theory.spell([:color(color)]) is not none)
   Phrase {
     ..shape,
