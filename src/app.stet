@@ -3,7 +3,7 @@ import random
 import ./casebook { Cursor, Step }
 import ./desk { Desk }
 import ./notebook { Notebook }
-import ./posting { Posting }
+import ./posting { Boat, Posting }
 import ./puzzle { Puzzle, Seed }
 import ./words { Word }
 
@@ -43,7 +43,19 @@ pub fn App.switch_screen(edit self) {
   }
 }
 
-pub fn App.move_cursor(edit self, step: Step) { @cursor = @cursor.moved(@puzzle, step) }
+pub fn App.boat(self) -> Boat { @desk.boat(@puzzle) }
+
+// Leaves a verdict. If that brings a boat in, the casebook opens at its first example.
+pub fn App.go_on(edit self) {
+  before = @boat()
+  @desk.go_on()
+  if @boat() != before {
+    @cursor = Cursor.at_start_of(@boat())
+    @screen = :casebook
+  }
+}
+
+pub fn App.move_cursor(edit self, step: Step) { @cursor = @cursor.moved(@puzzle, @boat(), step) }
 pub fn App.chosen_tile(self) -> Word { @cursor.word(@puzzle) }
 
 pub fn App.link_chosen_tile(edit self, meaning: Word) {

@@ -1,5 +1,6 @@
 // Where the player is in the translated examples.
 import ./judge
+import ./posting { Boat, Posting }
 import ./puzzle { Puzzle }
 import ./words { Word }
 
@@ -15,10 +16,20 @@ pub fn tiles_of(game: Puzzle, example: Size) -> List<Word> {
 
 pub fn Cursor.word(self, game: Puzzle) -> Word { tiles_of(game, @example)[@tile] }
 
-// Moving past an end comes round to the other one.
-pub fn Cursor.moved(self, game: Puzzle, step: Step) -> Cursor {
-  previous = (@example - 1).floor_mod(game.examples.size)
-  next = (@example + 1) % game.examples.size
+// Returns where the examples that this boat brings begin.
+pub fn Cursor.at_start_of(boat: Boat) -> Cursor {
+  match boat {
+    :first => Cursor {}
+    :second => Cursor { example: Boat.first.examples }
+    :third => Cursor { example: Boat.second.examples }
+  }
+}
+
+// Moving past an end of the examples that are in comes round to the other one.
+pub fn Cursor.moved(self, game: Puzzle, boat: Boat, step: Step) -> Cursor {
+  count = game.examples_by(boat).size
+  previous = (@example - 1).floor_mod(count)
+  next = (@example + 1) % count
   match step {
     :left if @tile > 0 => Cursor { ..self, tile: @tile - 1 }
     :left => Cursor { example: previous, tile: last_tile(game, previous) }
@@ -31,12 +42,17 @@ pub fn Cursor.moved(self, game: Puzzle, step: Step) -> Cursor {
 
 fn last_tile(game: Puzzle, example: Size) -> Size { tiles_of(game, example).size - 1 }
 
-test "the cursor is always on a tile, and left undoes right" (steps: List<Step>) {
-  game = Puzzle.new(:footbridge, 1)
+test "the cursor is always on a tile, and left undoes right" (
+  steps: List<Step>,
+  posting: Posting,
+  boat: Boat,
+) {
+  game = Puzzle.new(posting, 1)
   var cursor = Cursor {}
   for step in steps {
-    cursor = cursor.moved(game, step)
+    cursor = cursor.moved(game, boat, step)
+    expect cursor.example < game.examples_by(boat).size
     expect cursor.tile < tiles_of(game, cursor.example).size
-    expect cursor.moved(game, :right).moved(game, :left) == cursor
+    expect cursor.moved(game, boat, :right).moved(game, boat, :left) == cursor
   }
 }

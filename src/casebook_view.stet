@@ -41,7 +41,7 @@ pub fn show(edit state: App, columns: Size, rows: Size) {
 }
 
 fn linking_keys(edit state: App) {
-  if tiles_view.pressed_choice(state.puzzle.meanings()) is some(meaning) {
+  if tiles_view.pressed_choice(state.puzzle.meanings_by(state.boat())) is some(meaning) {
     state.link_chosen_tile(meaning)
   }
 
@@ -61,8 +61,14 @@ fn browsing_keys(edit state: App) {
 
 fn examples_page(state: App, columns: Size, has_gaps: Bool) -> Page {
   var body = Page.new(columns)
-  for example, meaning in state.puzzle.examples {
+  boat = state.boat()
+  news = Cursor.at_start_of(boat)
+  for example, meaning in state.puzzle.examples_by(boat) {
     if has_gaps { body.blank() }
+    if boat is not :first and example == news.example {
+      if state.cursor == news { body.pin_next_row() }
+      body.divider([run("The {boat.name} boat is in.", page.accent)])
+    }
 
     // The question spells the tile out, so the translation comes first if there's no room for both.
     if state.screen is :linking and example == state.cursor.example { body.pin_next_row() }
@@ -107,7 +113,7 @@ fn clash(state: App, place: Cursor) -> Word? {
 // The meanings that are in the chosen example's translation, and still free, stand out.
 fn list_meanings(state: App, edit footer: Page) {
   var blocks = List<Block>()
-  for position, meaning in state.puzzle.meanings() {
+  for position, meaning in state.puzzle.meanings_by(state.boat()) {
     is_likely = notebook.is_in_translation(state.puzzle, state.cursor.example, meaning)
     style = if state.notes.is_taken(meaning) {
       faint
@@ -134,7 +140,7 @@ fn list_meanings(state: App, edit footer: Page) {
 fn describe_chosen_tile(state: App, edit footer: Page) {
   word = state.chosen_tile()
   var numbers = List<Text>()
-  for example in 0..state.puzzle.examples.size {
+  for example in 0..state.puzzle.examples_by(state.boat()).size {
     if casebook.tiles_of(state.puzzle, example).has(word) { numbers.push("{example + 1}") }
   }
 

@@ -91,9 +91,14 @@ test "the smallest screen keeps the translation in sight while a meaning is chos
 // each tile gets a note, since those take up more room.
 fn expect_all_in_sight_while_linking(edit officer: Player) {
   game = officer.state.puzzle
+  boat = officer.state.boat()
   var meanings = List<Text>()
-  for at, meaning in game.meanings() { meanings.push("{tiles_view.letter(at)} {meaning.label()}") }
-  for example in game.examples {
+  for at, meaning in game.meanings_by(boat) {
+    meanings.push("{tiles_view.letter(at)} {meaning.label()}")
+  }
+
+  officer.press(up.repeat(officer.state.cursor.example))
+  for example in game.examples_by(boat) {
     officer.press("i")
     for tile in game.language.say(example) {
       officer.press("\r")
@@ -113,7 +118,7 @@ test "a tile's spelling, its translation and every meaning are in sight together
 ) {
   set_time_limit(120s)
   for screen in [size, (40, 12)] {
-    var officer = Player.new(posting, seed, screen)
+    var officer = Player.at_boat(posting, :third, seed, screen)
     expect_all_in_sight_while_linking(edit officer)
   }
 }

@@ -1,6 +1,7 @@
 // The player's way through the queue of arrivals.
 import ./arrivals { Arrival }
 import ./judge { Verdict }
+import ./posting { Boat }
 import ./puzzle { Puzzle }
 import ./rack { Rack }
 import ./words { Word }
@@ -22,6 +23,9 @@ pub fn Desk.new() -> Desk { Desk {} }
 
 // It's none once the queue is empty.
 pub fn Desk.arrival(self, game: Puzzle) -> Arrival? { game.arrivals.get(@stamps.size) }
+
+// Returns the latest boat that's in.
+pub fn Desk.boat(self, game: Puzzle) -> Boat { game.posting.boat_after(@stamps.size) }
 
 // An empty answer isn't handed in, so a stray Enter costs nothing.
 pub fn Desk.hand_in(edit self, game: Puzzle) {
@@ -77,12 +81,12 @@ pub fn Desk.go_on(edit self) {
 
 fn Desk.call_next(edit self, stamp: Stamp) { self = Desk { stamps: @stamps + [stamp] } }
 
-// Returns the tiles that an answer can be made from. They're the same for every arrival in one
-// direction, so they say nothing about the answer.
-pub fn tray(game: Puzzle, current: Arrival) -> List<Word> {
-  if current.direction is :into_foreign { return game.language.vocabulary() }
-  var tiles =
-    game.meanings().map(word => if word is :ending(_) { Word.ending(:all_nouns) } else { word })
+// Returns the tiles that an answer can be made from. They're the same for all of a boat's arrivals
+// in one direction, so they say nothing about the answer.
+pub fn tray(game: Puzzle, boat: Boat, current: Arrival) -> List<Word> {
+  if current.direction is :into_foreign { return game.tiles_by(boat) }
+  var tiles = game.meanings_by(boat)
+    .map(word => if word is :ending(_) { Word.ending(:all_nouns) } else { word })
   tiles.dedup()
   tiles
 }

@@ -34,8 +34,8 @@ test "an empty answer isn't judged" {
 
 test "the tray has every tile that an answer needs" (posting: Posting, seed: Seed) {
   game = Puzzle.new(posting, seed)
-  for current in game.arrivals {
-    offered = tray(game, current)
+  for at, current in game.arrivals {
+    offered = tray(game, posting.boat_after(at), current)
     expect judge.model_answer(game.language, current)
       .all(tile => offered.count(each => each == tile) == 1)
   }

@@ -6,7 +6,7 @@ import ./puzzle { Seed }
 test "tiles are laid by their letters, and can be rearranged" {
   var officer = Player.new()
   officer.press("\tabc<{left}\x7f")
-  tray = desk.tray(officer.state.puzzle, officer.arrival())
+  tray = desk.tray(officer.state.puzzle, :first, officer.arrival())
   expect officer.state.desk.answer.tiles == [tray[2], tray[1]]
   expect officer.sees("┃  {tray[2].label()}   {tray[1].label()}")
 }
@@ -45,7 +45,7 @@ test "the desk shows the player's links, and no true meanings" {
   officer.clear_arrival()
   expect officer.arrival().direction is :into_foreign
   tray = officer.screen.cut_text("Press a letter").1 else panic("there's no tray")
-  shown = officer.state.puzzle.meanings().filter(word => tray.words().has(word.label()))
+  shown = officer.state.puzzle.meanings_by(:first).filter(word => tray.words().has(word.label()))
   expect shown == [:conjunction]
 }
 
@@ -80,13 +80,13 @@ test "a small screen alone is enough for a perfect shift" (
 ) {
   set_time_limit(120s)
   var officer = Player.new(posting, seed, size)
-  _ = newcomer.play_shift(edit officer)
+  newcomer.play_shift(edit officer)
   expect officer.read_page().prose().contains("Ambassador at Large")
 }
 
 test "the largest language can be played on the smallest screens" {
   set_time_limit(120s)
   var officer = Player.new(:terminal, 7, each((50, 20), (40, 12), (80, 12), (40, 24)))
-  _ = newcomer.play_shift(edit officer)
+  newcomer.play_shift(edit officer)
   expect officer.read_page().prose().contains("Ambassador at Large")
 }

@@ -238,7 +238,8 @@ test "a row is only said to have all the right tiles if it has" (posting: Postin
   for arrival in game.arrivals {
     backwards = judge.model_answer(game.language, arrival).reversed()
     faulty: List<List<Word>> = [backwards[1..]]
-      + desk.tray(game, arrival).flat_map(tile => [backwards + [tile], backwards[1..] + [tile]])
+      + desk.tray(game, :third, arrival)
+        .flat_map(tile => [backwards + [tile], backwards[1..] + [tile]])
     for tiles in faulty {
       if is_told(game.language, arrival, tiles, "all the right tiles") {
         expect (tiles + backwards).all(tile => {

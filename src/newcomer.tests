@@ -1,7 +1,7 @@
 // Plays as someone who has only the screen. Nothing here may look at the game's state.
 import ./linguist { Example, Theory }
 import ./page
-import ./player { Player, down, right }
+import ./player { Player, down, right, up }
 import ./posting { Posting }
 import ./puzzle { Seed }
 import ./sight { Sight, Tile }
@@ -16,8 +16,22 @@ fn heading_above(view: Sight, below: Size) -> Size? {
   none
 }
 
+// Moves the cursor from the first tile of any example to that of example 1.
+fn go_to_start(edit officer: Player) {
+  loop {
+    view = officer.look()
+    chosen = view.tiles().first_where(tile => tile.style == page.chosen_tile)
+      else panic("the cursor is out of sight:\n{officer.screen}")
+    top = heading_above(view, chosen.row)
+      else panic("the translation is out of sight:\n{officer.screen}")
+    if view.line(top).trim().starts_with("1 ") { return }
+    officer.press(up)
+  }
+}
+
 // Walks the cursor once around the casebook, from its first tile, and copies down what it passes.
 pub fn read_casebook(edit officer: Player) -> List<Example> {
+  go_to_start(edit officer)
   var casebook = List<Example>()
   loop {
     view = officer.look()
@@ -104,17 +118,26 @@ pub fn translate(edit officer: Player, theories: [Theory]) {
   officer.press("\r")
 }
 
-// Plays from the casebook's first tile to the report, and returns one of the theories.
-pub fn play_shift(edit officer: Player) -> Theory {
-  theories = study(edit officer)
-  officer.press("{down.repeat(theories[0].idiom().odd_one)}i\t")
-  while officer.sees("○") { translate(edit officer, theories) }
-  theories[0]
+// Plays from the casebook's first tile to the report, and studies again whenever a boat is in.
+pub fn play_shift(edit officer: Player) {
+  var has_marked = false
+  while officer.sees("○") {
+    theories = study(edit officer)
+    if not has_marked and theories[0].saying is some(saying) {
+      officer.press("{down.repeat(saying.odd_one)}i")
+      has_marked = true
+    }
+
+    officer.press("\t")
+    while officer.sees("○") and not officer.sees("boat is in.") {
+      translate(edit officer, theories)
+    }
+  }
 }
 
 test "the model explains a casebook that has no idiom, and finds none in it" {
   var officer = Player.new(:ferry, each(0..6))
-  casebook = read_casebook(edit officer).first_items(6)
+  casebook = read_casebook(edit officer)
   expect linguist.theories(casebook).map(theory => theory.saying is none).first()
     == (officer.state.puzzle.idiom_example() >= 6)
 }
@@ -125,13 +148,13 @@ test "the screen alone is enough for a perfect shift, with nothing to guess" (
 ) {
   set_time_limit(120s)
   var officer = Player.new(posting, seed)
-  _ = play_shift(edit officer)
+  play_shift(edit officer)
   expect officer.sees("Ambassador at Large")
 }
 
 test "the casebook alone gives every word and the idiom" (posting: Posting, seed: Seed) {
   set_time_limit(120s)
-  var officer = Player.new(posting, seed)
+  var officer = Player.at_boat(posting, :third, seed)
   theory = study(edit officer)[0]
 
   // Only the marking looks at the truth.
@@ -159,6 +182,6 @@ test "a casebook that drew a repeat has different examples, and leaves nothing t
   var officer = Player.new(posting, seed)
   casebook = read_casebook(edit officer)
   expect Set.of(casebook.map(example => example.english)).size == posting.examples
-  _ = play_shift(edit officer)
+  play_shift(edit officer)
   expect officer.sees("Ambassador at Large")
 }

@@ -5,7 +5,7 @@ import ./linguist
 import ./newcomer
 import ./page
 import ./player { Player, right }
-import ./posting { Posting }
+import ./posting { Boat, Posting }
 import ./puzzle { Seed }
 import ./sight { Sight }
 
@@ -62,16 +62,17 @@ fn examples_in(officer: Player, rules: linguist.Rules) -> List<(Sight, List<Text
 
 test "the casebook only marks a link where the English lacks its meaning" (
   posting: Posting,
+  boat: Boat,
   seed: Seed,
   guesses: Guesses,
 ) {
   set_time_limit(120s)
-  var officer = Player.new(posting, seed, large)
+  var officer = Player.at_boat(posting, boat, seed, large)
   rules = newcomer.study(edit officer)[0].rules
   links = guess(edit officer, guesses)
 
   examples = examples_in(officer, rules)
-  expect examples.size == posting.examples
+  expect examples.size == if posting is :ferry { boat.examples } else { posting.examples }
   for (view, labels) in examples {
     // A right link and a wrong one have the same look.
     var expected = List<tui.Run>()
@@ -94,10 +95,11 @@ test "the casebook only marks a link where the English lacks its meaning" (
 
 test "the line below the casebook names the chosen tile and its examples, but not its meaning" (
   posting: Posting,
+  boat: Boat,
   seed: Seed,
   steps: Move,
 ) {
-  var officer = Player.new(posting, seed, large)
+  var officer = Player.at_boat(posting, boat, seed, large)
   casebook = newcomer.read_casebook(edit officer)
   officer.press(right.repeat(steps))
   face = chosen_face(officer)
@@ -114,11 +116,12 @@ test "the line below the casebook names the chosen tile and its examples, but no
 
 test "the meanings on offer are the same for every tile of an example" (
   posting: Posting,
+  boat: Boat,
   seed: Seed,
   guesses: Guesses,
 ) {
   set_time_limit(120s)
-  var officer = Player.new(posting, seed, large)
+  var officer = Player.at_boat(posting, boat, seed, large)
   rules = newcomer.study(edit officer)[0].rules
   taken = guess(edit officer, guesses).values()
   officer.press("\r")
@@ -146,11 +149,13 @@ test "the meanings on offer are the same for every tile of an example" (
 
 test "the desk shows only the player's links, and no verdict depends on them" (
   posting: Posting,
+  boat: Boat,
   seed: Seed,
   guesses: Guesses,
 ) {
   set_time_limit(120s)
-  var guesser = Player.new(posting, seed, large), idler = Player.new(posting, seed, large)
+  var guesser = Player.at_boat(posting, boat, seed, large)
+  var idler = Player.at_boat(posting, boat, seed, large)
   links = guess(edit guesser, guesses)
   guesser.press("i\t")
   idler.press("\t")

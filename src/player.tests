@@ -6,7 +6,7 @@ import ./arrivals { Arrival }
 import ./desk
 import ./judge
 import ./page
-import ./posting { Posting }
+import ./posting { Boat, Posting }
 import ./puzzle { Seed }
 import ./sight { Sight }
 import ./tiles_view
@@ -53,6 +53,18 @@ pub fn Player.new(
   player
 }
 
+// At the ferry, gives up on every arrival until this boat is in.
+pub fn Player.at_boat(
+  posting: Posting,
+  boat: Boat,
+  seed: Seed,
+  size: (Int, Int) = (80, 24),
+) -> Player {
+  var player = Player.new(posting, seed, size)
+  if posting is :ferry { player.give_up_on(4 * Int(boat)) }
+  player
+}
+
 pub fn Player.press(edit self, keys: Str) {
   @session.send_keys(keys, uses_alt: false)
   @frame =
@@ -95,7 +107,8 @@ pub fn Player.go_to(edit self, tile: Word) {
 
 pub fn Player.link(edit self, tile: Word, meaning: Word) {
   @go_to(tile)
-  position = @state.puzzle.meanings().find(meaning) else panic("that meaning isn't offered")
+  position =
+    @state.puzzle.meanings_by(@state.boat()).find(meaning) else panic("that meaning isn't offered")
   @press("\r{tiles_view.letter(position)}")
 }
 
@@ -112,7 +125,7 @@ pub fn Player.model_answer(self) -> List<Word> {
 }
 
 pub fn Player.lay(edit self, tiles: [Word]) {
-  tray = desk.tray(@state.puzzle, @arrival())
+  tray = desk.tray(@state.puzzle, @state.boat(), @arrival())
   for tile in tiles {
     @press(tiles_view.letter(tray.find(tile) else panic("it's not in the tray")))
   }
@@ -124,4 +137,23 @@ pub fn Player.clear_arrival(edit self) {
   @press("\r")
   expect @sees("CLEARED")
   @press("\r")
+}
+
+// A boat that comes in opens the casebook.
+pub fn Player.return_to_desk(edit self) {
+  if @state.screen is :casebook { @press("\t") }
+}
+
+pub fn Player.clear_arrivals(edit self, count: Size) {
+  for _ in 0..count {
+    @return_to_desk()
+    @clear_arrival()
+  }
+}
+
+pub fn Player.give_up_on(edit self, count: Size) {
+  for _ in 0..count {
+    @return_to_desk()
+    @press("a\rs\r")
+  }
 }

@@ -218,9 +218,24 @@ pub fn Puzzle.idiom_example(self) -> Size {
     else panic("one example has the idiom")
 }
 
-// Returns every meaning that has an English tile, with those of a kind together.
-pub fn Puzzle.meanings(self) -> List<Word> {
-  (@language.vocabulary() + [:noun(@language.idiom.sense)]).sorted_by(
-    word => (word.group(), word.label())
-  )
+// Returns the examples that have come once this boat is in.
+pub fn Puzzle.examples_by(self, boat: Boat) -> [Statement] {
+  if @posting is :ferry { @examples.first_items(boat.examples) } else { @examples }
+}
+
+pub fn Puzzle.has_idiom_by(self, boat: Boat) -> Bool {
+  @examples_by(boat).any(example => example.mentions(@language.idiom.meaning()))
+}
+
+// Returns the foreign tiles that have come by then, in the language's alphabetical order.
+pub fn Puzzle.tiles_by(self, boat: Boat) -> List<Word> {
+  sentences = @examples_by(boat).map(example => @language.say(example))
+  @language.vocabulary().filter(word => sentences.any(tiles => tiles.has(word)))
+}
+
+// Returns every meaning that has an English tile by then, with those of a kind together.
+pub fn Puzzle.meanings_by(self, boat: Boat) -> List<Word> {
+  var meanings = @tiles_by(boat)
+  if @has_idiom_by(boat) { meanings.push(:noun(@language.idiom.sense)) }
+  meanings.sorted_by(word => (word.group(), word.label()))
 }

@@ -7,8 +7,10 @@ import ./puzzle { Seed }
 test "a perfect shift can be played by keys alone" (posting: Posting, seed: Seed) {
   set_time_limit(120s)
   var officer = Player.new(posting, seed)
-  officer.press("{down.repeat(officer.state.puzzle.idiom_example())}i\t")
-  for _ in officer.state.puzzle.arrivals { officer.clear_arrival() }
+  officer.clear_arrivals(2 * posting.rounds - 1)
+  officer.press("\t{up.repeat(officer.state.cursor.example)}")
+  officer.press("{down.repeat(officer.state.puzzle.idiom_example())}i")
+  officer.clear_arrivals(1)
   expect officer.sees("Ambassador at Large") and officer.sees("--seed")
 }
 
@@ -71,8 +73,10 @@ fn side(is_first: Bool) -> Str {
 
 fn check_revealed_language(posting: Posting, seed: Seed) {
   var officer = Player.new(posting, seed, (200, 40))
+  officer.give_up_on(2 * posting.rounds - 1)
+  officer.press("\t")
   theory = newcomer.study(edit officer)[0]
-  officer.press("\t{"a\rs\r".repeat(2 * posting.rounds)}")
+  officer.give_up_on(1)
   report = officer.look()
   expect Map.of(report.tiles(), tile => (tile.face, tile.note))
     == Map.of_pairs(theory.meanings.map((face, meaning) => (face, meaning.label())))
@@ -149,7 +153,7 @@ test "no key but n or q loses the report, however the shift ended" (
 ) {
   set_time_limit(120s)
   var officer = Player.new(posting, seed, size)
-  officer.press("\t{"a\rs\r".repeat(2 * posting.rounds - 1)}")
+  officer.give_up_on(2 * posting.rounds - 1)
   if gives_up_last { officer.press("a\rs\r") } else { officer.clear_arrival() }
   report = officer.read_page()
   expect report.prose().contains("Your rank: ")

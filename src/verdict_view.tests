@@ -1,7 +1,7 @@
 import ./linguist { Theory }
 import ./newcomer { DeskSight }
 import ./player { Player, left, right }
-import ./posting { Posting }
+import ./posting { Boat, Posting }
 import ./puzzle { Seed }
 import ./sight { Sight }
 import ./statement { Phrase, Statement }
@@ -143,11 +143,12 @@ fn keys_for(slip: Slip, seen: DeskSight) -> Text {
 
 test "a right answer that's been tampered with is translated back as it stands" (
   posting: Posting,
+  boat: Boat,
   seed: Seed,
   attempts: [Slips; 4],
 ) {
   set_time_limit(120s)
-  var officer = Player.new(posting, seed, wide)
+  var officer = Player.at_boat(posting, boat, seed, wide)
   theory = newcomer.study(edit officer)[0]
   officer.press("\t")
   for slips in attempts {
@@ -178,11 +179,12 @@ fn in_known_words(shape: Phrase, theory: Theory) -> Phrase {
 
 test "any sentence is translated back and drawn as it was built" (
   posting: Posting,
+  boat: Boat,
   seed: Seed,
   shapes: [Statement; 4],
 ) {
   set_time_limit(120s)
-  var officer = Player.new(posting, seed, wide)
+  var officer = Player.at_boat(posting, boat, seed, wide)
   theory = newcomer.study(edit officer)[0]
   verbs = Verb.all.filter(verb => theory.spell([:verb(verb)]) is not none)
   officer.press("\t")
@@ -193,8 +195,8 @@ test "any sentence is translated back and drawn as it was built" (
       verb: verbs[Int(shape.verb) % verbs.size],
       goods: in_known_words(shape.goods, theory),
       more_goods: shape.more_goods.map(more => in_known_words(more, theory)),
-      is_denied: shape.is_denied and posting.has_negation(),
-      is_past: shape.is_past and posting.has_past(),
+      is_denied: shape.is_denied and theory.spell([:negation]) is not none,
+      is_past: shape.is_past and theory.spell([:past]) is not none,
     }
 
     // Two snowmen can only be said in English.
@@ -206,7 +208,7 @@ test "any sentence is translated back and drawn as it was built" (
 }
 
 test "every tile in the tray is translated back" {
-  var officer = Player.new(each(Posting.all), each(1, 2, 3), (400, 16))
+  var officer = Player.at_boat(each(Posting.all), :third, each(1, 2, 3), (400, 16))
   theory = newcomer.study(edit officer)[0]
   officer.press("\t")
   for _ in 0..2 {

@@ -197,7 +197,8 @@ test "a small screen loses nothing that a large one shows" (
     both.press("\r")
   }
 
-  both.press("a\rs\r".repeat(2 * level.rounds - 2))
+  both.small.give_up_on(2 * level.rounds - 2)
+  both.large.give_up_on(2 * level.rounds - 2)
   both.expect_same_page()
 }
 
