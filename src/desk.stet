@@ -4,6 +4,7 @@ import ./judge { Verdict }
 import ./posting { Boat }
 import ./puzzle { Puzzle }
 import ./rack { Rack }
+import ./statement { Phrase }
 import ./words { Word }
 
 pub type Stamp = first_try | corrected | given_up
@@ -89,4 +90,24 @@ pub fn tray(game: Puzzle, boat: Boat, current: Arrival) -> List<Word> {
     .map(word => if word is :ending(_) { Word.ending(:all_nouns) } else { word })
   tiles.dedup()
   tiles
+}
+
+// Returns a verdict as the player may see it. The idiom holds from the start, but what it means is
+// a mystery until its boat is in.
+pub fn veiled(game: Puzzle, boat: Boat, verdict: Verdict) -> Verdict {
+  claim if not game.has_idiom_by(boat) and result.reading is :sentence(shown) {
+    not shown.mentions(game.language.idiom.meaning())
+  }
+
+  // Nothing else about it changes.
+  claim result == Verdict { ..verdict, reading: result.reading }
+  claim result == verdict
+    or (not game.has_idiom_by(boat)
+      and verdict.reading is :sentence(heard)
+      and heard.mentions(game.language.idiom.meaning()))
+
+  :sentence(heard) = verdict.reading else return verdict
+  if game.has_idiom_by(boat) { return verdict }
+  shown = heard.replacing(game.language.idiom.meaning(), Phrase { noun: :mystery })
+  Verdict { ..verdict, reading: :sentence(shown) }
 }

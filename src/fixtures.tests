@@ -49,3 +49,7 @@ pub fn english_tiles(row: Str) -> List<Word> {
   row.words()
     .map(label => all.first_where(word => word.label() == label) else panic("no such tile"))
 }
+
+// At the ferry, these have the idiom on the first, second and third boat, and both marks of the
+// past.
+pub const ferry_seeds: [Int] = [6, 13, 7]

@@ -177,9 +177,9 @@ pub data Theory { rules: Rules, meanings: Map<Text, Word>, saying: Saying? }
 
 pub fn Theory.idiom(self) -> Saying { @saying else panic("the casebook has no idiom") }
 
-// Returns the nouns that the English has, and that have no tile.
+// Returns the nouns that the English has, and that have no foreign tile.
 pub fn Theory.senses(self) -> List<Noun> {
-  if @saying is some(known) { [known.sense.noun] } else { [] }
+  if @saying is some(known) and known.sense.noun is not :mystery { [known.sense.noun] } else { [] }
 }
 
 fn reworded(said: Statement, from: Phrase, to: Phrase) -> Statement {

@@ -1,4 +1,5 @@
 // Plays as someone who has only the screen. Nothing here may look at the game's state.
+import ./fixtures { ferry_seeds }
 import ./linguist { Example, Theory }
 import ./page
 import ./player { Player, down, right, up }
@@ -136,7 +137,7 @@ pub fn play_shift(edit officer: Player) {
 }
 
 test "the model explains a casebook that has no idiom, and finds none in it" {
-  var officer = Player.new(:ferry, each(0..6))
+  var officer = Player.new(:ferry, each(ferry_seeds))
   casebook = read_casebook(edit officer)
   expect linguist.theories(casebook).map(theory => theory.saying is none).first()
     == (officer.state.puzzle.idiom_example() >= 6)

@@ -35,6 +35,7 @@ table sprite(noun: Noun) -> [Str; 3] {
   :stove   => [` ___||_`, `|[^^^]|`, ` /---\ `]
   :toddler => [`   ?   `, ` \(O)/ `, `  d-b  `]
   :tuba    => [`\~~~~~/`, ` \ /m-o`, ` (___) `]
+  :mystery => [` _____ `, `|\ ? /|`, `|/___\|`]
 }
 
 table ink(color: Color?) -> tui.Color {

@@ -1,5 +1,6 @@
 import codec
 import sha256
+import ./fixtures { ferry_seeds }
 import ./idiom { Idiom }
 
 test "every sentence is heard as its translation says" (posting: Posting, seed: Seed) {
@@ -138,6 +139,12 @@ test "the first 100 seeds have the idiom on each boat, on either side of its dec
   expect (boats.size, sides.size, marks.size) == (3, 2, 2)
 }
 
+test "the seeds that other tests rely on have the idiom on each boat, and both marks" {
+  puzzles = ferry_seeds.map(seed => Puzzle.new(:ferry, seed))
+  expect puzzles.map(puzzle => puzzle.idiom_example() + 1) == [3, 8, 12]
+  expect puzzles.map(puzzle => puzzle.language.grammar.past) == [:opener, :ending, :opener]
+}
+
 test "a seed repeats its puzzle, and another seed has another" {
   expect Puzzle.new(:harbor, 7).examples == Puzzle.new(:harbor, 7).examples
   expect Puzzle.new(:harbor, 7).examples != Puzzle.new(:harbor, 8).examples
@@ -168,7 +175,7 @@ test "the check refuses an example that's shown twice" {
 }
 
 test "the check refuses an arrival, or the idiom's noun, that comes before its boat" {
-  fair = Puzzle.new(:ferry, each(0..6))
+  fair = Puzzle.new(:ferry, each(ferry_seeds))
   expect Puzzle.checked(:ferry, 0, fair.language, fair.examples, fair.arrivals) is not none
   for (early, late) in [(3, 4), (7, 8)] {
     var arrivals = copy fair.arrivals

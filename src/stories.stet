@@ -35,6 +35,7 @@ table havoc(noun: Noun) -> Str {
   :stove   => "The evidence locker is now at gas mark six."
   :toddler => "Every passport has been colored in."
   :tuba    => "Your every step now has a comic soundtrack."
+  :mystery => "You've hit on the idiom, which the casebook has yet to explain."
 }
 
 table misunderstanding(verb: Verb) -> Str {

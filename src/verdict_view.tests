@@ -1,4 +1,5 @@
-import ./linguist { Theory }
+import ./fixtures { ferry_seeds }
+import ./linguist { Saying, Theory }
 import ./newcomer { DeskSight }
 import ./player { Player, left, right }
 import ./posting { Boat, Posting }
@@ -57,6 +58,16 @@ test "a very long answer can be scrolled through" {
 
 // Wide enough that nothing wraps.
 const wide: (Int, Int) = (200, 40)
+
+// The idiom holds even while the casebook lacks it, so then its words are taken from the game.
+fn study_with_idiom(edit officer: Player) -> Theory {
+  theory = newcomer.study(edit officer)[0]
+  literally = officer.state.puzzle.language.idiom.literal()
+  Theory {
+    ..theory,
+    saying: theory.saying else Saying { odd_one: 0, literally, sense: Phrase { noun: :mystery } },
+  }
+}
 
 fn english_word(theory: Theory, face: Str) -> Word {
   offered = theory.meanings.values()
@@ -149,7 +160,7 @@ test "a right answer that's been tampered with is translated back as it stands" 
 ) {
   set_time_limit(120s)
   var officer = Player.at_boat(posting, boat, seed, wide)
-  theory = newcomer.study(edit officer)[0]
+  theory = study_with_idiom(edit officer)
   officer.press("\t")
   for slips in attempts {
     seen = newcomer.read_desk(edit officer)
@@ -185,7 +196,7 @@ test "any sentence is translated back and drawn as it was built" (
 ) {
   set_time_limit(120s)
   var officer = Player.at_boat(posting, boat, seed, wide)
-  theory = newcomer.study(edit officer)[0]
+  theory = study_with_idiom(edit officer)
   verbs = Verb.all.filter(verb => theory.spell([:verb(verb)]) is not none)
   officer.press("\t")
   for shape in shapes {
@@ -209,7 +220,7 @@ test "any sentence is translated back and drawn as it was built" (
 
 test "every tile in the tray is translated back" {
   var officer = Player.at_boat(each(Posting.all), :third, each(1, 2, 3), (400, 16))
-  theory = newcomer.study(edit officer)[0]
+  theory = study_with_idiom(edit officer)
   officer.press("\t")
   for _ in 0..2 {
     officer.press(newcomer.read_desk(edit officer).tray.map(tile => tile.key).join(""))
@@ -252,4 +263,30 @@ test "a literal idiom is only called perfect if nothing else is wrong" {
     } else {
       [literal_story, other_story]
     }
+}
+
+test "the idiom's words are read as the idiom from the start, but a verdict keeps its meaning until it's in" {
+  set_time_limit(120s)
+  boat = each(Boat.all)
+  var officer = Player.at_boat(:ferry, boat, each(ferry_seeds), wide)
+  theory = study_with_idiom(edit officer)
+  game = officer.state.puzzle
+  idiom = game.language.idiom
+  is_in = game.idiom_example() < boat.examples
+  officer.give_up_on(1)
+
+  meant = officer.arrival().statement
+  words = idiom.literal()
+  for said in [
+    Statement { ..meant, goods: words, more_goods: words },
+    Statement { ..meant, who: words },
+    Statement { ..meant, who: meant.goods, goods: meant.who, more_goods: words },
+  ] {
+    tiles = game.language.say(said)
+    officer.lay(tiles)
+    expect not hand_in(edit officer, theory)
+    expect officer.sees(idiom.sense.name) == is_in
+    expect officer.sees("mystery") != is_in and officer.sees("You've hit on the idiom") != is_in
+    officer.press("\r{"\x7f".repeat(tiles.size)}")
+  }
 }

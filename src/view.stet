@@ -64,7 +64,12 @@ fn show_desk(edit state: App, columns: Size, rows: Size) {
   current = state.desk.arrival(state.puzzle) else return report_view.show(edit state, columns)
   match copy state.desk.phase {
     :building => desk_view.show(edit state, current, columns, rows)
-    :judged(verdict) => verdict_view.show(edit state, current, verdict, columns)
+    :judged(verdict) => verdict_view.show(
+      edit state,
+      current,
+      desk.veiled(state.puzzle, state.boat(), verdict),
+      columns,
+    )
     :shown_answer => verdict_view.show_answer(edit state, current, columns)
   }
 }

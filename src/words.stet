@@ -1,7 +1,9 @@
 // Everything that a tile can mean. A language gives each of these a spelling of its own.
 
 // A `figurative` noun is one that idioms stand for. It only has a foreign word if it's a decoy.
-pub type Sort = traveler | cargo | marvel | figurative
+// The `stand_in` has no tile. It's what a verdict calls the meaning of an idiom that's still to
+// come.
+pub type Sort = traveler | cargo | marvel | figurative | stand_in
 
 pub table Noun | plural: Str | sort: Sort  | is_alive: Bool {
   baker        | "bakers"    | :traveler   | true
@@ -33,6 +35,7 @@ pub table Noun | plural: Str | sort: Sort  | is_alive: Bool {
   stove        | "stoves"    | :figurative | false
   toddler      | "toddlers"  | :figurative | true
   tuba         | "tubas"     | :figurative | false
+  mystery      | "mysteries" | :stand_in   | false
 }
 
 pub table Verb | past: Str {
@@ -104,5 +107,5 @@ test "a plural is its noun with an s, unless English has another" {
       .filter(noun => noun.plural != "{noun.name}s")
       .map(noun => "{noun.name}:{noun.plural}")
       .join(" ")
-    == "spy:spies witch:witches goose:geese volcano:volcanoes curry:curries snowman:snowmen"
+    == "spy:spies witch:witches goose:geese volcano:volcanoes curry:curries snowman:snowmen mystery:mysteries"
 }
