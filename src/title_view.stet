@@ -74,7 +74,7 @@ const instructions: [(Str, Str)] = [
   ),
   (
     "The grammar",
-    "The order isn't English, but it never changes. A tile with a hyphen is a plural ending, which a noun needs even after a number. Some languages have one ending for what's alive, and another for things. There's no \"a\" or \"the\".",
+    "The order isn't English, but it never changes. A tile with a hyphen is an ending. A plural needs one even after a number. Some languages have one for what's alive, and another for things. There's no \"a\" or \"the\".",
   ),
   (
     "The idiom",
@@ -83,6 +83,10 @@ const instructions: [(Str, Str)] = [
   (
     "The desk",
     "Tab goes between the casebook and the desk. Lay tiles by their letters, and hand them in with Enter. English is built from tiles too, so \"two geese\" is two, goose, -s. Any answer that means the right thing will do, and a wrong one is carried out to the letter.",
+  ),
+  (
+    "The Night Ferry",
+    "Three boats each bring new examples and four arrivals, so the idiom may not have come yet. The third brings the past, marked by an ending straight after the verb, or by a word that opens the sentence. In English, \"hid\" is hide, -ed, and \"did not hide\" is not, hide, -ed.",
   ),
 ]
 

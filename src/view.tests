@@ -22,6 +22,14 @@ test "help goes back to where it was asked for" {
   expect officer.sees("Arrival 1") and officer.state.desk.answer.tiles.size == 1
 }
 
+test "the help explains the boats, the past and a late idiom, with no need to scroll" {
+  var officer = Player.new(:ferry)
+  officer.press("?")
+  told = officer.look().prose()
+  expect told.contains("Three boats") and told.contains("the idiom may not have come yet")
+  expect told.contains("\"did not hide\" is not, hide, -ed.")
+}
+
 test "q quits at once from the title, but asks first during a shift" {
   var idle = Player.at_title(), busy = Player.new()
   idle.press("q")
@@ -59,6 +67,10 @@ test "a narrow header leaves out CUSTOMS, and then the posting" {
   )
 
   expect header_line(Player.new(:terminal, 7, (columns, 12))) == expected
+}
+
+test "twelve stamps and a long name leave no room for q quit" {
+  expect header_line(Player.new(:ferry, 6, (40, 12))) == " Bamplenian        ○○○○○○○○○○○○  ? help"
 }
 
 test "at every width, the header has whole parts, and lacks only those that it has no room for" (
