@@ -124,6 +124,45 @@ test "the report tells the sides of numbers, colors and \"not\" apart" {
   check_revealed_language(:terminal, each(0..8))
 }
 
+test "the ferry's report covers the whole shift, and n offers the ferry again" (seed: Seed) {
+  set_time_limit(120s)
+  var officer = Player.new(:ferry, seed)
+  officer.clear_arrivals(6)
+  officer.give_up_on(6)
+  game = copy officer.state.puzzle
+  told = officer.look().prose()
+  expect told.contains("Trusted with the Good Stamp") and told.contains("6 of 12")
+  expect told.contains("In the past, ") and told.contains("--posting ferry --seed {seed}")
+  expect Set.of(officer.look().faces()) == Set.of(
+    game.examples.flat_map(
+      example => game.language.say(example).map(tile => "{game.language.spell(tile)}")
+    )
+  )
+  officer.press("n")
+  expect officer.sees("NOTHING TO DECLARE BUT IDIOMS") and officer.sees("▸ The Night Ferry")
+}
+
+test "the ferry's report fits 80 by 24, even with a hint on every tile" {
+  set_time_limit(120s)
+  var officer = Player.new(:ferry, each(0..30))
+  for tile in officer.state.puzzle.language.vocabulary() { officer.state.notes.take_hint(tile) }
+  officer.give_up_on(12)
+  expect officer.sees("Your rank: ") and officer.sees("--seed")
+}
+
+test "the Grand Terminal has no past, and its report offers the ferry" {
+  var officer = Player.new(:terminal, 7)
+  officer.press("\t")
+  for _ in 0..10 {
+    expect officer.sees("Povuzish") and officer.sees("Press a letter") and not officer.sees("-ed")
+    officer.press("a\rs\r")
+  }
+
+  expect officer.sees("Your rank: ") and not officer.sees("past")
+  officer.press("n")
+  expect officer.sees("▸ The Night Ferry")
+}
+
 test "the report only credits a mark on the idiom's own example" {
   var officer = Player.new()
   marked = each(0..6)
