@@ -1,9 +1,12 @@
 // The Night Ferry, as the player sees it.
+import extra/tui { Style }
 import ./linguist { Example }
 import ./newcomer
 import ./page
 import ./player { Columns, Player, Rows, down, up }
 import ./puzzle { Seed }
+import ./statement { Statement }
+import ./words { Word }
 
 // Wide and tall enough that nothing wraps or scrolls.
 const large: (Int, Int) = (200, 70)
@@ -106,4 +109,106 @@ test "on any screen, the casebook opens at the first new example and says which 
         .contains("{first + 1} {officer.state.puzzle.examples[first].english()} [")
     }
   }
+}
+
+data Outcome { is_cleared: Bool, translated_back: Text, glosses: List<Text>, stories: List<Text> }
+
+// Hands these tiles in. After a mix-up, it goes back to the desk and takes them off again.
+fn attempt(edit officer: Player, tiles: [Word]) -> Outcome {
+  officer.lay(tiles)
+  officer.press("\r")
+  view = officer.look()
+  outcome = Outcome {
+    is_cleared: officer.sees("CLEARED"),
+    translated_back: view.cut("Translated back: ").1.line(0).trim_prefix(" Translated back: "),
+    glosses: view.tiles().map(tile => tile.note),
+    stories: view.rows.join([])
+      .filter(piece => piece.style == Style { color: :yellow })
+      .map(piece => piece.text),
+  }
+
+  if not outcome.is_cleared { officer.press("\r{"\x7f".repeat(tiles.size)}") }
+  outcome
+}
+
+// Returns the tiles for this statement, in the language that the desk wants.
+fn answer_for(officer: Player, said: Statement) -> List<Word> {
+  if officer.arrival().direction is :into_english { return linguist.english_rules().write(said) }
+  officer.state.puzzle.language.say(said)
+}
+
+test "a wrong tense is a mix-up of its own, and a misplaced mark is no sentence" (seed: Seed) {
+  set_time_limit(120s)
+  var officer = Player.at_boat(:ferry, :third, seed, large)
+  language = copy officer.state.puzzle.language
+  var stories = Map<Bool, Text>()
+  officer.press("\t")
+  for _ in 0..4 {
+    arrival = officer.arrival()
+    meant = arrival.statement
+    other = Statement { ..meant, is_past: not meant.is_past }
+    mistimed = attempt(edit officer, answer_for(officer, other))
+    expect not mistimed.is_cleared and mistimed.stories.size == 1
+    expect mistimed.stories[0].contains("tense")
+    stories[meant.is_past] = mistimed.stories[0]
+
+    right = answer_for(officer, meant)
+    if arrival.direction is :into_english and meant.is_past {
+      unmarked = language.say(meant).filter(tile => tile is not :past)
+      expect mistimed.translated_back == language.spell_all(unmarked)
+
+      garbled = attempt(edit officer, [Word.past] + right.filter(tile => tile is not :past))
+      expect garbled.glosses.size == right.size and garbled.glosses[0] == language.spell(:past)
+      expect garbled.translated_back == "{garbled.glosses.join(" ")} (not a sentence)"
+    }
+
+    expect attempt(edit officer, right).is_cleared
+    officer.press("\r")
+  }
+
+  expect stories[true] != stories[false]
+}
+
+fn is_called_perfect(edit officer: Player, said: Statement) -> Bool {
+  outcome = attempt(edit officer, answer_for(officer, said))
+  expect not outcome.is_cleared
+  outcome.stories.any(story => story.contains("Word for word it's perfect"))
+}
+
+test "the idiom can go either side of other goods, and is only perfect word for word if all else is right" (
+  seed: Seed,
+  is_swapped: Bool,
+) {
+  set_time_limit(120s)
+  var officer = Player.new(:ferry, seed, large)
+  idiom = officer.state.puzzle.language.idiom
+  at = officer.state.puzzle.arrivals.find_where(
+    arrival => arrival.statement.has_goods(idiom.sense) and arrival.statement.more_goods is not none
+  ) else panic("the idiom is never beside other goods")
+  officer.give_up_on(at)
+  officer.return_to_desk()
+
+  meant = officer.arrival().statement
+  goods = if is_swapped { meant.all_goods().reversed() } else { meant.all_goods() }
+  right = Statement { ..meant, goods: goods[0], more_goods: goods[1] }
+  literal = right.replacing(idiom.meaning(), idiom.literal())
+  expect is_called_perfect(edit officer, literal)
+  expect not is_called_perfect(edit officer, Statement {
+    ..literal,
+    goods: idiom.literal(),
+    more_goods: none,
+  })
+
+  if at >= 8 {
+    expect not is_called_perfect(edit officer, Statement { ..literal, is_past: not meant.is_past })
+  }
+
+  expect attempt(edit officer, answer_for(officer, right)).is_cleared
+}
+
+test "the screen alone is enough for a perfect shift in each of the first 100 seeds" {
+  set_time_limit(120s)
+  var officer = Player.new(:ferry, each(0..100), each((80, 24), (40, 12)))
+  newcomer.play_shift(edit officer)
+  expect officer.read_page().prose().contains("Ambassador at Large")
 }
