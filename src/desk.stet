@@ -28,6 +28,24 @@ pub fn Desk.arrival(self, game: Puzzle) -> Arrival? { game.arrivals.get(@stamps.
 // Returns the latest boat that's in.
 pub fn Desk.boat(self, game: Puzzle) -> Boat { game.posting.boat_after(@stamps.size) }
 
+// Each of a shift's arrivals, of which there are at most twelve, needs only words that are in the
+// casebook while it's at the desk.
+pub proof fn no_arrival_is_early(counter: Desk, game: Puzzle) {
+  claim if counter.stamps.size < 12 and counter.arrival(game) is some(due) {
+    every word in game.language.sentence(due.statement) {
+      any example in game.examples_by(counter.boat(game)) {
+        not example.mentions(game.language.idiom.meaning())
+          and game.language.sentence(example).has(word)
+      }
+    }
+  }
+
+  spec served = counter.stamps.size
+  if game.posting is :ferry and served < min(game.arrivals.size, 12) {
+    prove game.arrivals.first_items(counter.boat(game).arrivals)[served] == game.arrivals[served]
+  }
+}
+
 // An empty answer isn't handed in, so a stray Enter costs nothing.
 pub fn Desk.hand_in(edit self, game: Puzzle) {
   // The verdict is of the row on the rack and the arrival at the desk, and of nothing else.
@@ -85,6 +103,11 @@ fn Desk.call_next(edit self, stamp: Stamp) { self = Desk { stamps: @stamps + [st
 // Returns the tiles that an answer can be made from. They're the same for all of a boat's arrivals
 // in one direction, so they say nothing about the answer.
 pub fn tray(game: Puzzle, boat: Boat, current: Arrival) -> List<Word> {
+  // It has nothing from a boat that isn't in, apart from English's one plural ending.
+  claim every tile in result {
+    game.tiles_by(boat).has(tile) or game.meanings_by(boat).has(tile) or tile == :ending(:all_nouns)
+  }
+
   if current.direction is :into_foreign { return game.tiles_by(boat) }
   var tiles = game.meanings_by(boat)
     .map(word => if word is :ending(_) { Word.ending(:all_nouns) } else { word })

@@ -29,6 +29,8 @@ pub fn Boat.is_in_by(self, latest: Boat) -> Bool { Int(self) <= Int(latest) }
 
 // Returns the latest boat that's in, once so many arrivals have left.
 pub fn Posting.boat_after(self, served: Size) -> Boat {
+  claim Int(result) == if self is :ferry { min(served / 4, 2) } else { 0 }
+
   if self is not :ferry or served < Boat.first.arrivals { return :first }
   if served < Boat.second.arrivals { :second } else { :third }
 }

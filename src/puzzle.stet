@@ -220,6 +220,10 @@ pub fn Puzzle.idiom_example(self) -> Size {
 
 // Returns the examples that have come once this boat is in.
 pub fn Puzzle.examples_by(self, boat: Boat) -> [Statement] {
+  // Six come first and then four more at a time, and those that are in never change.
+  claim result
+    == if @posting is :ferry { @examples.first_items(6 + 4 * Int(boat)) } else { @examples[..] }
+
   if @posting is :ferry { @examples.first_items(boat.examples) } else { @examples }
 }
 
@@ -229,12 +233,23 @@ pub fn Puzzle.has_idiom_by(self, boat: Boat) -> Bool {
 
 // Returns the foreign tiles that have come by then, in the language's alphabetical order.
 pub fn Puzzle.tiles_by(self, boat: Boat) -> List<Word> {
+  claim every tile in result {
+    any example in @examples_by(boat) { @language.sentence(example).has(tile) }
+  }
+
   sentences = @examples_by(boat).map(example => @language.say(example))
   @language.vocabulary().filter(word => sentences.any(tiles => tiles.has(word)))
 }
 
 // Returns every meaning that has an English tile by then, with those of a kind together.
 pub fn Puzzle.meanings_by(self, boat: Boat) -> List<Word> {
+  claim every meaning in result {
+    any example in @examples_by(boat) {
+      @language.sentence(example).has(meaning)
+        or (meaning == :noun(@language.idiom.sense) and example.mentions(@language.idiom.meaning()))
+    }
+  }
+
   var meanings = @tiles_by(boat)
   if @has_idiom_by(boat) { meanings.push(:noun(@language.idiom.sense)) }
   meanings.sorted_by(word => (word.group(), word.label()))
