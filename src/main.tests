@@ -26,6 +26,13 @@ test "the options choose the language" {
   expect Stdout.out.contains("· The Harbor")
 }
 
+test "the ferry can be asked for by name" {
+  run_as_written()
+  Env.arguments = ["--posting", "ferry"]
+  Stdin.after(1s, "q")
+  expect main() == 0 and Stdout.out.contains("· The Night Ferry")
+}
+
 test "a negative seed is refused" {
   Env.arguments = ["--seed", "-1"]
   expect main() == 2 and Log.lines.any(line => line.contains("--seed must be at least 0"))

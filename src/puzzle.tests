@@ -126,6 +126,7 @@ test "each boat brings new tiles, and its arrivals need them and none that are s
 }
 
 test "the first 100 seeds have the idiom on each boat, on either side of its decoy, and both marks" {
+  set_time_limit(120s)
   var boats = Set<Int>(), sides = Set<Bool>(), marks = Set<Bool>()
   for seed in 0..100 {
     puzzle = Puzzle.new(:ferry, seed)
@@ -210,7 +211,7 @@ fn in_print(puzzle: Puzzle) -> Text {
 
 const first_postings: [Posting] = [:footbridge, :harbor, :terminal]
 
-// People pass seeds on, so a change that fails the next three tests spoils their games.
+// People pass seeds on, so a change that fails the next four tests spoils their games.
 test "seed 7 keeps its examples and arrivals" {
   expected: List<Str> = [
     """
@@ -279,6 +280,14 @@ test "the first 300 seeds keep their puzzles" {
 
   expect codec.hex(hash.digest())
     == "6baa3a23f880474b44d466a2d451424f8e98eb07c418639b749e244bad60c531"
+}
+
+test "the ferry's first 100 seeds keep their puzzles" {
+  set_time_limit(120s)
+  var hash = sha256.Sha256.new()
+  for seed in 0..100 { hash.add(in_print(Puzzle.new(:ferry, seed))) }
+  expect codec.hex(hash.digest())
+    == "b46f272176a38a2046311f4df85495f191695463610f70792daab30d815939be"
 }
 
 test "a casebook keeps two sentences that have the same goods in another order" {
