@@ -1,7 +1,7 @@
 # Notes
 
 ## Open questions
-- At the Night Ferry, an answer can happen on the idiom's words before the idiom's boat is in. The ticket has it read as the idiom, but also lets no verdict show that boat's meanings. To keep both, the answer is judged as the idiom, and the verdict calls what it means "a mystery". Should the verdict name the meaning instead?
+- At the Night Ferry, `+` sends a traveler "behind everyone who's still waiting", and the header has an empty stamp for those on later boats too. Calling one of them early would break rules 1, 6 and 11, so only those whose boat is in count as waiting. The last traveler of a boat therefore can't be sent back. Is that what you meant?
 
 ## Rules that must always hold
 1. I'm never tested on a word, an ending or an idiom that the examples so far haven't shown me.
@@ -15,11 +15,16 @@
 9. A mix-up never tells me that something was right when it was wrong.
 10. No casebook has the same sentence twice. The same goods in another order make a different sentence.
 11. Nothing from a boat shows before it's in: not in the casebook, the list of meanings, a tray or a verdict.
-12. People pass seeds on, so a posting and a seed give the same puzzle and verdicts from one version to the next.
+12. People pass seeds on, so a posting and a seed give the same puzzle and verdicts from one version to the next. If I don't press `+`, the arrivals come in the same order too.
+13. Every traveler leaves just once, with one stamp, however often I send them back.
+14. Sending a traveler back never wipes out a mix-up, and never costs anyone a first try.
 
 ## Other rules
 - A shift has one language, with 6, 7, 8 or 14 examples and 6, 8, 10 or 12 arrivals, by posting. Nothing is saved.
-- Arrivals take turns in direction: one speaks and is put into English, and the next needs an English note put into their language.
+- By their numbers, arrivals take turns in direction: one speaks and is put into English, and the next needs an English note put into their language. Once someone is sent back, two in one direction may follow each other.
+- While I'm building an answer, `+` sends the traveler behind everyone who's waiting, as often as I like, and it doesn't count toward the rank. With nobody else waiting, it does nothing and isn't among the keys. It does nothing on any other screen.
+- A traveler who returns has the same number, sentence, row and caret. A mix-up counts against them alone.
+- Stamps fill the header from the left, in the order in which travelers leave. The reminder to mark the idiom is for whoever is last to leave the shift.
 - "Three moons" is always the idiom at the first posting, with a meaning that varies. The later postings have other idioms.
 - The word order is never English's. The first posting has one plural ending, and the others have one for living nouns and one for things.
 - A noun needs its plural ending even after a number. Without it, or with the wrong one, the row is no sentence and is wrong.
@@ -37,9 +42,11 @@
 
 At the Night Ferry:
 - Each later boat brings at least four new tiles, and each of its arrivals needs a tile or the idiom that came with it.
-- A boat comes in when the last arrival of the one before has left, cleared or given up. The casebook then opens at the first new example, under a line that says which boat is in. Old examples keep their numbers, and links, hints and the idiom's mark stay.
+- Only travelers whose boat is in are waiting, so one who's sent back returns before the next boat.
+- A boat comes in when every arrival of the one before has left, cleared or given up. The casebook then opens at the first new example, under a line that says which boat is in. Old examples keep their numbers, and links, hints and the idiom's mark stay.
 - A row that has the past's mark anywhere but in its place, or twice, is no sentence. Tense is part of the meaning, and a wrong one has its own mix-up, one for each way round.
 - The third boat's examples show the past both with "not" and without. Its arrivals test the past in both directions, and the present at least once.
 - The idiom's example may come on any boat, with a decoy: another noun that idioms stand for, which here has its own tile. Each is named in just one example, singular and with no color, and only the tiles tell them apart.
 - The idiom is never tested before its example is in, and no arrival has the noun of its words before then. It stands beside other goods when it's put into English. One English note names the idiom's meaning, and one the decoy.
+- An answer that happens on the idiom's words before its boat is in is judged as the idiom, and the verdict calls what it means "a mystery".
 - The report covers the whole shift, and says how the past is marked.
