@@ -16,14 +16,16 @@ pub type App {
   pub readonly puzzle: Puzzle,
   pub readonly cursor: Cursor = Cursor {},
   pub notes: Notebook = Notebook.new(),
-  pub desk: Desk = Desk.new(),
+  pub desk: Desk,
   pub screen: Screen = :title,
   pub title_top: Size? = none,  // the row that the player has scrolled the title to
   pub is_reading_help: Bool = false,
   pub is_confirming_quit: Bool = false,
 }
 
-pub fn App.new(posting: Posting, seed: Seed) -> App { App { puzzle: Puzzle.new(posting, seed) } }
+pub fn App.new(posting: Posting, seed: Seed) -> App {
+  App { puzzle: Puzzle.new(posting, seed), desk: Desk.new(posting) }
+}
 
 pub fn App.is_on_shift(self) -> Bool {
   @screen is not :title and @desk.arrival(@puzzle) is not none
@@ -43,7 +45,7 @@ pub fn App.switch_screen(edit self) {
   }
 }
 
-pub fn App.boat(self) -> Boat { @desk.boat(@puzzle) }
+pub fn App.boat(self) -> Boat { @desk.boat() }
 
 // Leaves a verdict. If that brings a boat in, the casebook opens at its first example.
 pub fn App.go_on(edit self) {

@@ -1,7 +1,7 @@
 // The player's way through the queue of arrivals.
 import ./arrivals { Arrival }
 import ./judge { Verdict }
-import ./posting { Boat }
+import ./posting { Boat, Posting }
 import ./puzzle { Puzzle }
 import ./rack { Rack }
 import ./statement { Phrase }
@@ -10,39 +10,50 @@ import ./words { Word }
 pub type Stamp = first_try | corrected | given_up
 pub type Phase = building | judged(Verdict) | shown_answer
 
-// There's a stamp for each arrival that has left.
+// An arrival is known by its position in the puzzle. `order` has those that have left, each with a
+// stamp in the same place, and then the one at the desk and the rest of the queue.
 pub type Desk {
+  pub readonly posting: Posting,
+  pub readonly order: List<Size>,
   pub readonly stamps: List<Stamp> = [],
   pub readonly phase: Phase = :building,
-  pub answer: Rack = Rack.new(),
-  has_erred: Bool = false,
+  answers: List<Rack>,          // by position, so that a row stays with its arrival
+  mixed_up: Set<Size> = Set(),  // the arrivals that have had a wrong answer
 }
   // Nobody gets past a wrong answer without its being held against them.
-  claim if @phase is :judged(verdict) { verdict.is_right or @has_erred }
+  claim if @phase is :judged(verdict) { verdict.is_right or @has_erred() }
 
-pub fn Desk.new() -> Desk { Desk {} }
+pub fn Desk.new(posting: Posting) -> Desk {
+  count = 2 * posting.rounds
+  Desk { posting, order: List.filled_by(count, at => at), answers: List.filled(count, Rack.new()) }
+}
 
 // It's none once the queue is empty.
-pub fn Desk.arrival(self, game: Puzzle) -> Arrival? { game.arrivals.get(@stamps.size) }
+pub fn Desk.arrival(self, game: Puzzle) -> Arrival? { game.arrivals[try @order.get(@stamps.size)] }
+
+// These three are about the arrival at the desk, so there has to be one.
+pub fn Desk.position(self) -> Size { @order[@stamps.size] }
+pub fn Desk.answer(self) -> edit Rack { @answers[@position()] }
+fn Desk.has_erred(self) -> Bool { @mixed_up.has(@position()) }
 
 // Returns the latest boat that's in.
-pub fn Desk.boat(self, game: Puzzle) -> Boat { game.posting.boat_after(@stamps.size) }
+pub fn Desk.boat(self) -> Boat { @posting.boat_after(@stamps.size) }
 
-// Each of a shift's arrivals, of which there are at most twelve, needs only words that are in the
-// casebook while it's at the desk.
+// Each of a shift's arrivals needs only words that are in the casebook while it's at the desk.
 pub proof fn no_arrival_is_early(counter: Desk, game: Puzzle) {
-  claim if counter.stamps.size < 12 and counter.arrival(game) is some(due) {
+  claim if counter.posting == game.posting and counter.arrival(game) is some(due) {
     every word in game.language.sentence(due.statement) {
-      any example in game.examples_by(counter.boat(game)) {
+      any example in game.examples_by(counter.boat()) {
         not example.mentions(game.language.idiom.meaning())
           and game.language.sentence(example).has(word)
       }
     }
   }
 
-  spec served = counter.stamps.size
-  if game.posting is :ferry and served < min(game.arrivals.size, 12) {
-    prove game.arrivals.first_items(counter.boat(game).arrivals)[served] == game.arrivals[served]
+  if game.posting is :ferry and counter.order.get(counter.stamps.size) is some(at) {
+    prove if at < min(game.arrivals.size, counter.boat().arrivals) {
+      game.arrivals.first_items(counter.boat().arrivals)[at] == game.arrivals[at]
+    }
   }
 }
 
@@ -50,21 +61,23 @@ pub proof fn no_arrival_is_early(counter: Desk, game: Puzzle) {
 pub fn Desk.hand_in(edit self, game: Puzzle) {
   // The verdict is of the row on the rack and the arrival at the desk, and of nothing else.
   claim if old @phase is :building
-      and not @answer.tiles.is_empty()
-      and @arrival(game) is some(due) {
+      and @arrival(game) is some(due)
+      and not @answer().tiles.is_empty() {
     @phase is :judged(given)
-      and given == judge.judge(game.language, due, @answer.tiles)
-      and @has_erred == (old @has_erred or not given.is_right)
+      and given == judge.judge(game.language, due, @answer().tiles)
+      and every at: Size {
+        @mixed_up.has(at) == ((old @mixed_up).has(at) or (at == @position() and not given.is_right))
+      }
   } else {
     self == old self
   }
 
-  claim @answer == old @answer and @stamps == old @stamps
+  claim self == Desk { ..old self, phase: @phase, mixed_up: @mixed_up }
 
   current = @arrival(game) else return
-  if @phase is not :building or @answer.tiles.is_empty() { return }
-  verdict = judge.judge(game.language, current, @answer.tiles)
-  if not verdict.is_right { @has_erred = true }
+  if @phase is not :building or @answer().tiles.is_empty() { return }
+  verdict = judge.judge(game.language, current, @answer().tiles)
+  if not verdict.is_right { @mixed_up.add(@position()) }
   @phase = :judged(verdict)
 }
 
@@ -83,22 +96,27 @@ pub fn Desk.give_up(edit self) {
 pub fn Desk.go_on(edit self) {
   // An arrival only leaves once it's been answered rightly or given up, and its stamp says which.
   claim match old @phase {
-    :building => self == old self
-    :shown_answer => self == Desk { stamps: old @stamps + [:given_up] }
-    :judged(given) if given.is_right => self
-      == Desk { stamps: old @stamps + [if old @has_erred { :corrected } else { :first_try }] }
-    :judged(_) => self == Desk { ..old self, phase: :building } and @has_erred
+    :building => @stamps == old @stamps
+    :shown_answer => @stamps == old @stamps + [:given_up]
+    :judged(given) if given.is_right =>
+      @stamps == old @stamps + [if old @has_erred() { :corrected } else { :first_try }]
+    :judged(_) => @stamps == old @stamps and @has_erred()
   }
+
+  claim self == Desk { ..old self, phase: :building, stamps: @stamps }
 
   match @phase {
     :building => {}
     :judged(verdict) if not verdict.is_right => @phase = :building
-    :judged(_) => @call_next(if @has_erred { :corrected } else { :first_try })
+    :judged(_) => @call_next(if @has_erred() { :corrected } else { :first_try })
     :shown_answer => @call_next(:given_up)
   }
 }
 
-fn Desk.call_next(edit self, stamp: Stamp) { self = Desk { stamps: @stamps + [stamp] } }
+fn Desk.call_next(edit self, stamp: Stamp) {
+  @stamps.push(stamp)
+  @phase = :building
+}
 
 // Returns the tiles that an answer can be made from. They're the same for all of a boat's arrivals
 // in one direction, so they say nothing about the answer.

@@ -33,7 +33,7 @@ pub fn show(edit state: App, current: Arrival, columns: Size, rows: Size) {
     keys.show()
   } else {
     body.append(footer)
-    answer = state.desk.answer
+    answer = state.desk.answer()
     body.show_to_edit("desk", "{answer.tiles} {answer.caret}", [("↑↓", "scroll")] + key_help)
   }
 
@@ -77,7 +77,7 @@ fn gap(spacing: Spacing, edit sheet: Page) {
 fn handle_keys(edit state: App, tray: [Word]) {
   if ui.is_pressed(:enter) { state.desk.hand_in(state.puzzle) }
 
-  edit answer = state.desk.answer
+  edit answer = state.desk.answer()
   if tiles_view.pressed_choice(tray) is some(tile) { answer.add(tile) }
   if ui.is_pressed(:backspace) { answer.remove_before_caret() }
   if ui.is_pressed(:delete) { answer.remove_after_caret() }
@@ -97,7 +97,7 @@ fn present_arrival(state: App, current: Arrival, spacing: Spacing, edit body: Pa
   }
 
   gap(spacing, edit body)
-  body.paragraph([run("Arrival {state.desk.stamps.size + 1}. ", page.accent), run(task)])
+  body.paragraph([run("Arrival {state.desk.position() + 1}. ", page.accent), run(task)])
   gap(spacing, edit body)
   match current.direction {
     :into_english => body.flow(
@@ -126,8 +126,8 @@ fn answer_tile(state: App, current: Arrival, tile: Word) -> Block {
 }
 
 fn answer_blocks(state: App, current: Arrival) -> List<Block> {
-  var blocks = state.desk.answer.tiles.map(tile => answer_tile(state, current, tile))
-  blocks.insert(state.desk.answer.caret, Block {
+  var blocks = state.desk.answer().tiles.map(tile => answer_tile(state, current, tile))
+  blocks.insert(state.desk.answer().caret, Block {
     rows: [[run("┃", page.accent)], []],
     has_focus: true,
   })

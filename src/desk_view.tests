@@ -7,7 +7,7 @@ test "tiles are laid by their letters, and can be rearranged" {
   var officer = Player.new()
   officer.press("\tabc<{left}\x7f")
   tray = desk.tray(officer.state.puzzle, :first, officer.arrival())
-  expect officer.state.desk.answer.tiles == [tray[2], tray[1]]
+  expect officer.state.desk.answer().tiles == [tray[2], tray[1]]
   expect officer.sees("┃  {tray[2].label()}   {tray[1].label()}")
 }
 
@@ -35,7 +35,7 @@ test "an answer waits while the player looks at the casebook" {
   officer.press("\tab\t")
   expect officer.sees(officer.state.puzzle.examples[0].english())
   officer.press("\t")
-  expect officer.sees("Arrival 1") and officer.state.desk.answer.tiles.size == 2
+  expect officer.sees("Arrival 1") and officer.state.desk.answer().tiles.size == 2
 }
 
 test "the desk shows the player's links, and no true meanings" {

@@ -167,7 +167,7 @@ test "a right answer that's been tampered with is translated back as it stands" 
     meant = seen.meaning(theory) else panic("the arrival makes no sense")
     answer = seen.tiles_for(theory, meant) else panic("the casebook doesn't teach it")
     officer.press(seen.keys_for(answer) + slips.map(slip => keys_for(slip, seen)).join(""))
-    if officer.state.desk.answer.tiles.is_empty() { officer.press("a") }
+    if officer.state.desk.answer().tiles.is_empty() { officer.press("a") }
     if not hand_in(edit officer, theory) {
       officer.press("s")
       expect check_translation(officer.look(), theory, seen, answer) == meant

@@ -19,7 +19,7 @@ test "help goes back to where it was asked for" {
   officer.press("\ta?b")
   expect officer.sees("The grammar.") and officer.sees("to the letter")
   officer.press("\r")
-  expect officer.sees("Arrival 1") and officer.state.desk.answer.tiles.size == 1
+  expect officer.sees("Arrival 1") and officer.state.desk.answer().tiles.size == 1
 }
 
 test "the help explains the boats, the past and a late idiom, with no need to scroll" {
@@ -36,7 +36,7 @@ test "q quits at once from the title, but asks first during a shift" {
   expect idle.session.has_quit()
 
   busy.press("\tqa\x1b")
-  expect not busy.session.has_quit() and busy.state.desk.answer.tiles.is_empty()
+  expect not busy.session.has_quit() and busy.state.desk.answer().tiles.is_empty()
   busy.press("qq")
   expect busy.session.has_quit()
 }
