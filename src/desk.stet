@@ -57,6 +57,18 @@ pub proof fn no_arrival_is_early(counter: Desk, game: Puzzle) {
   }
 }
 
+// Nobody is waiting until their boat is in, since the casebook doesn't have their words yet.
+fn Desk.end_of_queue(self) -> Size { @posting.arrivals_by(@boat()) }
+
+pub fn Desk.can_send_back(self) -> Bool {
+  @phase is :building and @stamps.size + 1 < @end_of_queue()
+}
+
+// Sends the arrival at the desk behind everyone who's waiting.
+pub fn Desk.send_back(edit self) {
+  if @can_send_back() { @order[@stamps.size..@end_of_queue()].rotate_left(1) }
+}
+
 // An empty answer isn't handed in, so a stray Enter costs nothing.
 pub fn Desk.hand_in(edit self, game: Puzzle) {
   // The verdict is of the row on the rack and the arrival at the desk, and of nothing else.

@@ -34,3 +34,8 @@ pub fn Posting.boat_after(self, served: Size) -> Boat {
   if self is not :ferry or served < Boat.first.arrivals { return :first }
   if served < Boat.second.arrivals { :second } else { :third }
 }
+
+// Returns how many arrivals have come once this boat is in.
+pub fn Posting.arrivals_by(self, boat: Boat) -> Size {
+  if self is :ferry { boat.arrivals } else { 2 * @rounds }
+}
