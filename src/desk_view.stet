@@ -10,7 +10,7 @@ import ./words { Word }
 // A tight desk has no blank lines, a shorter brief, and a tray that isn't lined up.
 type Spacing = roomy | tight
 
-const key_help: [(Str, Str)] = [
+const usual_keys: [(Str, Str)] = [
   ("←→", "move"),
   ("< >", "slide"),
   ("Bksp", "remove"),
@@ -21,7 +21,8 @@ const key_help: [(Str, Str)] = [
 // Takes the first spacing that fits, and scrolls if neither does.
 pub fn show(edit state: App, current: Arrival, columns: Size, rows: Size) {
   var (body, footer) = lay_out(state, current, columns, :roomy)
-  var keys = Page.new(columns)
+  var keys = Page.new(columns), key_help = copy usual_keys
+  if state.desk.can_send_back() { key_help.push(("+", "later")) }
   keys.keys(key_help)
   if body.height() + footer.height() + keys.height() > rows {
     (body, footer) = lay_out(state, current, columns, :tight)
@@ -76,6 +77,7 @@ fn gap(spacing: Spacing, edit sheet: Page) {
 
 fn handle_keys(edit state: App, tray: [Word]) {
   if ui.is_pressed(:enter) { state.desk.hand_in(state.puzzle) }
+  if ui.is_pressed(:char('+')) { state.desk.send_back() }
 
   edit answer = state.desk.answer()
   if tiles_view.pressed_choice(tray) is some(tile) { answer.add(tile) }

@@ -198,7 +198,7 @@ test "no key but n or q loses the report, however the shift ended" (
   expect report.prose().contains("Your rank: ")
 
   keys: List<Str> =
-    ["\r", "?", " ", "\t", "\x1b", "\x7f", up, down, left, right] + "a h i s y < >".words().list()
+    ["\r", "?", " ", "\t", "\x1b", "\x7f", up, down, left, right] + "a h i s y < > +".words().list()
   for choice in choices.first_items(30) { officer.press(keys[choice % keys.size]) }
 
   // The first of these closes the help, if it's open.

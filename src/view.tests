@@ -138,7 +138,7 @@ test "any keys can be pressed on a screen of any size" (
     player.left,
     player.right,
     "a\rs\r",
-  ] + "a b c d e f h i m n s v z q ? < > é".words().list()
+  ] + "a b c d e f h i m n s v z q ? < > + é".words().list()
   var officer = Player.new(level, size: size)
   for choice in choices.first_items(100) {
     officer.press(keys[choice % keys.size])
