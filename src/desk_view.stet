@@ -35,7 +35,8 @@ pub fn show(edit state: App, current: Arrival, columns: Size, rows: Size) {
   } else {
     body.append(footer)
     answer = state.desk.answer()
-    body.show_to_edit("desk", "{answer.tiles} {answer.caret}", [("↑↓", "scroll")] + key_help)
+    name = "desk {state.desk.position()}"  // With a new name, each traveler starts at the top.
+    body.show_to_edit(name, "{answer.tiles} {answer.caret}", [("↑↓", "scroll")] + key_help)
   }
 
   handle_keys(edit state, desk.tray(state.puzzle, state.boat(), current))

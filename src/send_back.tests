@@ -142,3 +142,14 @@ test "a traveler from an earlier boat returns before the next boat is in" {
     officer.press("\t")
   }
 }
+
+test "on a desk that scrolls, the next traveler starts at the top, and the arrows still scroll" {
+  var officer = at_desk(:terminal, (40, 12))
+  officer.press(each("", "a".repeat(40)))
+  for number in [2, 3, 4, 5, 6, 7, 8, 9, 10, 1, 2] {
+    officer.press(down.repeat(20))
+    expect officer.sees("↑↓ scroll") and not officer.sees("Arrival")
+    officer.press("+")
+    expect officer.sees("Arrival {number}.") and officer.sees("+ later")
+  }
+}
