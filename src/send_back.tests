@@ -153,3 +153,9 @@ test "on a desk that scrolls, the next traveler starts at the top, and the arrow
     expect officer.sees("Arrival {number}.") and officer.sees("+ later")
   }
 }
+
+test "the help explains +" {
+  var officer = at_desk()
+  officer.press("?")
+  expect officer.look().prose().contains("Press + to send a traveler to the back of the queue")
+}

@@ -82,7 +82,7 @@ const instructions: [(Str, Str)] = [
   ),
   (
     "The desk",
-    "Tab goes between the casebook and the desk. Lay tiles by their letters, and hand them in with Enter. English is built from tiles too, so \"two geese\" is two, goose, -s. Any answer that means the right thing will do, and a wrong one is carried out to the letter.",
+    "Tab goes between the casebook and the desk. Lay tiles by their letters, and hand them in with Enter. English is built from tiles too, so \"two geese\" is two, goose, -s. Any answer that means the right thing will do, and a wrong one is carried out to the letter. Press + to send a traveler to the back of the queue, at no cost. They return with your row as you left it.",
   ),
   (
     "The Night Ferry",
@@ -93,7 +93,7 @@ const instructions: [(Str, Str)] = [
 pub fn show_help(edit state: App, columns: Size) {
   var body = Page.new(columns)
   for (topic, advice) in instructions {
-    body.blank()
+    if body.height() > 0 { body.blank() }
     body.paragraph([run("{topic}. ", accent), run(advice)])
   }
 
