@@ -24,6 +24,8 @@ pub type App {
 }
 
 pub fn App.new(posting: Posting, seed: Seed) -> App {
+  claim result.desk.serves(result.puzzle)
+
   App { puzzle: Puzzle.new(posting, seed), desk: Desk.new(posting) }
 }
 

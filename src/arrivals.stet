@@ -90,6 +90,8 @@ fn plan(cast: Cast, direction: Direction, edit rng: Rng) -> List<Task> {
 // Returns arrivals that take turns in direction. None repeats an example or an earlier arrival, or
 // the player could just copy it.
 pub fn choose(cast: Cast, examples: [Statement], edit rng: Rng) -> List<Arrival> {
+  claim result.size == 2 * cast.posting.rounds
+
   heard = plan(cast, :into_english, edit rng)
   spoken = plan(cast, :into_foreign, edit rng)
 

@@ -20,10 +20,27 @@ pub type Desk {
   answers: List<Rack>,          // by position, so that a row stays with its arrival
   mixed_up: Set<Size> = Set(),  // the arrivals that have had a wrong answer
 }
+  // Every arrival has just one turn to leave, and so gets just one stamp.
+  claim @order.size == 2 * @posting.rounds and is_permutation(@order, range_list(0, @order.size))
+  claim @stamps.size < @order.size or (@stamps.size == @order.size and @phase is :building)
+
+  // Each has that turn while their own boat is the latest.
+  claim every turn, at in @order {
+    at < @order.size and @posting.boat_after(at) == @posting.boat_after(turn)
+  }
+
   // Nobody gets past a wrong answer without its being held against them.
-  claim if @phase is :judged(verdict) { verdict.is_right or @has_erred() }
+  claim if @phase is :judged(verdict) { verdict.is_right or @mixed_up.has(@order[@stamps.size]) }
+  claim if @phase is :shown_answer { @mixed_up.has(@order[@stamps.size]) }
+
+  // Of those who have left, just the ones with no mix-up of their own have a first try.
+  claim every turn, stamp in @stamps { (stamp is :first_try) != @mixed_up.has(@order[turn]) }
 
 pub fn Desk.new(posting: Posting) -> Desk {
+  // Arrivals start in the puzzle's order, with nothing held against them.
+  claim result.posting == posting and every turn, at in result.order { at == turn }
+  claim result.stamps.is_empty() and result.mixed_up.is_empty()
+
   count = 2 * posting.rounds
   Desk { posting, order: List.filled_by(count, at => at), answers: List.filled(count, Rack.new()) }
 }
@@ -39,9 +56,14 @@ fn Desk.has_erred(self) -> Bool { @mixed_up.has(@position()) }
 // Returns the latest boat that's in.
 pub fn Desk.boat(self) -> Boat { @posting.boat_after(@stamps.size) }
 
+// Says that the queue is of this puzzle's arrivals, with none left out.
+pub spec fn Desk.serves(self, game: Puzzle) -> Bool {
+  @posting == game.posting and @order.size == game.arrivals.size
+}
+
 // Each of a shift's arrivals needs only words that are in the casebook while it's at the desk.
 pub proof fn no_arrival_is_early(counter: Desk, game: Puzzle) {
-  claim if counter.posting == game.posting and counter.arrival(game) is some(due) {
+  claim if counter.serves(game) and counter.arrival(game) is some(due) {
     every word in game.language.sentence(due.statement) {
       any example in game.examples_by(counter.boat()) {
         not example.mentions(game.language.idiom.meaning())
@@ -50,10 +72,25 @@ pub proof fn no_arrival_is_early(counter: Desk, game: Puzzle) {
     }
   }
 
-  if game.posting is :ferry and counter.order.get(counter.stamps.size) is some(at) {
-    prove if at < min(game.arrivals.size, counter.boat().arrivals) {
-      game.arrivals.first_items(counter.boat().arrivals)[at] == game.arrivals[at]
+  if counter.serves(game) and counter.stamps.size < counter.order.size {
+    spec at = counter.order[counter.stamps.size]
+    prove at < 12 and counter.boat() == game.posting.boat_after(at)
+    prove counter.arrival(game) == game.arrivals[at]
+    is_taught_by_its_boat(game, at)
+  }
+}
+
+proof fn is_taught_by_its_boat(game: Puzzle, at: Size) {
+  require at < min(game.arrivals.size, 12)
+  claim every word in game.language.sentence(game.arrivals[at].statement) {
+    any example in game.examples_by(game.posting.boat_after(at)) {
+      not example.mentions(game.language.idiom.meaning())
+        and game.language.sentence(example).has(word)
     }
+  }
+
+  if game.posting is :ferry {
+    prove game.arrivals.first_items(game.posting.boat_after(at).arrivals)[at] == game.arrivals[at]
   }
 }
 
@@ -66,6 +103,20 @@ pub fn Desk.can_send_back(self) -> Bool {
 
 // Sends the arrival at the desk behind everyone who's waiting.
 pub fn Desk.send_back(edit self) {
+  // The queue ends with the shift, or at the ferry with this boat's four.
+  spec turn = (old @stamps).size
+  spec end = if old @posting is :ferry { min(turn / 4 * 4 + 4, 12) } else { (old @order).size }
+  spec before = old @order
+  claim @order
+    == if @phase is :building and turn + 1 < end {
+      before[..turn] + before[turn + 1..end] + [before[turn]] + before[end..]
+    } else {
+      before
+    }
+
+  // No row, mix-up or stamp changes.
+  claim self == Desk { ..old self, order: @order }
+
   if @can_send_back() { @order[@stamps.size..@end_of_queue()].rotate_left(1) }
 }
 
@@ -119,14 +170,11 @@ pub fn Desk.go_on(edit self) {
 
   match @phase {
     :building => {}
-    :judged(verdict) if not verdict.is_right => @phase = :building
-    :judged(_) => @call_next(if @has_erred() { :corrected } else { :first_try })
-    :shown_answer => @call_next(:given_up)
+    :judged(verdict) if not verdict.is_right => {}
+    :judged(_) => @stamps.push(if @has_erred() { :corrected } else { :first_try })
+    :shown_answer => @stamps.push(:given_up)
   }
-}
 
-fn Desk.call_next(edit self, stamp: Stamp) {
-  @stamps.push(stamp)
   @phase = :building
 }
 

@@ -81,6 +81,8 @@ pub type Puzzle {
 
 // The same posting and seed always give the same puzzle.
 pub fn Puzzle.new(posting: Posting, seed: Seed) -> Puzzle {
+  claim result.posting == posting and result.arrivals.size == 2 * posting.rounds
+
   var rng = random.stream(seed, Int(posting))
   players = Cast.new(posting, edit rng)
   shown = examples.choose(players, edit rng)
