@@ -74,8 +74,6 @@ pub proof fn no_arrival_is_early(counter: Desk, game: Puzzle) {
 
   if counter.serves(game) and counter.stamps.size < counter.order.size {
     spec at = counter.order[counter.stamps.size]
-    prove at < 12 and counter.boat() == game.posting.boat_after(at)
-    prove counter.arrival(game) == game.arrivals[at]
     is_taught_by_its_boat(game, at)
   }
 }
