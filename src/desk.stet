@@ -37,9 +37,10 @@ pub type Desk {
   claim every turn, stamp in @stamps { (stamp is :first_try) != @mixed_up.has(@order[turn]) }
 
 pub fn Desk.new(posting: Posting) -> Desk {
-  // Arrivals start in the puzzle's order, with nothing held against them.
+  // Arrivals start in the puzzle's order, with empty rows and nothing held against them.
   claim result.posting == posting and every turn, at in result.order { at == turn }
   claim result.stamps.is_empty() and result.mixed_up.is_empty()
+  claim every row in result.answers { row == Rack.new() }
 
   count = 2 * posting.rounds
   Desk { posting, order: List.filled_by(count, at => at), answers: List.filled(count, Rack.new()) }
