@@ -1,7 +1,6 @@
 // The Night Ferry, as the player sees it.
-import extra/tui { Style }
 import ./linguist { Example }
-import ./newcomer
+import ./newcomer { Outcome }
 import ./page
 import ./player { Columns, Player, Rows, down, up }
 import ./puzzle { Seed }
@@ -111,22 +110,11 @@ test "on any screen, the casebook opens at the first new example and says which 
   }
 }
 
-data Outcome { is_cleared: Bool, translated_back: Text, glosses: List<Text>, stories: List<Text> }
-
 // Hands these tiles in. After a mix-up, it goes back to the desk and takes them off again.
 fn attempt(edit officer: Player, tiles: [Word]) -> Outcome {
   officer.lay(tiles)
   officer.press("\r")
-  view = officer.look()
-  outcome = Outcome {
-    is_cleared: officer.sees("CLEARED"),
-    translated_back: view.cut("Translated back: ").1.line(0).trim_prefix(" Translated back: "),
-    glosses: view.tiles().map(tile => tile.note),
-    stories: view.rows.join([])
-      .filter(piece => piece.style == Style { color: :yellow })
-      .map(piece => piece.text),
-  }
-
+  outcome = newcomer.read_verdict(officer)
   if not outcome.is_cleared { officer.press("\r{"\x7f".repeat(tiles.size)}") }
   outcome
 }

@@ -1,4 +1,5 @@
 // Plays as someone who has only the screen. Nothing here may look at the game's state.
+import extra/tui { Style }
 import ./fixtures { ferry_seeds }
 import ./linguist { Example, Theory }
 import ./page
@@ -103,6 +104,32 @@ pub fn DeskSight.keys_for(self, faces: [Text]) -> Text {
       face => (@tray.first_where(tile => tile.face == face) else panic("{face} isn't offered")).key
     )
     .join("")
+}
+
+// Lays the tiles that have these faces, as in "king sell goose".
+pub fn lay(edit officer: Player, row: Str) {
+  officer.press(read_desk(edit officer).keys_for(row.words().map(face => "{face}")))
+}
+
+pub data Outcome { is_cleared: Bool, translated_back: Text, glosses: List<Text>, stories: List<Text> }
+
+// The screen has to be wide enough that the translation and each story take one line.
+pub fn read_verdict(officer: Player) -> Outcome {
+  view = officer.look()
+  Outcome {
+    is_cleared: officer.sees("CLEARED"),
+    translated_back: view.cut("Translated back: ").1.line(0).trim_prefix(" Translated back: "),
+    glosses: view.tiles().map(tile => tile.note),
+    stories: view.rows.join([])
+      .filter(piece => piece.style == Style { color: :yellow })
+      .map(piece => piece.text),
+  }
+}
+
+pub fn hand_in(edit officer: Player, row: Str) -> Outcome {
+  lay(edit officer, row)
+  officer.press("\r")
+  read_verdict(officer)
 }
 
 // Answers the arrival at the desk, on which every theory has to agree, and calls the next.

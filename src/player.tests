@@ -65,6 +65,15 @@ pub fn Player.at_boat(
   player
 }
 
+// Calls the arrival with this number, on a screen where nothing wraps. Those on earlier boats are
+// given up, and the others are sent back.
+pub fn Player.at_arrival(posting: Posting, seed: Seed, number: Size) -> Player {
+  var officer = Player.at_boat(posting, posting.boat_after(number - 1), seed, (200, 40))
+  officer.press("\t{"+".repeat(number - 1 - officer.state.desk.stamps.size)}")
+  expect officer.sees("Arrival {number}.")
+  officer
+}
+
 pub fn Player.press(edit self, keys: Str) {
   @session.send_keys(keys, uses_alt: false)
   @frame =

@@ -1,0 +1,51 @@
+// The "-s" of "sells" in an English answer, as the player sees it.
+import ./newcomer { Outcome }
+import ./player { Player }
+import ./posting { Posting }
+import ./puzzle { Seed }
+
+fn outcome_of(posting: Posting, seed: Seed, number: Size, row: Str) -> Outcome {
+  var officer = Player.at_arrival(posting, seed, number)
+  newcomer.hand_in(edit officer, row)
+}
+
+test "a right answer is cleared with -s on its verb" {
+  var officer = Player.at_arrival(:footbridge, 2, 1)
+  expect newcomer.hand_in(edit officer, "king sell -s goose") == Outcome {
+    is_cleared: true,
+    translated_back: "grumov skarov vekek",
+    glosses: ["skarov", "grumov", "(none)", "vekek"],
+    stories: [],
+  }
+
+  expect officer.look().faces() == ["king", "sell", "-s", "goose"]
+  officer.press("\r")
+  expect officer.sees("●○○○○○")
+}
+
+test "a right answer doesn't need -s on its verb" {
+  expect outcome_of(:footbridge, 2, 1, "king sell goose").is_cleared
+}
+
+test "a wrong answer with -s on its verb is told just what else is wrong" {
+  brought = outcome_of(:footbridge, 2, 1, "king bring -s goose")
+  expect not brought.is_cleared and brought.translated_back == "hobek skarov vekek"
+  expect brought.stories.size == 1 and brought.stories[0].starts_with("It goes down as \"bring\"")
+
+  literal = outcome_of(:footbridge, 2, 3, "spy bring -s three moon -s")
+  expect not literal.is_cleared and literal.stories[0].starts_with("Word for word it's perfect")
+}
+
+test "any other -s on a verb leaves the row no sentence" {
+  (posting, seed, number, row) = each(
+    (Posting.footbridge, 2, 1, "king sell -s -s goose"),
+    (Posting.harbor, 29, 5, "witch -s sell -s three green volcano -s"),
+    (Posting.terminal, 7, 5, "baker not hide -s goose -s and dragon"),
+    (Posting.ferry, 7, 11, "pirate hide -ed -s tuba and hat"),
+    (Posting.ferry, 7, 11, "pirate hide -s -ed tuba and hat"),
+  )
+
+  outcome = outcome_of(posting, seed, number, row)
+  expect not outcome.is_cleared and not outcome.glosses.has("(none)")
+  expect outcome.translated_back == "{outcome.glosses.join(" ")} (not a sentence)"
+}
