@@ -12,7 +12,7 @@ spec fn past_tiles(grammar: Grammar, place: PastMark, statement: Statement) -> [
   if statement.is_past and grammar.past == place { [:past] } else { [] }
 }
 
-spec fn part_tiles(grammar: Grammar, role: Role, statement: Statement) -> [Word] {
+pub spec fn part_tiles(grammar: Grammar, role: Role, statement: Statement) -> [Word] {
   match role {
     :who => phrase_tiles(grammar, statement.who)
     :verb => beside(

@@ -49,8 +49,21 @@ spec fn is_reading(
   tiles: [Word],
   said: Statement,
 ) -> Bool {
-  grammar.sentence_tiles(if direction is :into_english { english } else { language.grammar }, said)
-    == tiles
+  match direction {
+    :into_english => tiles == grammar.sentence_tiles(english, said) or is_with_verb_ending(tiles, said)
+    :into_foreign => tiles == grammar.sentence_tiles(language.grammar, said)
+  }
+}
+
+// English says "the king sells", but "the kings sell", "does not sell" and "sold".
+spec fn is_with_verb_ending(tiles: [Word], said: Statement) -> Bool {
+  said.who.amount is :one
+    and not said.is_past
+    and not said.is_denied
+    and tiles
+      == grammar.phrase_tiles(english, said.who)
+        + [:verb(said.verb), :ending(:all_nouns)]
+        + grammar.part_tiles(english, :goods, said)
 }
 
 spec fn meaning_of(language: Language, direction: Direction, said: Statement) -> Statement {

@@ -132,6 +132,20 @@ pub fn Rules.read(self, row: [Word]) -> Statement? {
   none
 }
 
+// Returns where a row of English tiles has the "-s" of "sells". That's where the row so far only
+// lacks its goods to say what one traveler does.
+pub fn verb_ending(row: [Word]) -> Size? {
+  if row.has(:negation) or row.has(:past) { return none }
+  for at, word in row {
+    so_far = english_rules().read(row[..at] + [Word.noun(:hat)]) else continue
+    if word is :ending(_) and row.get(at + 1) != word and so_far.who.amount is :one {
+      if row[at - 1] == :verb(so_far.verb) and so_far.more_goods is none { return at }
+    }
+  }
+
+  none
+}
+
 fn printed_phrase(printed: [Str]) -> Phrase {
   noun = Noun.all.first_where(noun => printed.last() == noun.name or printed.last() == noun.plural)
     else panic("there's no noun in {printed}")

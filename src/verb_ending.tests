@@ -1,8 +1,11 @@
 // The "-s" of "sells" in an English answer, as the player sees it.
+import ./desk
+import ./linguist
 import ./newcomer { Outcome }
 import ./player { Player }
 import ./posting { Posting }
 import ./puzzle { Seed }
+import ./words { Word }
 
 fn outcome_of(posting: Posting, seed: Seed, number: Size, row: Str) -> Outcome {
   var officer = Player.at_arrival(posting, seed, number)
@@ -48,4 +51,45 @@ test "any other -s on a verb leaves the row no sentence" {
   outcome = outcome_of(posting, seed, number, row)
   expect not outcome.is_cleared and not outcome.glosses.has("(none)")
   expect outcome.translated_back == "{outcome.glosses.join(" ")} (not a sentence)"
+}
+
+fn verdict_on(take officer: Player, row: [Word]) -> Outcome {
+  officer.lay(row)
+  officer.press("\r")
+  expect officer.look().faces() == row.map(tile => tile.label())
+  newcomer.read_verdict(officer)
+}
+
+// An "-s" is tried after the verb of the right answer, and of that answer with a tile dropped,
+// changed or added.
+test "a verb's -s changes nothing where English has it, and is no sentence anywhere else" (
+  posting: Posting,
+  seed: Seed,
+  round: u8,
+  place: u8,
+  choice: u8,
+) {
+  set_time_limit(120s)
+  officer = Player.at_arrival(posting, seed, 2 * (round % posting.rounds) + 1)
+  tray = desk.tray(officer.state.puzzle, officer.state.boat(), officer.arrival())
+  right = officer.model_answer()
+  (at, other) = (place % right.size, tray[choice % tray.size])
+  for plain in [
+    right,
+    right[..at] + right[at + 1..],
+    right[..at] + [other] + right[at + 1..],
+    right[..at] + [other] + right[at..],
+  ] {
+    end = (plain.find_where(tile => tile is :verb(_)) else continue) + 1
+    row = plain[..end] + [Word.ending(:all_nouns)] + plain[end..]
+    outcome = verdict_on(officer, row)
+    if linguist.verb_ending(row) == end {
+      var expected = verdict_on(officer, plain)
+      expected.glosses.insert(end, "(none)")
+      expect outcome == expected
+    } else {
+      expect not outcome.is_cleared and not outcome.glosses.has("(none)")
+      expect outcome.translated_back == "{outcome.glosses.join(" ")} (not a sentence)"
+    }
+  }
 }

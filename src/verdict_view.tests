@@ -94,15 +94,23 @@ fn expected_gloss(theory: Theory, is_into_english: Bool, face: Str) -> Text {
 // Checks the tiles, the gloss under each, the whole translation and the picture against the tiles
 // that were laid. Returns what those say.
 fn check_translation(view: Sight, theory: Theory, seen: DeskSight, laid: [Text]) -> Statement? {
-  glosses = laid.map(face => expected_gloss(theory, seen.is_into_english(), face))
+  var notes = laid.map(face => expected_gloss(theory, seen.is_into_english(), face))
+  var counted = copy laid
+  if seen.is_into_english()
+      and linguist.verb_ending(laid.map(face => english_word(theory, face))) is some(at) {
+    notes[at] = "(none)"
+    _ = counted.remove(at)
+  }
+
   expect view.faces() == laid
-  expect view.tiles().map(tile => tile.note) == glosses
+  expect view.tiles().map(tile => tile.note) == notes
   expect view.line(view.tiles()[0].row - 2).ends_with("You were given: {seen.given()}")
 
+  glosses = counted.map(face => expected_gloss(theory, seen.is_into_english(), face))
   built = if seen.is_into_english() {
-    linguist.english_rules().read(laid.map(face => english_word(theory, face)))
+    linguist.english_rules().read(counted.map(face => english_word(theory, face)))
   } else {
-    theory.hear(laid)
+    theory.hear(counted)
   }
 
   below = view.cut("Translated back: ").1
