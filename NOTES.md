@@ -7,7 +7,7 @@
 1. I'm never tested on a word, an ending or an idiom that the examples so far haven't shown me.
 2. The language keeps one grammar: every example and every arrival reads as its translation says.
 3. My answer is accepted exactly when it means the right thing, however I put it.
-4. A wrong answer is translated back exactly as I built it, with nothing mended, dropped or moved.
+4. A wrong answer is translated back exactly as I built it, with nothing mended, dropped or moved. An English verb's "-s" has no meaning to translate, and has "(none)" under it.
 5. Exactly one example of a shift can't be taken literally, and its words have their plain meanings in other examples that are in by then.
 6. I can work every arrival out from the examples that are in by then, and never have to guess between two words or two word orders.
 7. My notebook is mine: it never changes a verdict, and never gives an answer away unless I ask for a hint.
@@ -28,6 +28,7 @@
 - "Three moons" is always the idiom at the first posting, with a meaning that varies. The later postings have other idioms.
 - The word order is never English's. The first posting has one plural ending, and the others have one for living nouns and one for things.
 - A noun needs its plural ending even after a number. Without it, or with the wrong one, the row is no sentence and is wrong.
+- In English that's no sentence, an "-s" is still the verb's own if the row begins with one traveler, a verb and just that one "-s", and has no "not" or "-ed" anywhere. It then never counts as a noun's ending in the wrong place.
 - The idiom is an exact number and noun. With another number, or with a color, the words are literal. What it means has no word of its own.
 - An answer that takes the idiom literally is called perfect, word for word, only if that's its one mistake.
 - The idiom is tested once in each direction, and the first arrival in each direction is a short one.

@@ -7,8 +7,13 @@ import ./words { Word }
 
 pub type Reading = sentence(Statement) | garbled(Garble)
 
-// `glosses` has the translation of each tile, in the order that they were laid.
-pub data Verdict { tiles: List<Word>, glosses: List<Text>, reading: Reading, is_right: Bool }
+pub data Verdict {
+  tiles: List<Word>,
+  glosses: List<Text>,  // the translation of each tile, in the order that they were laid
+  verb_ending: Size?,   // where English has the "-s" of "sells", which adds no meaning
+  reading: Reading,
+  is_right: Bool,
+}
 
 pub fn judge(language: Language, arrival: Arrival, tiles: [Word]) -> Verdict {
   // Any sentence that means the right thing is accepted.
@@ -31,17 +36,62 @@ pub fn judge(language: Language, arrival: Arrival, tiles: [Word]) -> Verdict {
   // It's translated back tile for tile.
   claim result.tiles == tiles and result.glosses.size == tiles.size
   claim every at, tile in tiles {
-    result.glosses[at] == gloss(language, arrival.direction, tile)
+    result.glosses[at]
+      == if result.verb_ending == at { "(none)" } else { gloss(language, arrival.direction, tile) }
   }
 
-  reading = read(language, arrival.direction, tiles)
+  // The only tile that can go untranslated is an English "-s" straight after a verb.
+  claim if result.verb_ending is some(at) {
+    arrival.direction is :into_english
+      and 0 < at < tiles.size
+      and tiles[at - 1] is :verb(_)
+      and tiles[at] == :ending(:all_nouns)
+  }
+
+  verb_ending = if arrival.direction is :into_english { find_verb_ending(tiles) } else { none }
+  var glosses = tiles.map(tile => gloss(language, arrival.direction, tile))
+  if verb_ending is some(at) { glosses[at] = "(none)" }
+  reading = read(language, arrival.direction, without(tiles, verb_ending))
   Verdict {
     tiles,
-    glosses: tiles.map(tile => gloss(language, arrival.direction, tile)),
+    glosses,
+    verb_ending,
     reading,
     is_right: reading is :sentence(heard) and heard.means_same(arrival.statement),
   }
 }
+
+// The rest of the row needn't be a sentence, so that a mix-up there is told as it would be without
+// this tile.
+fn find_verb_ending(tiles: [Word]) -> Size? {
+  claim every said: Statement {
+    if tiles == grammar.sentence_tiles(english, said) { result is none }
+  }
+
+  claim every said: Statement {
+    if is_with_verb_ending(tiles, said) {
+      result is some(at) and tiles[..at] + tiles[at + 1..] == grammar.sentence_tiles(english, said)
+    }
+  }
+
+  at = match tiles {
+    [:noun(_), :verb(_), :ending(:all_nouns), ..] => 2
+    [:color(_), :noun(_), :verb(_), :ending(:all_nouns), ..] => 3
+    else => return none
+  }
+
+  is_doubled = tiles.get(at + 1) is some(:ending(_))
+  if is_doubled or tiles.has(:negation) or tiles.has(:past) { none } else { at }
+}
+
+fn without<T: Copy>(items: [T], position: Size?) -> List<T> {
+  at = position else return items
+  items[..at] + items[at + 1..]
+}
+
+// These two leave out the verb's "-s".
+pub fn Verdict.meaningful_tiles(self) -> List<Word> { without(@tiles, @verb_ending) }
+pub fn Verdict.tile_for_tile(self) -> Text { without(@glosses, @verb_ending).join(" ") }
 
 spec fn is_reading(
   language: Language,
@@ -50,7 +100,8 @@ spec fn is_reading(
   said: Statement,
 ) -> Bool {
   match direction {
-    :into_english => tiles == grammar.sentence_tiles(english, said) or is_with_verb_ending(tiles, said)
+    :into_english =>
+      tiles == grammar.sentence_tiles(english, said) or is_with_verb_ending(tiles, said)
     :into_foreign => tiles == grammar.sentence_tiles(language.grammar, said)
   }
 }

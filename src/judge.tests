@@ -77,3 +77,9 @@ test "a model answer is right, and is wrong with any one tile left out" (
     }
   }
 }
+
+test "a verb's -s is for one traveler of any color, and only in English" {
+  expect in_english("pano ruja kapra porta", "red baker bring -s goat").is_right
+  expect in_english("du pano -ni kapra porta", "two baker -s bring -s goat").verb_ending is none
+  expect in_testish("baker bring goat", "pano kapra porta -ni").reading == :garbled(:jumbled)
+}

@@ -41,7 +41,8 @@ pub fn find(language: Language, arrival: Arrival, verdict: Verdict) -> List<Mixu
 
 fn has_right_tiles(language: Language, arrival: Arrival, verdict: Verdict) -> Bool {
   model = judge.model_answer(language, arrival)
-  model.sorted_by(tile => tile.label()) == verdict.tiles.sorted_by(tile => tile.label())
+  model.sorted_by(tile => tile.label())
+    == verdict.meaningful_tiles().sorted_by(tile => tile.label())
 }
 
 fn differences(language: Language, meant: Statement, said: Statement) -> List<Mixup> {

@@ -1,6 +1,7 @@
 import ./desk
 import ./fixtures { english_tiles, foreign_tiles, testish }
 import ./grammar { english }
+import ./linguist
 import ./posting { Posting }
 import ./puzzle { Puzzle, Seed }
 import ./stories
@@ -41,8 +42,14 @@ test "if the right tiles are no sentence, the blame falls on where they are" (
         verdict = judge.judge(language, arrival, tiles)
         if verdict.reading is :sentence(_) { continue }
 
-        // A noun can be given the ending that belongs to another.
-        expect find(language, arrival, verdict) is [:out_of_order] | [:wrong_ending(_)]
+        told = find(language, arrival, verdict)
+        if arrival.direction is :into_english and linguist.verb_ending(tiles) == to {
+          // There it's the verb's own "-s", so the noun has lost its ending.
+          expect told is [:missing_ending(_)]
+        } else {
+          // A noun can be given the ending that belongs to another.
+          expect told is [:out_of_order] | [:wrong_ending(_)]
+        }
       }
     }
   }

@@ -111,7 +111,12 @@ pub fn lay(edit officer: Player, row: Str) {
   officer.press(read_desk(edit officer).keys_for(row.words().map(face => "{face}")))
 }
 
-pub data Outcome { is_cleared: Bool, translated_back: Text, glosses: List<Text>, stories: List<Text> }
+pub data Outcome {
+  is_cleared: Bool,
+  translated_back: Text,
+  glosses: List<Text>,
+  stories: List<Text>,
+}
 
 // The screen has to be wide enough that the translation and each story take one line.
 pub fn read_verdict(officer: Player) -> Outcome {

@@ -39,6 +39,13 @@ test "a wrong answer with -s on its verb is told just what else is wrong" {
   expect not literal.is_cleared and literal.stories[0].starts_with("Word for word it's perfect")
 }
 
+test "a verb's -s doesn't stand in for a noun's" {
+  outcome = outcome_of(:footbridge, 2, 3, "spy bring -s three moon")
+  expect outcome.stories[0].starts_with("There's a number, but no plural ending")
+  expect outcome.translated_back
+    == outcome_of(:footbridge, 2, 3, "spy bring three moon").translated_back
+}
+
 test "any other -s on a verb leaves the row no sentence" {
   (posting, seed, number, row) = each(
     (Posting.footbridge, 2, 1, "king sell -s -s goose"),

@@ -78,7 +78,7 @@ fn translate_back(state: App, current: Arrival, verdict: Verdict, edit body: Pag
   body.blank()
   whole = verdict.back_translation(language, current.direction) else match verdict.reading {
     :sentence(_) => "there's no way to say that in {language.name()}"
-    :garbled(_) => "{verdict.glosses.join(" ")} (not a sentence)"
+    :garbled(_) => "{verdict.tile_for_tile()} (not a sentence)"
   }
 
   body.paragraph([run("Translated back: ", faint), run(whole, strong)])
