@@ -177,6 +177,18 @@ pub fn Desk.go_on(edit self) {
   @phase = :building
 }
 
+// Once Enter has called another traveler, pressing it again changes nothing. So however often it's
+// pressed at a verdict, it never hands in their row.
+pub fn stops_at_next_traveler(take counter: Desk, game: Puzzle) -> Bool {
+  claim result
+
+  served = counter.stamps.size
+  counter.go_on()
+  called = copy counter
+  counter.hand_in(game)
+  called.stamps.size == served or counter == called
+}
+
 // Returns the tiles that an answer can be made from. They're the same for all of a boat's arrivals
 // in one direction, so they say nothing about the answer.
 pub fn tray(game: Puzzle, boat: Boat, current: Arrival) -> List<Word> {

@@ -1,6 +1,7 @@
 // The wait that keeps a second Enter from handing in a returning traveler's row.
 import ./newcomer
-import ./player { Player }
+import ./player { Columns, Player, Rows, down, left, right }
+import ./posting { Posting }
 
 fn with_row_sent_back(row: Str, size: (Int, Int) = (80, 24)) -> Player {
   var officer = Player.new(:footbridge, 2, size)
@@ -52,4 +53,63 @@ test "there's no wait for a traveler who steps up after +" {
   var officer = with_row_sent_back("king sell goose", (40, 12))
   officer.press("+++++\r")
   expect officer.sees("CLEARED")
+}
+
+type Move = edit_row(u8) | space | look_around(u8) | send_back | try_again | clear | give_up
+type Moves = List<Move> where it.size <= 16
+
+const row_keys: [Str] = ["a", "\x7f", "\x1b[3~", left, right, "<", ">", ",", "."]
+
+// No tray is long enough to have a z.
+const idle_keys: [Str] = ["\t\t", "\t \x1b\x7f{right}\t", "? \r", "qn", down, "z"]
+
+test "Enter waits just when a verdict has brought up another traveler's row, until a key for that row" (
+  posting: Posting,
+  size: (Columns, Rows),
+  moves: Moves,
+) {
+  set_time_limit(120s)
+  var officer = Player.new(posting, 7, size), should_wait = false
+  officer.press("\ta+ab++a+")
+  for move in moves {
+    before = copy officer.state.desk
+    match move {
+      :edit_row(choice) => {
+        officer.press(row_keys[choice % row_keys.size])
+        should_wait = false
+      }
+      :space => {
+        officer.press(" ")
+        expect officer.state.desk.answer() == before.answer()
+        should_wait = false
+      }
+      :look_around(choice) => officer.press(idle_keys[choice % idle_keys.size])
+      :send_back => {
+        should_wait = should_wait and not officer.sees("+ later")
+        officer.press("+")
+      }
+      :try_again => {
+        officer.press("aa\r\r")
+        should_wait = false
+      }
+      :clear | :give_up => {
+        if move is :clear {
+          officer.press("\x7f\x1b[3~".repeat(before.answer().tiles.size))
+          officer.clear_arrival()
+        } else {
+          officer.press("aa\rs\r")
+        }
+
+        if not officer.state.is_on_shift() { return }
+        officer.return_to_desk()
+        should_wait = not officer.state.desk.answer().tiles.is_empty()
+      }
+    }
+
+    var hasty = copy officer
+    hasty.press("\r")
+    expect (hasty.state.desk == officer.state.desk)
+      == (should_wait or officer.state.desk.answer().tiles.is_empty())
+    expect is_waiting(officer) == should_wait
+  }
 }
