@@ -18,12 +18,14 @@
 12. People pass seeds on, so a posting and a seed give the same puzzle and verdicts from one version to the next. If I don't press `+`, the arrivals come in the same order too.
 13. Every traveler leaves just once, with one stamp, however often I send them back.
 14. Sending a traveler back never wipes out a mix-up, and never costs anyone a first try.
+15. However often I press Enter at a verdict, it never hands in another traveler's row.
 
 ## Other rules
 - A shift has one language, with 6, 7, 8 or 14 examples and 6, 8, 10 or 12 arrivals, by posting. Nothing is saved.
 - By their numbers, arrivals take turns in direction: one speaks and is put into English, and the next needs an English note put into their language. Once someone is sent back, two in one direction may follow each other.
 - While I'm building an answer, `+` sends the traveler behind everyone who's waiting, as often as I like, and it doesn't count toward the rank. With nobody else waiting, it does nothing and isn't among the keys. It does nothing on any other screen.
 - A traveler who returns has the same number, sentence, row and caret. A mix-up counts against them alone.
+- While Enter waits on a returning row, a key for the row ends the wait even if it has nothing to change, such as → at the row's end. Scrolling doesn't, and nor does a letter with no tile, or `+` with nobody else waiting.
 - Stamps fill the header from the left, in the order in which travelers leave. The reminder to mark the idiom is for whoever is last to leave the shift.
 - "Three moons" is always the idiom at the first posting, with a meaning that varies. The later postings have other idioms.
 - The word order is never English's. The first posting has one plural ending, and the others have one for living nouns and one for things.

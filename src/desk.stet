@@ -8,7 +8,9 @@ import ./statement { Phrase }
 import ./words { Word }
 
 pub type Stamp = first_try | corrected | given_up
-pub type Phase = building | judged(Verdict) | shown_answer
+
+// A row that a verdict has brought back is `paused`, and can't be handed in until it's resumed.
+pub type Phase = building | paused | judged(Verdict) | shown_answer
 
 // An arrival is known by its position in the puzzle. `order` has those that have left, each with a
 // stamp in the same place, and then the one at the desk and the rest of the queue.
@@ -97,7 +99,7 @@ proof fn is_taught_by_its_boat(game: Puzzle, at: Size) {
 fn Desk.end_of_queue(self) -> Size { @posting.arrivals_by(@boat()) }
 
 pub fn Desk.can_send_back(self) -> Bool {
-  @phase is :building and @stamps.size + 1 < @end_of_queue()
+  @phase is :building | :paused and @stamps.size + 1 < @end_of_queue()
 }
 
 // Sends the arrival at the desk behind everyone who's waiting.
@@ -106,17 +108,27 @@ pub fn Desk.send_back(edit self) {
   spec turn = (old @stamps).size
   spec end = if old @posting is :ferry { min(turn / 4 * 4 + 4, 12) } else { (old @order).size }
   spec before = old @order
+  spec is_sent = old @phase is :building | :paused and turn + 1 < end
   claim @order
-    == if @phase is :building and turn + 1 < end {
+    == if is_sent {
       before[..turn] + before[turn + 1..end] + [before[turn]] + before[end..]
     } else {
       before
     }
 
-  // No row, mix-up or stamp changes.
-  claim self == Desk { ..old self, order: @order }
+  // No row, mix-up or stamp changes, and whoever steps up isn't paused.
+  claim self
+    == Desk { ..old self, order: @order, phase: if is_sent { :building } else { old @phase } }
 
-  if @can_send_back() { @order[@stamps.size..@end_of_queue()].rotate_left(1) }
+  if not @can_send_back() { return }
+  @order[@stamps.size..@end_of_queue()].rotate_left(1)
+  @phase = :building
+}
+
+pub fn Desk.resume(edit self) {
+  claim self == if old @phase is :paused { Desk { ..old self, phase: :building } } else { old self }
+
+  if @phase is :paused { @phase = :building }
 }
 
 // An empty answer isn't handed in, so a stray Enter costs nothing.
@@ -158,23 +170,34 @@ pub fn Desk.give_up(edit self) {
 pub fn Desk.go_on(edit self) {
   // An arrival only leaves once it's been answered rightly or given up, and its stamp says which.
   claim match old @phase {
-    :building => @stamps == old @stamps
+    :building | :paused => @stamps == old @stamps
     :shown_answer => @stamps == old @stamps + [:given_up]
     :judged(given) if given.is_right =>
       @stamps == old @stamps + [if old @has_erred() { :corrected } else { :first_try }]
     :judged(_) => @stamps == old @stamps and @has_erred()
   }
 
-  claim self == Desk { ..old self, phase: :building, stamps: @stamps }
+  // Only another traveler's row is paused, and only if it isn't empty.
+  claim @phase is :building | :paused
+  claim (@phase is :paused)
+    == (old @phase is :paused
+      or ((old @stamps).size < @stamps.size < @order.size and not @answer().tiles.is_empty()))
 
-  match @phase {
-    :building => {}
-    :judged(verdict) if not verdict.is_right => {}
-    :judged(_) => @stamps.push(if @has_erred() { :corrected } else { :first_try })
-    :shown_answer => @stamps.push(:given_up)
+  claim self == Desk { ..old self, phase: @phase, stamps: @stamps }
+
+  stamp: Stamp = match @phase {
+    :building | :paused => return
+    :judged(verdict) if not verdict.is_right => {
+      @phase = :building
+      return
+    }
+    :judged(_) => if @has_erred() { :corrected } else { :first_try }
+    :shown_answer => :given_up
   }
 
-  @phase = :building
+  @stamps.push(stamp)
+  has_row = @order.get(@stamps.size) is some(next) and not @answers[next].tiles.is_empty()
+  @phase = if has_row { :paused } else { :building }
 }
 
 // Once Enter has called another traveler, pressing it again changes nothing. So however often it's

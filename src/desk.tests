@@ -2,6 +2,7 @@ import ./posting { Posting }
 import ./puzzle { Seed }
 
 fn Desk.submit(edit self, game: Puzzle, tiles: [Word]) {
+  @resume()
   @answer() = Rack.new()
   for tile in tiles { @answer().add(tile) }
   @hand_in(game)

@@ -2,27 +2,33 @@
 import extra/term_ui as ui
 import ./app { App }
 import ./arrivals { Arrival }
-import ./desk
+import ./desk { Desk }
 import ./page { Block, Page, faint, run, strong }
+import ./rack { Rack }
 import ./tiles_view
 import ./words { Word }
 
 // A tight desk has no blank lines, a shorter brief, and a tray that isn't lined up.
 type Spacing = roomy | tight
 
-const usual_keys: [(Str, Str)] = [
-  ("←→", "move"),
-  ("< >", "slide"),
-  ("Bksp", "remove"),
-  ("Enter", "hand in"),
-  ("Tab", "casebook"),
-]
+fn offered_keys(counter: Desk) -> List<(Str, Str)> {
+  var keys: List<(Str, Str)> = [
+    ("←→", "move"),
+    ("< >", "slide"),
+    ("Bksp", "remove"),
+    if counter.phase is :paused { ("Space", "go on") } else { ("Enter", "hand in") },
+    ("Tab", "casebook"),
+  ]
+
+  if counter.can_send_back() { keys.push(("+", "later")) }
+  keys
+}
 
 // Takes the first spacing that fits, and scrolls if neither does.
 pub fn show(edit state: App, current: Arrival, columns: Size, rows: Size) {
   var (body, footer) = lay_out(state, current, columns, :roomy)
-  var keys = Page.new(columns), key_help = copy usual_keys
-  if state.desk.can_send_back() { key_help.push(("+", "later")) }
+  key_help = offered_keys(state.desk)
+  var keys = Page.new(columns)
   keys.keys(key_help)
   if body.height() + footer.height() + keys.height() > rows {
     (body, footer) = lay_out(state, current, columns, :tight)
@@ -79,15 +85,30 @@ fn gap(spacing: Spacing, edit sheet: Page) {
 fn handle_keys(edit state: App, tray: [Word]) {
   if ui.is_pressed(:enter) { state.desk.hand_in(state.puzzle) }
   if ui.is_pressed(:char('+')) { state.desk.send_back() }
+  if edit_row(edit state.desk.answer(), tray) or ui.is_pressed(:char(' ')) { state.desk.resume() }
+}
 
-  edit answer = state.desk.answer()
-  if tiles_view.pressed_choice(tray) is some(tile) { answer.add(tile) }
-  if ui.is_pressed(:backspace) { answer.remove_before_caret() }
-  if ui.is_pressed(:delete) { answer.remove_after_caret() }
-  if ui.is_pressed(:left) { answer.move_left() }
-  if ui.is_pressed(:right) { answer.move_right() }
-  if ui.is_pressed(:char('<')) or ui.is_pressed(:char(',')) { answer.slide_left() }
-  if ui.is_pressed(:char('>')) or ui.is_pressed(:char('.')) { answer.slide_right() }
+// Returns whether one of the row's keys was pressed, even if it had nothing to change.
+fn edit_row(edit answer: Rack, tray: [Word]) -> Bool {
+  if tiles_view.pressed_choice(tray) is some(tile) {
+    answer.add(tile)
+  } else if ui.is_pressed(:backspace) {
+    answer.remove_before_caret()
+  } else if ui.is_pressed(:delete) {
+    answer.remove_after_caret()
+  } else if ui.is_pressed(:left) {
+    answer.move_left()
+  } else if ui.is_pressed(:right) {
+    answer.move_right()
+  } else if ui.is_pressed(:char('<')) or ui.is_pressed(:char(',')) {
+    answer.slide_left()
+  } else if ui.is_pressed(:char('>')) or ui.is_pressed(:char('.')) {
+    answer.slide_right()
+  } else {
+    return false
+  }
+
+  true
 }
 
 fn present_arrival(state: App, current: Arrival, spacing: Spacing, edit body: Page) {

@@ -63,7 +63,7 @@ fn confirm_quit(edit state: App) {
 fn show_desk(edit state: App, columns: Size, rows: Size) {
   current = state.desk.arrival(state.puzzle) else return report_view.show(edit state, columns)
   match copy state.desk.phase {
-    :building => desk_view.show(edit state, current, columns, rows)
+    :building | :paused => desk_view.show(edit state, current, columns, rows)
     :judged(verdict) => verdict_view.show(
       edit state,
       current,
