@@ -1,0 +1,33 @@
+// The "some" that keeps a color to its own goods, as the player sees it.
+import ./newcomer
+import ./player { Player }
+
+const note = "The baker brings gold goats and some whales."
+
+test "a note says some whales, and they have no tile for it" {
+  var officer = Player.at_arrival(:harbor, 29, 4)
+  expect officer.sees(note)
+  outcome = newcomer.hand_in(edit officer, "susil syveth maeveth shaveth -yn nylis aewen -yn")
+  expect outcome.is_cleared and outcome.translated_back == note
+}
+
+test "gold whales are still a mix-up" {
+  var officer = Player.at_arrival(:harbor, 29, 4)
+  outcome =
+    newcomer.hand_in(edit officer, "susil syveth maeveth shaveth -yn nylis maeveth aewen -yn")
+  expect not outcome.is_cleared
+  expect outcome.translated_back == "The baker brings gold goats and gold whales."
+}
+
+test "an example has some after a plural with a color, and keeps its tiles" {
+  var officer = Player.new(:harbor, 22)
+  example = newcomer.read_casebook(edit officer)[6]
+  expect example.faces.join(" ") == "nibzy -ee jubwa yabdi zumwa -ap pimbo pumple"
+  expect example.english == "The poet brings red hats and some whales."
+}
+
+test "an example has no some after one thing with a color" {
+  var officer = Player.new(:harbor, 5)
+  expect newcomer.read_casebook(edit officer)[6].english
+    == "The bakers bring a gold cat and clouds."
+}
