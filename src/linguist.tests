@@ -168,7 +168,13 @@ pub fn understand(english: Str) -> Statement {
     english.trim_suffix(".").words().filter(word => word is not "does" | "do" | "did" | "not")
   at = printed.find_where(word => printed_verb(word) is not none)
     else panic("there's no verb in {english}")
-  goods = printed[at + 1..].split_where(word => word == "and").map(part => printed_phrase(part))
+  parts = printed[at + 1..].split_where(word => word == "and").list()
+  var goods = parts.map(part => printed_phrase(part))
+
+  // After a plural, a color can carry on to a noun that has no word before it, as in "gold goats and
+  // whales". This reader always takes it to.
+  if parts.get(1)?.size == 1 and goods[0].amount is not :one { goods[1].color = goods[0].color }
+
   verb = printed_verb(printed[at]) else panic("it was just found")
   Statement {
     who: printed_phrase(printed[..at]),

@@ -1,6 +1,9 @@
 // The "some" that keeps a color to its own goods, as the player sees it.
+import ./linguist
 import ./newcomer
 import ./player { Player }
+import ./statement { Amount, Phrase, Statement }
+import ./words { Color, Noun }
 
 const note = "The baker brings gold goats and some whales."
 
@@ -30,4 +33,27 @@ test "an example has no some after one thing with a color" {
   var officer = Player.new(:harbor, 5)
   expect newcomer.read_casebook(edit officer)[6].english
     == "The bakers bring a gold cat and clouds."
+}
+
+const amounts: [Amount] = [:one, :several, :exactly(:two), :exactly(:three)]
+
+fn every_form(noun: Noun, color: Color) -> List<Phrase> {
+  amounts.flat_map(amount => [Phrase { noun, amount }, Phrase { noun, amount, color }])
+}
+
+test "English reads as it was meant, and only has some where it otherwise wouldn't" (
+  shape: Statement,
+  nouns: (Noun, Noun),
+  colors: (Color, Color),
+) {
+  for goods in every_form(nouns.0, colors.0) {
+    for more_goods in every_form(nouns.1, colors.1) {
+      meant = Statement { ..shape, goods, more_goods }
+      printed = meant.english()
+      expect linguist.understand(printed) == meant
+      if printed.contains(" some ") {
+        expect linguist.understand(printed.replace(" some ", " ")) != meant
+      }
+    }
+  }
 }
