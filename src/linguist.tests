@@ -171,8 +171,8 @@ pub fn understand(english: Str) -> Statement {
   parts = printed[at + 1..].split_where(word => word == "and").list()
   var goods = parts.map(part => printed_phrase(part))
 
-  // After a plural, a color can carry on to a noun that has no word before it, as in "gold goats and
-  // whales". This reader always takes it to.
+  // After a plural, a color can carry on to a noun that has no word before it, as in "gold goats
+  // and whales". This reader always takes it to.
   if parts.get(1)?.size == 1 and goods[0].amount is not :one { goods[1].color = goods[0].color }
 
   verb = printed_verb(printed[at]) else panic("it was just found")

@@ -56,7 +56,17 @@ pub fn Statement.english(self) -> Text {
     "{@verb.name}{if is_singular { "s" } else { "" }}"
   }
 
-  "The {@who.bare()} {verb} {@all_goods().map(phrase => phrase.english()).join(" and ")}."
+  "The {@who.bare()} {verb} {@english_goods()}."
+}
+
+// Without its "some", "gold goats and some whales" could mean that the whales are gold too.
+fn Statement.english_goods(self) -> Text {
+  more = @more_goods else return @goods.english()
+  needs_some = @goods.amount is not :one
+    and @goods.color is not none
+    and more.amount is :several
+    and more.color is none
+  "{@goods.english()} and {if needs_some { "some " } else { "" }}{more.english()}"
 }
 
 pub fn Statement.past_verb(self) -> Text {
