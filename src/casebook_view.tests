@@ -1,4 +1,4 @@
-import ./player { Columns, Player, Rows, down, right, up }
+import ./player { Columns, Player, Rows, ctrl_h, down, right, up }
 import ./posting { Posting }
 import ./puzzle { Seed }
 
@@ -36,6 +36,15 @@ test "a link is shown under every copy of its tile, until it's removed" {
   expect officer.screen.count(" three") == before + copies
   officer.press("\x7f")
   expect officer.screen.count(" three") == before
+}
+
+test "Ctrl-H unlinks a tile, and isn't h for a hint" {
+  var officer = Player.new(seed: 2)
+  before = copy officer.screen
+  officer.link(officer.state.chosen_tile(), :noun(:baker))
+  expect officer.screen != before
+  officer.press(ctrl_h)
+  expect officer.screen == before and officer.state.notes.hinted.is_empty()
 }
 
 test "Esc leaves a tile as it was" {

@@ -1,5 +1,5 @@
 import ./newcomer
-import ./player { Columns, Player, Rows, down, left, right, up }
+import ./player { Columns, Player, Rows, ctrl_h, down, left, right, up }
 import ./posting { Posting }
 import ./puzzle { Seed }
 
@@ -27,6 +27,13 @@ test "each key changes the answer as the help says" {
 
   var officer = Player.new(:terminal, 7)
   officer.press("\tabcd{left}{left}{keys}")
+  expect officer.look().prose().contains("Your translation {expected} ─")
+}
+
+test "Ctrl-H removes the tile before the caret" {
+  (keys, expected) = each(("", "baker king ┃"), (left, "baker ┃ spy"))
+  var officer = Player.new(seed: 2)
+  officer.press("\tabc{keys}{ctrl_h}")
   expect officer.look().prose().contains("Your translation {expected} ─")
 }
 

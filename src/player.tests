@@ -19,6 +19,7 @@ pub const right = "\x1b[C"
 pub const left = "\x1b[D"
 pub const page_up = "\x1b[5~"
 pub const page_down = "\x1b[6~"
+pub const ctrl_h = "\x08"
 const home = "\x1b[H"
 
 // The sizes of a small screen that README.md says can be played on.
