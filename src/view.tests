@@ -1,4 +1,4 @@
-import ./player { Columns, Player, Rows, down, right, up }
+import ./player { Columns, Player, Rows, ctrl_h, down, right, up }
 import ./posting { Posting }
 import ./puzzle { Seed }
 import ./sight { Sight }
@@ -143,6 +143,27 @@ test "any keys can be pressed on a screen of any size" (
   for choice in choices.first_items(100) {
     officer.press(keys[choice % keys.size])
     expect officer.state.desk.stamps.size <= officer.state.puzzle.arrivals.size
+  }
+}
+
+test "wherever keys lead, Ctrl-H does just what Backspace does" (
+  level: Posting,
+  size: (Columns, Rows),
+  choices: List<u8>,
+) {
+  set_time_limit(120s)
+  steps: List<Str> = ["\x1b", "\r", "\t", "a", "h", "s", "+", "?", "q", player.left, "a\rs\r"]
+
+  // A link and a row give Backspace something to do.
+  var officer = Player.new(level, size: size)
+  officer.press("h\tab")
+  for choice in choices.first_items(30) {
+    var usual = copy officer, other = copy officer
+    usual.press("\x7f")
+    other.press(ctrl_h)
+    expect other.screen == usual.screen
+    expect other.state.desk == usual.state.desk and other.state.notes == usual.state.notes
+    officer.press(steps[choice % steps.size])
   }
 }
 
