@@ -50,7 +50,10 @@ fn linking_keys(edit state: App) {
 
 fn browsing_keys(edit state: App) {
   if ui.is_pressed(:enter) or ui.is_pressed(:char(' ')) { state.screen = :linking }
-  if ui.is_pressed(:backspace) or ui.is_pressed(:delete) { state.notes.unlink(state.chosen_tile()) }
+  if tiles_view.is_backspace_pressed() or ui.is_pressed(:delete) {
+    state.notes.unlink(state.chosen_tile())
+  }
+
   if ui.is_pressed(:char('i')) { state.notes.toggle_suspect(state.cursor.example) }
   if ui.is_pressed(:char('h')) { state.notes.take_hint(state.chosen_tile()) }
   if ui.is_pressed(:left) { state.move_cursor(:left) }

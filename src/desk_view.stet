@@ -92,7 +92,7 @@ fn handle_keys(edit state: App, tray: [Word]) {
 fn edit_row(edit answer: Rack, tray: [Word]) -> Bool {
   if tiles_view.pressed_choice(tray) is some(tile) {
     answer.add(tile)
-  } else if ui.is_pressed(:backspace) {
+  } else if tiles_view.is_backspace_pressed() {
     answer.remove_before_caret()
   } else if ui.is_pressed(:delete) {
     answer.remove_after_caret()

@@ -24,6 +24,11 @@ pub fn pressed_choice(choices: [Word]) -> Word? {
   picked
 }
 
+// Some terminals send Ctrl-H for Backspace.
+pub fn is_backspace_pressed() -> Bool {
+  ui.is_pressed(:backspace) or ui.is_pressed(:char('h'), mods: :ctrl)
+}
+
 pub fn english(tile: Word) -> Run { run(" {tile.label()} ", page.english_tile) }
 
 pub fn foreign(tongue: Language, tile: Word) -> Run {
