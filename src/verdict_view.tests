@@ -1,6 +1,6 @@
 import ./fixtures { ferry_seeds }
 import ./linguist { Saying, Theory }
-import ./newcomer { DeskSight }
+import ./newcomer { DeskSight, Outcome }
 import ./player { Player, left, right }
 import ./posting { Boat, Posting }
 import ./puzzle { Seed }
@@ -297,4 +297,25 @@ test "the idiom's words are read as the idiom from the start, but a verdict keep
     expect officer.sees("mystery") != is_in and officer.sees("You've hit on the idiom") != is_in
     officer.press("\r{"\x7f".repeat(tiles.size)}")
   }
+}
+
+fn whales_for(row: Str) -> Outcome {
+  var officer = Player.at_arrival(:harbor, 7, 3)
+  newcomer.hand_in(edit officer, row)
+}
+
+// Here two whales are the idiom, and the traveler has three.
+test "a right answer that the language can't say gets the traveler's own sentence" {
+  expect whales_for("baker sell whale and two whale -s") == Outcome {
+    is_cleared: true,
+    translated_back: "eylis sylis-or nylis phisil",
+    glosses: ["phisil", "eylis", "sylis", "suryn", "wyveth", "sylis", "-or/-yn"],
+    stories: [],
+  }
+}
+
+test "a wrong answer that the language can't say is told so" {
+  outcome = whales_for("baker sell two whale -s")
+  expect not outcome.is_cleared
+    and outcome.translated_back == "there's no way to say that in Oelisic"
 }
