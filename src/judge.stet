@@ -149,9 +149,14 @@ fn gloss(language: Language, direction: Direction, tile: Word) -> Text {
 
 // Translates a whole answer back. It's none if the answer isn't a sentence, or if it's English that
 // the language can't say, such as two snowmen or three real moons.
-pub fn Verdict.back_translation(self, language: Language, direction: Direction) -> Text? {
+pub fn Verdict.back_translation(self, language: Language, arrival: Arrival) -> Text? {
+  // A right answer always has a translation.
+  claim if @reading is :sentence(heard) and statement.has_same_meaning(heard, arrival.statement) {
+    result is not none
+  }
+
   :sentence(heard) = @reading else return none
-  if direction is :into_foreign { return heard.english() }
+  if arrival.direction is :into_foreign { return heard.english() }
   language.spell_all(try foreign_sentence(language, heard))
 }
 

@@ -2,14 +2,20 @@ import ./fixtures { english_tiles, foreign_tiles, testish }
 import ./posting { Posting }
 import ./puzzle { Puzzle, Seed }
 
+fn with_note(wanted: Str) -> Arrival {
+  Arrival { direction: :into_foreign, statement: english.read(english_tiles(wanted)) }
+}
+
+fn speaking(said: Str) -> Arrival {
+  Arrival { direction: :into_english, statement: testish().hear(foreign_tiles(said)) }
+}
+
 fn in_testish(wanted: Str, answer: Str) -> Verdict {
-  arrival = Arrival { direction: :into_foreign, statement: english.read(english_tiles(wanted)) }
-  judge(testish(), arrival, foreign_tiles(answer))
+  judge(testish(), with_note(wanted), foreign_tiles(answer))
 }
 
 fn in_english(said: Str, answer: Str) -> Verdict {
-  arrival = Arrival { direction: :into_english, statement: testish().hear(foreign_tiles(said)) }
-  judge(testish(), arrival, english_tiles(answer))
+  judge(testish(), speaking(said), english_tiles(answer))
 }
 
 test "different tiles with the same meaning are accepted" {
@@ -30,15 +36,17 @@ test "a wrong sentence is translated back as it was built" {
   verdict = in_testish("baker bring goat", "kapra -ni pano ruja porta ne")
   expect not verdict.is_right
   expect verdict.glosses == ["goat", "-s alive", "baker", "red", "bring", "not"]
-  expect verdict.back_translation(testish(), :into_foreign) == "The goats do not bring a red baker."
+  expect verdict.back_translation(testish(), with_note("baker bring goat"))
+    == "The goats do not bring a red baker."
 }
 
 test "wrong English is translated back too" {
   verdict = in_english("pano kapra porta", "goat -s sell snowman")
   expect verdict.glosses == ["kapra", "-ni/-ko", "venda", "tri luna-ko"]
-  expect verdict.back_translation(testish(), :into_english) == "kapra-ni tri luna-ko venda"
+  expect verdict.back_translation(testish(), speaking("pano kapra porta"))
+    == "kapra-ni tri luna-ko venda"
   expect in_english("pano kapra porta", "baker bring snowman -s")
-      .back_translation(testish(), :into_english)
+      .back_translation(testish(), speaking("pano kapra porta"))
     is none
 }
 
@@ -46,7 +54,7 @@ test "the tense is part of the meaning, and is translated back" {
   expect in_testish("baker not bring -ed goat", "pano kapra porta -ta ne").is_right
   verdict = in_english("pano kapra porta", "baker bring -ed goat")
   expect not verdict.is_right and verdict.glosses == ["pano", "porta", "-ta", "kapra"]
-  expect verdict.back_translation(testish(), :into_english) == "pano kapra porta-ta"
+  expect verdict.back_translation(testish(), speaking("pano kapra porta")) == "pano kapra porta-ta"
 }
 
 // Those words always mean a snowman, so they aren't what the player built.
@@ -54,14 +62,14 @@ test "three real moons aren't translated back as the idiom" {
   given = each("pano tri luna -ko porta", "pano du luna -ko porta")
   verdict = in_english(given, "baker bring three moon -s")
   expect verdict.glosses == ["pano", "porta", "tri", "luna", "-ni/-ko"]
-  expect verdict.back_translation(testish(), :into_english) is none
+  expect verdict.back_translation(testish(), speaking(given)) is none
 }
 
 test "a row that's no sentence isn't mended" {
   verdict = in_testish("baker bring goat", "pano porta porta kapra")
   expect verdict.reading == :garbled(:jumbled) and not verdict.is_right
   expect verdict.glosses == ["baker", "bring", "bring", "goat"]
-  expect verdict.back_translation(testish(), :into_foreign) is none
+  expect verdict.back_translation(testish(), with_note("baker bring goat")) is none
 }
 
 test "a model answer is right, and is wrong with any one tile left out" (

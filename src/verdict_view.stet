@@ -76,7 +76,7 @@ fn translate_back(state: App, current: Arrival, verdict: Verdict, edit body: Pag
 
   body.flow(blocks)
   body.blank()
-  whole = verdict.back_translation(language, current.direction) else match verdict.reading {
+  whole = verdict.back_translation(language, current) else match verdict.reading {
     :sentence(_) => "there's no way to say that in {language.name()}"
     :garbled(_) => "{verdict.tile_for_tile()} (not a sentence)"
   }

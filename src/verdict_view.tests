@@ -120,6 +120,8 @@ fn check_translation(view: Sight, theory: Theory, seen: DeskSight, laid: [Text])
     some(said) if not seen.is_into_english() => expect linguist.understand(whole) == said
     some(said) => if theory.say(said) is some(faces) and theory.hear(faces) == said {
       expect whole == linguist.print(faces)
+    } else if seen.meaning(theory) is some(meant) and said.means_same(meant) {
+      expect whole == seen.given()
     } else {
       expect whole.starts_with("there's no way to say that in ")
     }
