@@ -38,7 +38,7 @@
 - While I choose a meaning, the tile's spelling, its example's whole translation and every meaning are in sight together. A short screen may hide the example's tiles to make room.
 - An empty answer isn't handed in. A wrong one can be retried any number of times, and only first tries count toward the rank. The top rank also needs the idiom marked and no hints, and a hint still counts once its link is removed.
 - Any answer that's handed in, right or wrong, shows what its tiles really mean.
-- English that the language can't say, such as two snowmen, or three moons where those words are the idiom, is translated back only tile for tile.
+- A wrong answer in English that the language can't say, such as two snowmen, or three moons where those words are the idiom, is translated back only tile for tile.
 - The casebook is closed once the last arrival has left, since the report gives everything away.
 - During a shift, q asks before it quits.
 - The report's n offers the next posting, and the Night Ferry again after itself.

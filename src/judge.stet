@@ -147,8 +147,8 @@ fn gloss(language: Language, direction: Direction, tile: Word) -> Text {
   language.spell(tile)
 }
 
-// Translates a whole answer back. It's none if the answer isn't a sentence, or if it's English that
-// the language can't say, such as two snowmen or three real moons.
+// Translates a whole answer back. It's none if the answer isn't a sentence, or if it's wrong and is
+// English that the language can't say, such as two snowmen or three real moons.
 pub fn Verdict.back_translation(self, language: Language, arrival: Arrival) -> Text? {
   // A right answer always has a translation.
   claim if @reading is :sentence(heard) and statement.has_same_meaning(heard, arrival.statement) {
@@ -157,7 +157,20 @@ pub fn Verdict.back_translation(self, language: Language, arrival: Arrival) -> T
 
   :sentence(heard) = @reading else return none
   if arrival.direction is :into_foreign { return heard.english() }
-  language.spell_all(try foreign_sentence(language, heard))
+  language.spell_all(try foreign_translation(language, arrival.statement, heard))
+}
+
+// Where two whales are the idiom, "a whale and two whales" can't be said as it's put. If it's what
+// the traveler meant, their own sentence says the same.
+fn foreign_translation(language: Language, meant: Statement, heard: Statement) -> List<Word>? {
+  // No puzzle means the idiom's words literally, so this means just what the player said.
+  claim if result is some(row) and not meant.mentions(language.idiom.literal()) {
+    read(language, :into_foreign, row) is :sentence(shown)
+      and statement.has_same_meaning(heard, shown)
+  }
+
+  if foreign_sentence(language, heard) is some(tiles) { return tiles }
+  if heard.means_same(meant) { language.say(meant) } else { none }
 }
 
 fn foreign_sentence(language: Language, meant: Statement) -> List<Word>? {

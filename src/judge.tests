@@ -1,4 +1,5 @@
 import ./fixtures { english_tiles, foreign_tiles, testish }
+import ./idiom { Idiom }
 import ./posting { Posting }
 import ./puzzle { Puzzle, Seed }
 
@@ -63,6 +64,18 @@ test "three real moons aren't translated back as the idiom" {
   verdict = in_english(given, "baker bring three moon -s")
   expect verdict.glosses == ["pano", "porta", "tri", "luna", "-ni/-ko"]
   expect verdict.back_translation(testish(), speaking(given)) is none
+}
+
+test "a right answer is translated back as it was put, unless that takes the idiom's words" {
+  (idiom, expected) = each(
+    (Idiom.pillow, "pano du luna-ko kai luna porta"),
+    (Idiom.bicycle, "pano tri luna-ko porta"),
+  )
+  language = Language { ..testish(), idiom }
+  arrival = Arrival { ..with_note("baker bring three moon -s"), direction: :into_english }
+  answer = each("baker bring two moon -s and moon", "baker bring -s two moon -s and moon")
+  verdict = judge(language, arrival, english_tiles(answer))
+  expect verdict.is_right and verdict.back_translation(language, arrival) == expected
 }
 
 test "a row that's no sentence isn't mended" {
