@@ -85,18 +85,29 @@ const instructions: [(Str, Str)] = [
     "Tab goes between the casebook and the desk. Lay tiles by their letters, and hand them in with Enter. English is built from tiles too, so \"two geese\" is two, goose, -s. Any answer that means the right thing will do, and a wrong one is carried out to the letter. Press + to send a traveler to the back of the queue, at no cost. They return with your row as you left it.",
   ),
   (
+    "The English",
+    "A verb may have -s just where English has it, so \"the king sells\" is king, sell, with -s or without. Like \"a\", \"some\" has no tile. In \"gold goats and some whales\", it says that only the goats are gold.",
+  ),
+  (
     "The Night Ferry",
     "Three boats each bring new examples and four arrivals, so the idiom may not have come yet. The third brings the past, marked by an ending straight after the verb, or by a word that opens the sentence. In English, \"hid\" is hide, -ed, and \"did not hide\" is not, hide, -ed.",
   ),
 ]
 
-pub fn show_help(edit state: App, columns: Size) {
+fn help_page(columns: Size, has_gaps: Bool) -> Page {
   var body = Page.new(columns)
   for (topic, advice) in instructions {
-    if body.height() > 0 { body.blank() }
+    if has_gaps and body.height() > 0 { body.blank() }
     body.paragraph([run("{topic}. ", accent), run(advice)])
   }
 
+  body
+}
+
+pub fn show_help(edit state: App, columns: Size, rows: Size) {
+  // The last row is for the keys.
+  roomy = help_page(columns, has_gaps: true)
+  body = if roomy.height() < rows { roomy } else { help_page(columns, has_gaps: false) }
   body.show_to_read("help", [("Enter", "back")])
   if ui.is_pressed(:enter) or ui.is_pressed(:escape) { state.is_reading_help = false }
 }

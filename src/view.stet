@@ -38,7 +38,7 @@ pub fn show(edit state: App) {
 }
 
 fn show_screen(edit state: App, columns: Size, rows: Size) {
-  if state.is_reading_help { return title_view.show_help(edit state, columns) }
+  if state.is_reading_help { return title_view.show_help(edit state, columns, rows) }
   match state.screen {
     :title => title_view.show(edit state, columns, rows)
     :casebook | :linking => casebook_view.show(edit state, columns, rows)

@@ -30,6 +30,16 @@ test "the help explains the boats, the past and a late idiom, with no need to sc
   expect told.contains("\"did not hide\" is not, hide, -ed.")
 }
 
+test "the help explains a verb's -s and some, and is all in sight from 80 by 24 up" {
+  var officer = Player.new(size: (80, each(24..30))), large = Player.new(size: (200, 60))
+  officer.press("?")
+  large.press("?")
+  told = officer.look_at_body().prose()
+  expect told.contains("is king, sell, with -s or without")
+    and told.contains("\"some\" has no tile")
+  expect told == large.look_at_body().prose()
+}
+
 test "q quits at once from the title, but asks first during a shift" {
   var idle = Player.at_title(), busy = Player.new()
   idle.press("q")
