@@ -1,7 +1,7 @@
 # Notes
 
 ## Open questions
-- At the Night Ferry, `+` sends a traveler "behind everyone who's still waiting", and the header has an empty stamp for those on later boats too. Calling one of them early would break rules 1, 6 and 11, so only those whose boat is in count as waiting. The last traveler of a boat therefore can't be sent back. Is that what you meant?
+None.
 
 ## Rules that must always hold
 1. I'm never tested on a word, an ending or an idiom that the examples so far haven't shown me.
@@ -37,6 +37,7 @@
 - A meaning can be linked to one tile at a time. A link is marked with a ? wherever the translation lacks its meaning, and otherwise a wrong link looks like a right one.
 - While I choose a meaning, the tile's spelling, its example's whole translation and every meaning are in sight together. A short screen may hide the example's tiles to make room.
 - An empty answer isn't handed in. A wrong one can be retried any number of times, and only first tries count toward the rank. The top rank also needs the idiom marked and no hints, and a hint still counts once its link is removed.
+- "The form says nothing of…" is about the goods alone, so it can name a noun that the answer gave as the traveler.
 - Any answer that's handed in, right or wrong, shows what its tiles really mean.
 - A wrong answer in English that the language can't say, such as two snowmen, or three moons where those words are the idiom, is translated back only tile for tile.
 - The casebook is closed once the last arrival has left, since the report gives everything away.
@@ -45,11 +46,11 @@
 
 At the Night Ferry:
 - Each later boat brings at least four new tiles, and each of its arrivals needs a tile or the idiom that came with it.
-- Only travelers whose boat is in are waiting, so one who's sent back returns before the next boat.
+- Only travelers whose boat is in are waiting, so one who's sent back returns before the next boat, and a boat's last traveler can't be sent back.
 - A boat comes in when every arrival of the one before has left, cleared or given up. The casebook then opens at the first new example, under a line that says which boat is in. Old examples keep their numbers, and links, hints and the idiom's mark stay.
 - A row that has the past's mark anywhere but in its place, or twice, is no sentence. Tense is part of the meaning, and a wrong one has its own mix-up, one for each way round.
 - The third boat's examples show the past both with "not" and without. Its arrivals test the past in both directions, and the present at least once.
 - The idiom's example may come on any boat, with a decoy: another noun that idioms stand for, which here has its own tile. Each is named in just one example, singular and with no color, and only the tiles tell them apart.
 - The idiom is never tested before its example is in, and no arrival has the noun of its words before then. It stands beside other goods when it's put into English. One English note names the idiom's meaning, and one the decoy.
-- An answer that happens on the idiom's words before its boat is in is judged as the idiom, and the verdict calls what it means "a mystery".
+- An answer that happens on the idiom's words before its boat is in is judged as the idiom, and the verdict calls what it means "a mystery". Wrong English with those words is told "there's no way to say that" even then.
 - The report covers the whole shift, and says how the past is marked.
