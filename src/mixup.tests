@@ -27,6 +27,16 @@ test "an ending that's in the wrong place isn't called missing" {
   expect mixups("baker bring two red goat -s", "pano du kapra ruja -ni porta") == [:out_of_order]
 }
 
+test "an -s that its noun has left behind the verb is the verb's own" {
+  arrival = Arrival {
+    direction: :into_english,
+    statement: english.read(english_tiles("baker bring goat -s and hat")),
+  }
+
+  verdict = judge.judge(testish(), arrival, english_tiles("baker bring -s and goat hat"))
+  expect verdict.glosses[2] == "(none)" and find(testish(), arrival, verdict) == [:gibberish]
+}
+
 test "if the right tiles are no sentence, the blame falls on where they are" (
   posting: Posting,
   seed: Seed,
@@ -43,9 +53,10 @@ test "if the right tiles are no sentence, the blame falls on where they are" (
         if verdict.reading is :sentence(_) { continue }
 
         told = find(language, arrival, verdict)
-        if arrival.direction is :into_english and linguist.verb_ending(tiles) == to {
-          // There it's the verb's own "-s", so the noun has lost its ending.
-          expect told is [:missing_ending(_)]
+        if arrival.direction is :into_english and linguist.verb_ending(tiles) is some(at) {
+          // There it's the verb's own "-s", so the row is told what it would be without it.
+          plain = judge.judge(language, arrival, tiles[..at] + tiles[at + 1..])
+          expect told == find(language, arrival, plain)
         } else {
           // A noun can be given the ending that belongs to another.
           expect told is [:out_of_order] | [:wrong_ending(_)]
