@@ -131,3 +131,27 @@ test "a tile's spelling, its translation and every meaning are in sight together
     expect_all_in_sight_while_linking(edit officer)
   }
 }
+
+test "Space opens the meanings, a link is doubted where the English lacks it, and Delete removes it" {
+  var officer = Player.at_title(seed: 2)
+  officer.press(" ")
+  before = copy officer.screen
+  officer.press(" ")
+  expect officer.sees("What does hobek mean?")
+
+  officer.press("a")
+  copies = officer.look().tiles().filter(tile => tile.face == "hobek")
+  expect copies.map(tile => tile.note) == ["baker?", "baker?", "baker"]
+  expect officer.sees("hobek is in examples 1, 4, 5. But this translation has no \"baker\".")
+  officer.press("\x1b[3~")
+  expect officer.screen == before
+}
+
+test "the arrows come round from one end of the casebook to the other" {
+  var officer = Player.new(seed: 2)
+  officer.press(player.left)
+  expect officer.state.cursor == Cursor { example: 5, tile: 4 }
+  expect officer.sees("[jurgov]") and officer.sees("jurgov is in examples 3, 6.")
+  officer.press("{right}{up}")
+  expect officer.state.cursor == Cursor { example: 5, tile: 0 } and officer.sees("[grumov]")
+}

@@ -97,3 +97,16 @@ test "the largest language can be played on the smallest screens" {
   newcomer.play_shift(edit officer)
   expect officer.read_page().prose().contains("Ambassador at Large")
 }
+
+test "a row is still there after the help, or after deciding not to quit" {
+  var officer = Player.new(seed: 2)
+  officer.press("\tabc")
+  before = copy officer.screen
+  expect officer.look().prose().contains("Your translation baker king spy ┃")
+  for (there, sign, back) in [("?", "The casebook.", "\x1b"), ("q", "Leave your post?", "n")] {
+    officer.press(there)
+    expect officer.sees(sign)
+    officer.press(back)
+    expect officer.screen == before
+  }
+}

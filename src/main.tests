@@ -18,6 +18,14 @@ test "q quits, and the terminal is put back" {
   expect Stdout.out.contains("CUSTOMS")
 }
 
+test "y confirms q during a shift, which is a success" {
+  run_as_written()
+  Env.arguments = ["--posting", "footbridge", "--seed", "2"]
+  Stdin.after(1s, "\r\tabcq")
+  Stdin.after(2s, "y")
+  expect main() == 0 and Stdout.out.contains("Leave your post?")
+}
+
 test "the options choose the language" {
   run_as_written()
   Env.arguments = ["--posting", "harbor", "--seed", "7"]
@@ -36,6 +44,14 @@ test "the ferry can be asked for by name" {
 test "a negative seed is refused" {
   Env.arguments = ["--seed", "-1"]
   expect main() == 2 and Log.lines.any(line => line.contains("--seed must be at least 0"))
+}
+
+test "an unknown posting is refused, with the names of the real ones" {
+  Env.arguments = ["--posting", "airport"]
+  expect main() == 2
+  expect Log.lines.any(
+    line => line.contains("--posting has to be one of footbridge, harbor, terminal, ferry")
+  )
 }
 
 test "Ctrl-C isn't a success" {

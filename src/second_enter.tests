@@ -113,3 +113,14 @@ test "Enter waits just when a verdict has brought up another traveler's row, unt
     expect is_waiting(officer) == should_wait
   }
 }
+
+test "a row comes back with its caret, and + passes it over for a traveler with no wait" {
+  var officer = Player.at_arrival(:footbridge, 2, 2)
+  newcomer.lay(edit officer, "grumov")
+  officer.press("{left}+++++")
+  officer.clear_arrival()
+  expect officer.sees("Arrival 2.") and is_waiting(officer)
+  expect officer.look().prose().contains("Your translation ┃ grumov")
+  officer.press("+")
+  expect officer.sees("Arrival 3.") and not is_waiting(officer)
+}

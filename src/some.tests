@@ -22,6 +22,13 @@ test "gold whales are still a mix-up" {
   expect outcome.translated_back == "The baker brings gold goats and gold whales."
 }
 
+test "the answer that's shown on giving up is translated back with its some" {
+  var officer = Player.at_arrival(:harbor, 29, 4)
+  officer.press("a\rs")
+  expect officer.look().faces().join(" ") == "susil syveth maeveth shaveth -yn nylis aewen -yn"
+  expect officer.sees("Translated back: {note}")
+}
+
 test "an example has some after a plural with a color, and keeps its tiles" {
   var officer = Player.new(:harbor, 22)
   example = newcomer.read_casebook(edit officer)[6]

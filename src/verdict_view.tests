@@ -321,3 +321,22 @@ test "a wrong answer that the language can't say is told so" {
   expect not outcome.is_cleared
     and outcome.translated_back == "there's no way to say that in Oelisic"
 }
+
+test "the idiom's meaning can't be said in the plural, but each tile is translated back" {
+  var officer = Player.at_arrival(:footbridge, 2, 1)
+  outcome = newcomer.hand_in(edit officer, "king sell snowman -s")
+  expect officer.sees("MIX-UP")
+    and outcome.glosses == ["skarov", "grumov", "mogak-og jurgov", "-og"]
+  expect outcome.translated_back == "there's no way to say that in Drabuzish"
+  expect outcome.stories.size == 2
+  expect outcome.stories[0].starts_with("The porters wheel in snowmen")
+  expect outcome.stories[1].starts_with("The form says nothing of the goose")
+}
+
+test "English with the words of an idiom that's still to come doesn't give its meaning away" {
+  var officer = Player.at_arrival(:ferry, 7, 1)
+  outcome = newcomer.hand_in(edit officer, "pirate want three whale -s")
+  expect officer.sees("MIX-UP") and not officer.sees("tuba")
+  expect outcome.translated_back == "there's no way to say that in Zagovish"
+  expect outcome.stories[0].starts_with("The porters wheel in three whales, as ordered.")
+}
