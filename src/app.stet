@@ -54,7 +54,7 @@ pub fn App.go_on(edit self) {
   before = @boat()
   @desk.go_on()
   if @boat() != before {
-    @cursor = Cursor.at_start_of(@boat())
+    @cursor = Cursor.at_start_of(@puzzle.posting, @boat())
     @screen = :casebook
   }
 }

@@ -18,7 +18,7 @@ type Challenge =
   | idiom_and_more
   | decoy
 
-// A posting with n rounds has the first n of each list.
+// A round is one arrival in each direction. A posting with n rounds has the first n of each list.
 const into_english: [Challenge] = [:warm_up, :idiomatic, :near_miss, :turned_around, :denial]
 const into_foreign: [Challenge] = [:warm_up, :idiomatic, :pair, :colorful, :denial]
 
@@ -77,8 +77,10 @@ fn by_boat(
   order
 }
 
+fn count_rounds(cast: Cast) -> Size { cast.posting.total().arrivals / 2 }
+
 fn plan(cast: Cast, direction: Direction, edit rng: Rng) -> List<Task> {
-  rounds = cast.posting.rounds
+  rounds = count_rounds(cast)
   match (cast.posting, direction) {
     (:ferry, :into_english) => by_boat(cast, ferry_english, [:idiom_and_more, :near_miss], edit rng)
     (:ferry, :into_foreign) => by_boat(cast, ferry_foreign, [:idiomatic, :decoy], edit rng)
@@ -90,13 +92,13 @@ fn plan(cast: Cast, direction: Direction, edit rng: Rng) -> List<Task> {
 // Returns arrivals that take turns in direction. None repeats an example or an earlier arrival, or
 // the player could just copy it.
 pub fn choose(cast: Cast, examples: [Statement], edit rng: Rng) -> List<Arrival> {
-  claim result.size == 2 * cast.posting.rounds
+  claim result.size == cast.posting.total().arrivals
 
   heard = plan(cast, :into_english, edit rng)
   spoken = plan(cast, :into_foreign, edit rng)
 
   var arrivals = List<Arrival>(), seen = copy examples
-  for round in 0..cast.posting.rounds {
+  for round in 0..count_rounds(cast) {
     for (direction, task) in [
       (Direction.into_english, heard[round]),
       (Direction.into_foreign, spoken[round]),

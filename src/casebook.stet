@@ -17,12 +17,8 @@ pub fn tiles_of(game: Puzzle, example: Size) -> List<Word> {
 pub fn Cursor.word(self, game: Puzzle) -> Word { tiles_of(game, @example)[@tile] }
 
 // Returns where the examples that this boat brings begin.
-pub fn Cursor.at_start_of(boat: Boat) -> Cursor {
-  match boat {
-    :first => Cursor {}
-    :second => Cursor { example: Boat.first.examples }
-    :third => Cursor { example: Boat.second.examples }
-  }
+pub fn Cursor.at_start_of(posting: Posting, boat: Boat) -> Cursor {
+  Cursor { example: posting.examples_before(boat) }
 }
 
 // Moving past an end of the examples that are in comes round to the other one.

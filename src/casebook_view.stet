@@ -65,7 +65,7 @@ fn browsing_keys(edit state: App) {
 fn examples_page(state: App, columns: Size, has_gaps: Bool) -> Page {
   var body = Page.new(columns)
   boat = state.boat()
-  news = Cursor.at_start_of(boat)
+  news = Cursor.at_start_of(state.puzzle.posting, boat)
   for example, meaning in state.puzzle.examples_by(boat) {
     if has_gaps { body.blank() }
     if boat is not :first and example == news.example {

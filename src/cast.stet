@@ -3,7 +3,7 @@ import random { Rng }
 import ./grammar { Grammar, Order, PastMark, Side }
 import ./idiom { Idiom }
 import ./language { Language }
-import ./posting { Boat, Posting }
+import ./posting { Boat, Manifest, Posting }
 import ./spelling
 import ./statement { Amount, Phrase, Statement }
 import ./words { Color, Noun, Verb, Word }
@@ -40,7 +40,7 @@ fn invent_grammar(posting: Posting, edit rng: Rng) -> Grammar {
     negation: pick(Side.all, edit rng),
     has_two_endings: posting.has_two_endings(),
     // A draw that a posting has no use for would change the puzzle that each of its seeds gives.
-    past: if posting.has_past() { pick(PastMark.all, edit rng) } else { :ending },
+    past: if posting.total().has_past { pick(PastMark.all, edit rng) } else { :ending },
   }
 }
 
@@ -63,23 +63,24 @@ fn pick_idiom_and_decoy(posting: Posting, edit rng: Rng) -> (Idiom, Idiom?) {
 }
 
 pub fn Cast.new(posting: Posting, edit rng: Rng) -> Cast {
+  total = posting.total()
   (idiom, decoy) = pick_idiom_and_decoy(posting, edit rng)
-  travelers = rng.sample(Noun.all.filter(noun => noun.sort is :traveler), posting.travelers)
+  travelers = rng.sample(Noun.all.filter(noun => noun.sort is :traveler), total.travelers)
   animal = pick(Noun.all.filter(noun => noun.sort is :cargo and noun.is_alive), edit rng)
   thing = pick(Noun.all.filter(noun => noun.sort is :cargo and not noun.is_alive), edit rng)
-  var marvels: List<Noun> = [idiom.noun]
-  if decoy is some(other) { marvels.push(other.noun) }
-  other_marvels = Noun.all.filter(noun => noun.sort is :marvel and not marvels.has(noun))
-  goods = [animal, thing] + marvels + rng.sample(other_marvels, posting.marvels - marvels.size)
-  verbs = [Verb.bring] + rng.sample(Verb.all.filter(verb => verb != :bring), posting.verbs - 1)
-  colors = rng.sample(Color.all, posting.colors)
+  var goods: List<Noun> = [animal, thing, idiom.noun]
+  if decoy is some(other) { goods.push(other.noun) }
+  other_marvels = Noun.all.filter(noun => noun.sort is :marvel and not goods.has(noun))
+  goods.append(rng.sample(other_marvels, total.goods - goods.size))
+  verbs = [Verb.bring] + rng.sample(Verb.all.filter(verb => verb != :bring), total.verbs - 1)
+  colors = rng.sample(Color.all, total.colors)
 
   var vocabulary: List<Word> = [:number(:two), :number(:three), :conjunction]
   for noun in travelers + goods { vocabulary.push(:noun(noun)) }
   for verb in verbs { vocabulary.push(:verb(verb)) }
   for color in colors { vocabulary.push(:color(color)) }
-  if posting.has_negation() { vocabulary.push(:negation) }
-  if posting.has_past() { vocabulary.push(:past) }
+  if total.has_negation { vocabulary.push(:negation) }
+  if total.has_past { vocabulary.push(:past) }
   if decoy is some(other) { vocabulary.push(:noun(other.sense)) }
   rules = invent_grammar(posting, edit rng)
   for noun in [animal, thing] { _ = vocabulary.push_unique(:ending(rules.ending_for(noun))) }
@@ -91,24 +92,33 @@ pub fn Cast.new(posting: Posting, edit rng: Rng) -> Cast {
   }
 
   var cast = Cast { posting, language, travelers, goods, animal, verbs, colors, decoy }
-  if decoy is some(other) { cast.timetable = cast.draw_timetable(other, edit rng) }
+  if posting.boats().size > 1 { cast.timetable = cast.draw_timetable(edit rng) }
   cast
 }
 
-// Each later boat brings four tiles, and any one boat brings the idiom and its decoy.
-fn Cast.draw_timetable(self, decoy: Idiom, edit rng: Rng) -> Map<Word, Boat> {
+// A word comes on the first boat whose manifest has room for it. Any one boat brings the idiom,
+// with its decoy if it has one.
+fn Cast.draw_timetable(self, edit rng: Rng) -> Map<Word, Boat> {
   var timetable = Map<Word, Boat>()
-  timetable[:negation] = :second
-  for color in @colors { timetable[:color(color)] = :second }
-  for noun in @goods.last_items(1) { timetable[:noun(noun)] = :second }
+  for boat in @posting.boats() {
+    for word in @words_on(@posting.by(boat)) { _ = timetable.get_or_insert(word, boat) }
+  }
 
-  timetable[:past] = :third
-  for verb in @verbs.last_items(1) { timetable[:verb(verb)] = :third }
-  for noun in @travelers.last_items(2) { timetable[:noun(noun)] = :third }
-
-  idiom_boat = pick(Boat.all, edit rng)
-  for noun in [@language.idiom.sense, decoy.sense] { timetable[:noun(noun)] = idiom_boat }
+  idiom_boat = pick(@posting.boats(), edit rng)
+  timetable[:noun(@language.idiom.sense)] = idiom_boat
+  if @decoy is some(decoy) { timetable[:noun(decoy.sense)] = idiom_boat }
   timetable
+}
+
+fn Cast.words_on(self, manifest: Manifest) -> List<Word> {
+  var words = List<Word>()
+  for noun in @travelers[..manifest.travelers] { words.push(:noun(noun)) }
+  for noun in @goods[..manifest.goods] { words.push(:noun(noun)) }
+  for verb in @verbs[..manifest.verbs] { words.push(:verb(verb)) }
+  for color in @colors[..manifest.colors] { words.push(:color(color)) }
+  if manifest.has_negation { words.push(:negation) }
+  if manifest.has_past { words.push(:past) }
+  words
 }
 
 pub fn Cast.boat_of(self, meaning: Word) -> Boat { @timetable.get(meaning) else :first }

@@ -23,7 +23,8 @@ pub type Desk {
   mixed_up: Set<Size> = Set(),  // the arrivals that have had a wrong answer
 }
   // Every arrival has just one turn to leave, and so gets just one stamp.
-  claim @order.size == 2 * @posting.rounds and is_permutation(@order, range_list(0, @order.size))
+  claim @order.size == @posting.total().arrivals
+    and is_permutation(@order, range_list(0, @order.size))
   claim @stamps.size < @order.size or (@stamps.size == @order.size and @phase is :building)
 
   // Each has that turn while their own boat is the latest.
@@ -44,7 +45,7 @@ pub fn Desk.new(posting: Posting) -> Desk {
   claim result.stamps.is_empty() and result.mixed_up.is_empty()
   claim every row in result.answers { row == Rack.new() }
 
-  count = 2 * posting.rounds
+  count = posting.total().arrivals
   Desk { posting, order: List.filled_by(count, at => at), answers: List.filled(count, Rack.new()) }
 }
 
@@ -82,7 +83,7 @@ pub proof fn no_arrival_is_early(counter: Desk, game: Puzzle) {
 }
 
 proof fn is_taught_by_its_boat(game: Puzzle, at: Size) {
-  require at < min(game.arrivals.size, 12)
+  require at < game.arrivals.size
   claim every word in game.language.sentence(game.arrivals[at].statement) {
     any example in game.examples_by(game.posting.boat_after(at)) {
       not example.mentions(game.language.idiom.meaning())
@@ -90,13 +91,12 @@ proof fn is_taught_by_its_boat(game: Puzzle, at: Size) {
     }
   }
 
-  if game.posting is :ferry {
-    prove game.arrivals.first_items(game.posting.boat_after(at).arrivals)[at] == game.arrivals[at]
-  }
+  spec boat = game.posting.boat_after(at)
+  prove game.arrivals.first_items(game.posting.by(boat).arrivals)[at] == game.arrivals[at]
 }
 
 // Nobody is waiting until their boat is in, since the casebook doesn't have their words yet.
-fn Desk.end_of_queue(self) -> Size { @posting.arrivals_by(@boat()) }
+fn Desk.end_of_queue(self) -> Size { @posting.by(@boat()).arrivals }
 
 pub fn Desk.can_send_back(self) -> Bool {
   @phase is :building | :paused and @stamps.size + 1 < @end_of_queue()

@@ -1,8 +1,6 @@
 // Chooses the translated declarations that the player learns from.
 import random { Rng }
 import ./cast { Cast }
-import ./idiom { Idiom }
-import ./posting { Boat }
 import ./statement { Phrase, Statement }
 
 // Counts what these literal examples would leave the player to guess.
@@ -75,6 +73,8 @@ fn search(
   suspects: [Phrase],
   edit rng: Rng,
 ) -> List<Statement> {
+  claim result.size == count
+
   var examples = List<Statement>()
   for at in 0..count { examples.push(draw(cast, suspects.get(at), edit rng)) }
 
@@ -103,25 +103,39 @@ fn draw(cast: Cast, suspect: Phrase?, edit rng: Rng) -> Statement {
   }
 }
 
-// Returns different examples that leave nothing to guess, with the idiom somewhere among them.
-pub fn choose(cast: Cast, edit rng: Rng) -> List<Statement> {
-  if cast.decoy is some(decoy) { return choose_by_boat(cast, decoy, edit rng) }
-  var examples = search(cast, [], cast.posting.examples - 1, [], edit rng)
+// Like `search`, but one of the new examples has the idiom.
+fn search_with_idiom(
+  cast: Cast,
+  earlier: [Statement],
+  count: Size,
+  edit rng: Rng,
+) -> List<Statement> {
+  claim result.size == count
+
+  if cast.decoy is some(decoy) {
+    return search(cast, earlier, count, [cast.language.idiom.meaning(), decoy.meaning()], edit rng)
+  }
+
+  // With no decoy to pass for, the idiom's example needn't teach anything.
+  var examples = search(cast, earlier, count - 1, [], edit rng)
   examples.insert(rng.between(1, examples.size), cast.draw_idiomatic(edit rng))
   examples
 }
 
-fn choose_by_boat(cast: Cast, decoy: Idiom, edit rng: Rng) -> List<Statement> {
-  var examples = List<Statement>()
-  for boat in Boat.all {
-    suspects: List<Phrase> = if boat == cast.idiom_boat() {
-      [cast.language.idiom.meaning(), decoy.meaning()]
-    } else {
-      []
-    }
+// Returns different examples, with the idiom somewhere among them. Those that are in by each boat
+// leave nothing to guess.
+pub fn choose(cast: Cast, edit rng: Rng) -> List<Statement> {
+  claim result.size == cast.posting.total().examples
 
+  var examples = List<Statement>()
+  for boat in cast.posting.boats() {
+    count = cast.posting.by(boat).examples - examples.size
     examples.append(
-      search(cast.by(boat), examples, boat.examples - examples.size, suspects, edit rng)
+      if boat == cast.idiom_boat() {
+        search_with_idiom(cast.by(boat), examples, count, edit rng)
+      } else {
+        search(cast.by(boat), examples, count, [], edit rng)
+      }
     )
   }
 

@@ -55,8 +55,10 @@ test "just one grammar fits the examples" (posting: Posting, seed: Int) {
   // A posting with no colors, or no "not", has no rule for them to find.
   for order in Order.all {
     for numbers in Side.all {
-      for colors in Side.all.filter(side => posting.colors > 0 or side == actual.colors) {
-        for negation in Side.all.filter(side => posting.has_negation() or side == actual.negation) {
+      for colors in Side.all.filter(side => posting.total().colors > 0 or side == actual.colors) {
+        for negation in Side.all.filter(
+          side => posting.total().has_negation or side == actual.negation
+        ) {
           rival = Grammar { ..actual, order, numbers, colors, negation }
           expect literal.all(example => rival.write(example) == actual.write(example))
             == (rival == actual)
@@ -68,7 +70,7 @@ test "just one grammar fits the examples" (posting: Posting, seed: Int) {
 
 test "just one example doesn't match its translation word for word" (posting: Posting, seed: Int) {
   (players, examples) = drawn(posting, seed)
-  expect examples.size == posting.examples
+  expect examples.size == posting.total().examples
   expect examples.count(example => {
     players.language.say(example).any(tile => not is_in_translation(tile, example))
   }) == 1
@@ -150,5 +152,5 @@ test "no sentence is chosen twice, even when there are few to choose from" (seed
 
   var rng = random.new(seed)
   printed = choose(players, edit rng).map(example => example.english())
-  expect Set.of(printed).size == Posting.harbor.examples
+  expect Set.of(printed).size == Posting.harbor.total().examples
 }

@@ -214,7 +214,7 @@ test "a casebook that drew a repeat has different examples, and leaves nothing t
 
   var officer = Player.new(posting, seed)
   casebook = read_casebook(edit officer)
-  expect Set.of(casebook.map(example => example.english)).size == posting.examples
+  expect Set.of(casebook.map(example => example.english)).size == posting.total().examples
   play_shift(edit officer)
   expect officer.sees("Ambassador at Large")
 }

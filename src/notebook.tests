@@ -72,7 +72,7 @@ test "the casebook only marks a link where the English lacks its meaning" (
   links = guess(edit officer, guesses)
 
   examples = examples_in(officer, rules)
-  expect examples.size == if posting is :ferry { boat.examples } else { posting.examples }
+  expect examples.size == posting.by(boat).examples
   for (view, labels) in examples {
     // A right link and a wrong one have the same look.
     var expected = List<tui.Run>()

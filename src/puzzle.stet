@@ -20,6 +20,9 @@ pub type Puzzle {
   pub readonly examples: List<Statement>,
   pub readonly arrivals: List<Arrival>,
 }
+  // It has just what its posting brings.
+  claim @examples.size == @posting.total().examples and @arrivals.size == @posting.total().arrivals
+
   // Every word and ending that an arrival needs is in an example that's meant literally.
   claim every arrival in @arrivals {
     every word in @language.sentence(arrival.statement) {
@@ -65,23 +68,23 @@ pub type Puzzle {
 
   // Two rules are the same in every grammar, but the player doesn't know that. So the examples show
   // whether a number or a color is nearer to its noun, and which ending an animal takes.
-  claim @posting.colors == 0 or any example in @examples {
+  claim @posting.total().colors == 0 or any example in @examples {
     has_number_and_color(example.goods) or has_number_and_color(example.more_goods)
   }
   claim any example in @examples { is_animals(example.goods) or is_animals(example.more_goods) }
 
-  // At the ferry, no boat's arrivals lean on an example that comes later.
-  claim @posting is not :ferry or every boat: Boat {
+  // No boat's arrivals lean on an example that comes later.
+  claim every boat: Boat {
     can_be_worked_out(
       @language,
-      @examples.first_items(boat.examples),
-      @arrivals.first_items(boat.arrivals),
+      @examples.first_items(@posting.by(boat).examples),
+      @arrivals.first_items(@posting.by(boat).arrivals),
     )
   }
 
 // The same posting and seed always give the same puzzle.
 pub fn Puzzle.new(posting: Posting, seed: Seed) -> Puzzle {
-  claim result.posting == posting and result.arrivals.size == 2 * posting.rounds
+  claim result.posting == posting and result.arrivals.size == posting.total().arrivals
 
   var rng = random.stream(seed, Int(posting))
   players = Cast.new(posting, edit rng)
@@ -98,33 +101,49 @@ fn Puzzle.checked(
   take examples: List<Statement>,
   take arrivals: List<Arrival>,
 ) -> Puzzle? {
-  idiom = language.idiom
-  if has_repeat(examples) { return none }
-  if examples.count(example => example.mentions(idiom.meaning())) != 1 { return none }
-  if examples.any(example => example.mentions(idiom.literal())) { return none }
-  if arrivals.any(arrival => arrival.statement.mentions(idiom.literal())) { return none }
-  if examples.any(example => colors_idiom(language, example)) { return none }
-  if arrivals.any(arrival => colors_idiom(language, arrival.statement)) { return none }
-  if not language.spellings.by_word.all((word, _) => is_shown(language, examples, word)) {
-    return none
-  }
+  require examples.size == posting.total().examples, arrivals.size == posting.total().arrivals
 
-  if posting.colors > 0 and not examples.any(example => counts_colored_goods(example)) {
-    return none
-  }
+  if not is_fair(posting, language, examples, arrivals) { return none }
 
-  if not leaves_no_guess(language, examples, arrivals) { return none }
-  if posting is :ferry and not Boat.all.all(boat => {
-    leaves_no_guess(
-      language,
-      examples.first_items(boat.examples),
-      arrivals.first_items(boat.arrivals),
-    )
-  }) {
-    return none
-  }
-
+  // By the last boat, everything is in.
+  prove examples.first_items(posting.by(:third).examples) == examples
+  prove arrivals.first_items(posting.by(:third).arrivals) == arrivals
+  prove can_be_worked_out(language, examples, arrivals)
   Puzzle { posting, seed, language, examples, arrivals }
+}
+
+fn is_fair(
+  posting: Posting,
+  language: Language,
+  examples: [Statement],
+  arrivals: [Arrival],
+) -> Bool {
+  claim if result {
+    every boat: Boat {
+      can_be_worked_out(
+        language,
+        examples.first_items(posting.by(boat).examples),
+        arrivals.first_items(posting.by(boat).arrivals),
+      )
+    }
+  }
+
+  idiom = language.idiom
+  not has_repeat(examples)
+    and examples.count(example => example.mentions(idiom.meaning())) == 1
+    and not examples.any(example => example.mentions(idiom.literal()))
+    and not arrivals.any(arrival => arrival.statement.mentions(idiom.literal()))
+    and not examples.any(example => colors_idiom(language, example))
+    and not arrivals.any(arrival => colors_idiom(language, arrival.statement))
+    and language.spellings.by_word.all((word, _) => is_shown(language, examples, word))
+    and (posting.total().colors == 0 or examples.any(example => counts_colored_goods(example)))
+    and posting.manifests.all(so_far => {
+      leaves_no_guess(
+        language,
+        examples.first_items(so_far.examples),
+        arrivals.first_items(so_far.arrivals),
+      )
+    })
 }
 
 fn leaves_no_guess(language: Language, examples: [Statement], arrivals: [Arrival]) -> Bool {
@@ -226,7 +245,7 @@ pub fn Puzzle.examples_by(self, boat: Boat) -> [Statement] {
   claim result
     == if @posting is :ferry { @examples.first_items(6 + 4 * Int(boat)) } else { @examples[..] }
 
-  if @posting is :ferry { @examples.first_items(boat.examples) } else { @examples }
+  @examples[..@posting.by(boat).examples]
 }
 
 pub fn Puzzle.has_idiom_by(self, boat: Boat) -> Bool {

@@ -14,7 +14,7 @@ test "every sentence is heard as its translation says" (posting: Posting, seed: 
 
 test "arrivals are all new, and the idiom is tested both ways" (posting: Posting, seed: Seed) {
   puzzle = Puzzle.new(posting, seed)
-  expect puzzle.arrivals.size == 2 * posting.rounds
+  expect puzzle.arrivals.size == posting.total().arrivals
   all = puzzle.examples + puzzle.arrivals.map(arrival => arrival.statement)
   for arrival in puzzle.arrivals {
     expect all.count(other => other.means_same(arrival.statement)) == 1
@@ -61,7 +61,7 @@ test "the same English would make a fair casebook if the decoy were the idiom" (
   spelled = swapped.spellings.by_word.swap_remove(:noun(swapped.idiom.sense))
     else panic("a decoy has a tile")
   swapped.spellings.by_word[:noun(puzzle.language.idiom.sense)] = spelled
-  expect Puzzle.checked(:ferry, seed, swapped, puzzle.examples, puzzle.arrivals) is not none
+  expect is_fair(:ferry, swapped, puzzle.examples, puzzle.arrivals)
 }
 
 test "the ferry's idiom is put into English beside other goods, and one note names the decoy" (
@@ -163,33 +163,32 @@ test "the check refuses an untaught word, a missing idiom and a literal one" {
   var no_idiom = copy fair.examples
   _ = no_idiom.remove(fair.idiom_example())
 
-  expect Puzzle.checked(:footbridge, 1, fair.language, fair.examples, [first]) is not none
-  expect Puzzle.checked(:footbridge, 1, fair.language, fair.examples, [untaught]) is none
-  expect Puzzle.checked(:footbridge, 1, fair.language, fair.examples, [literal]) is none
-  expect Puzzle.checked(:footbridge, 1, fair.language, no_idiom, [first]) is none
+  expect is_fair(:footbridge, fair.language, fair.examples, [first])
+  expect not is_fair(:footbridge, fair.language, fair.examples, [untaught])
+  expect not is_fair(:footbridge, fair.language, fair.examples, [literal])
+  expect not is_fair(:footbridge, fair.language, no_idiom, [first])
 }
 
 test "the check refuses an example that's shown twice" {
   fair = Puzzle.new(:footbridge, 1)
   repeated = fair.examples + [fair.examples[0]]
-  expect Puzzle.checked(:footbridge, 1, fair.language, repeated, fair.arrivals) is none
+  expect not is_fair(:footbridge, fair.language, repeated, fair.arrivals)
 }
 
 test "the check refuses an arrival, or the idiom's noun, that comes before its boat" {
   fair = Puzzle.new(:ferry, each(ferry_seeds))
-  expect Puzzle.checked(:ferry, 0, fair.language, fair.examples, fair.arrivals) is not none
+  expect is_fair(:ferry, fair.language, fair.examples, fair.arrivals)
   for (early, late) in [(3, 4), (7, 8)] {
     var arrivals = copy fair.arrivals
     arrivals.swap(early, late)
-    expect Puzzle.checked(:ferry, 0, fair.language, fair.examples, arrivals) is none
+    expect not is_fair(:ferry, fair.language, fair.examples, arrivals)
   }
 
   idiom = fair.language.idiom
   for noun in [idiom.noun, idiom.sense] {
     var first = fair.arrivals[0]
     first.statement.goods = Phrase { noun }
-    expect (Puzzle.checked(:ferry, 0, fair.language, fair.examples, [first]) is none)
-      == (fair.idiom_example() >= 6)
+    expect is_fair(:ferry, fair.language, fair.examples, [first]) == (fair.idiom_example() < 6)
   }
 }
 
@@ -197,7 +196,7 @@ test "a run of seeds all give puzzles" {
   set_time_limit(120s)
   for seed in 0..300 {
     for posting in Posting.all {
-      expect Puzzle.new(posting, seed).examples.size == posting.examples
+      expect Puzzle.new(posting, seed).examples.size == posting.total().examples
     }
   }
 }

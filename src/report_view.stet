@@ -100,7 +100,7 @@ fn describe(state: App) -> Text {
   rules = language.grammar
   order = [rules.order.first, rules.order.second, rules.order.third].map(role => role_name(role))
   var text = "The order is {order.join(", ")}. Numbers go {rules.numbers.name} the noun."
-  if state.puzzle.posting.colors > 0 { text.add(" Colors go just {rules.colors.name} it.") }
+  if state.puzzle.posting.total().colors > 0 { text.add(" Colors go just {rules.colors.name} it.") }
   if language.has(:negation) { text.add(" \"Not\" goes {rules.negation.name} the verb.") }
   if language.has(:past) {
     text.add(match rules.past {

@@ -7,7 +7,7 @@ import ./puzzle { Seed }
 test "a perfect shift can be played by keys alone" (posting: Posting, seed: Seed) {
   set_time_limit(120s)
   var officer = Player.new(posting, seed)
-  officer.clear_arrivals(2 * posting.rounds - 1)
+  officer.clear_arrivals(posting.total().arrivals - 1)
   officer.press("\t{up.repeat(officer.state.cursor.example)}")
   officer.press("{down.repeat(officer.state.puzzle.idiom_example())}i")
   officer.clear_arrivals(1)
@@ -73,7 +73,7 @@ fn side(is_first: Bool) -> Str {
 
 fn check_revealed_language(posting: Posting, seed: Seed) {
   var officer = Player.new(posting, seed, (200, 40))
-  officer.give_up_on(2 * posting.rounds - 1)
+  officer.give_up_on(posting.total().arrivals - 1)
   officer.press("\t")
   theory = newcomer.study(edit officer)[0]
   officer.give_up_on(1)
@@ -192,7 +192,7 @@ test "no key but n or q loses the report, however the shift ended" (
 ) {
   set_time_limit(120s)
   var officer = Player.new(posting, seed, size)
-  officer.give_up_on(2 * posting.rounds - 1)
+  officer.give_up_on(posting.total().arrivals - 1)
   if gives_up_last { officer.press("a\rs\r") } else { officer.clear_arrival() }
   report = officer.read_page()
   expect report.prose().contains("Your rank: ")

@@ -77,7 +77,7 @@ test "a verb's -s changes nothing where English has it, and is no sentence anywh
   choice: u8,
 ) {
   set_time_limit(120s)
-  officer = Player.at_arrival(posting, seed, 2 * (round % posting.rounds) + 1)
+  officer = Player.at_arrival(posting, seed, 2 * Int(round) % posting.total().arrivals + 1)
   tray = desk.tray(officer.state.puzzle, officer.state.boat(), officer.arrival())
   right = officer.model_answer()
   (at, other) = (place % right.size, tray[choice % tray.size])

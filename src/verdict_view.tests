@@ -282,7 +282,7 @@ test "the idiom's words are read as the idiom from the start, but a verdict keep
   theory = study_with_idiom(edit officer)
   game = officer.state.puzzle
   idiom = game.language.idiom
-  is_in = game.idiom_example() < boat.examples
+  is_in = game.idiom_example() < Posting.ferry.by(boat).examples
   officer.give_up_on(1)
 
   meant = officer.arrival().statement

@@ -94,7 +94,7 @@ test "at every width, the header has whole parts, and lacks only those that it h
     officer.session.resize((columns, 12))
     officer.press("")
     line = header_line(officer)
-    full = " {"○".repeat(2 * level.rounds)}  ? help  q quit"
+    full = " {"○".repeat(level.total().arrivals)}  ? help  q quit"
     corner = if " {name}{full} ".char_count() <= columns {
       full
     } else {
@@ -240,8 +240,8 @@ test "a small screen loses nothing that a large one shows" (
     both.press("\r")
   }
 
-  both.small.give_up_on(2 * level.rounds - 2)
-  both.large.give_up_on(2 * level.rounds - 2)
+  both.small.give_up_on(level.total().arrivals - 2)
+  both.large.give_up_on(level.total().arrivals - 2)
   both.expect_same_page()
 }
 
