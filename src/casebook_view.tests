@@ -1,4 +1,4 @@
-import ./player { Columns, Player, Rows, ctrl_h, down, right, up }
+import ./player { Columns, Player, Rows, backspace, ctrl_h, delete, down, escape, left, right, up }
 import ./posting { Posting }
 import ./puzzle { Seed }
 
@@ -34,7 +34,7 @@ test "a link is shown under every copy of its tile, until it's removed" {
   before = officer.screen.count(" three")
   officer.link(:number(:two), :number(:three))
   expect officer.screen.count(" three") == before + copies
-  officer.press("\x7f")
+  officer.press(backspace)
   expect officer.screen.count(" three") == before
 }
 
@@ -51,7 +51,7 @@ test "Esc leaves a tile as it was" {
   var officer = Player.new()
   officer.press("\r")
   expect officer.sees("mean?")
-  officer.press("\x1b")
+  officer.press(escape)
   expect not officer.sees("mean?") and officer.state.notes.links.is_empty()
 }
 
@@ -88,7 +88,7 @@ test "a hint links the chosen tile rightly, and is counted once" {
 
 test "the smallest screen keeps the translation in sight while a meaning is chosen" {
   var officer = Player.new(:terminal, 7, (40, 12))
-  officer.press("{down}{down}{player.left}")
+  officer.press("{down}{down}{left}")
   expect officer.sees("[skaruz]") and officer.state.cursor.example == 1
   officer.press("\r")
   expect officer.sees("skaruz") and officer.sees("The spy does not hide a red goose.")
@@ -143,13 +143,13 @@ test "Space opens the meanings, a link is doubted where the English lacks it, an
   copies = officer.look().tiles().filter(tile => tile.face == "hobek")
   expect copies.map(tile => tile.note) == ["baker?", "baker?", "baker"]
   expect officer.sees("hobek is in examples 1, 4, 5. But this translation has no \"baker\".")
-  officer.press("\x1b[3~")
+  officer.press(delete)
   expect officer.screen == before
 }
 
 test "the arrows come round from one end of the casebook to the other" {
   var officer = Player.new(seed: 2)
-  officer.press(player.left)
+  officer.press(left)
   expect officer.state.cursor == Cursor { example: 5, tile: 4 }
   expect officer.sees("[jurgov]") and officer.sees("jurgov is in examples 3, 6.")
   officer.press("{right}{up}")

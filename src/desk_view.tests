@@ -1,11 +1,11 @@
 import ./newcomer
-import ./player { Columns, Player, Rows, ctrl_h, down, left, right, up }
+import ./player { Columns, Player, Rows, backspace, ctrl_h, delete, down, escape, left, right, up }
 import ./posting { Posting }
 import ./puzzle { Seed }
 
 test "tiles are laid by their letters, and can be rearranged" {
   var officer = Player.new()
-  officer.press("\tabc<{left}\x7f")
+  officer.press("\tabc<{left}{backspace}")
   tray = desk.tray(officer.state.puzzle, :first, officer.arrival())
   expect officer.state.desk.answer().tiles == [tray[2], tray[1]]
   expect officer.sees("┃  {tray[2].label()}   {tray[1].label()}")
@@ -21,8 +21,8 @@ test "each key changes the answer as the help says" {
     (",", "king ┃ baker pirate spy"),
     (">", "baker pirate king ┃ spy"),
     (".", "baker pirate king ┃ spy"),
-    ("\x7f", "baker ┃ pirate spy"),
-    ("\x1b[3~", "baker king ┃ spy"),
+    (backspace, "baker ┃ pirate spy"),
+    (delete, "baker king ┃ spy"),
   )
 
   var officer = Player.new(:terminal, 7)
@@ -68,7 +68,7 @@ test "at 50 by 20, the sentence, the answer and the tray are all in sight" {
 
 test "a desk that doesn't fit scrolls, and comes back to the caret when the answer changes" {
   var officer = Player.new(:terminal, 7, (40, 12))
-  officer.press("\ta\rs\r")
+  officer.give_up_on(1)
   expect officer.sees("sell a dragon.") and officer.sees("↑↓ scroll")
   officer.press(down.repeat(20))
   expect officer.sees("u zunek") and not officer.sees("sell a dragon.")
@@ -103,7 +103,7 @@ test "a row is still there after the help, or after deciding not to quit" {
   officer.press("\tabc")
   before = copy officer.screen
   expect officer.look().prose().contains("Your translation baker king spy ┃")
-  for (there, sign, back) in [("?", "The casebook.", "\x1b"), ("q", "Leave your post?", "n")] {
+  for (there, sign, back) in [("?", "The casebook.", escape), ("q", "Leave your post?", "n")] {
     officer.press(there)
     expect officer.sees(sign)
     officer.press(back)

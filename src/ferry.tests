@@ -2,13 +2,10 @@
 import ./linguist { Example }
 import ./newcomer { Outcome }
 import ./page
-import ./player { Columns, Player, Rows, down, up }
+import ./player { Columns, Player, Rows, backspace, down, escape, large, up }
 import ./puzzle { Seed }
 import ./statement { Statement }
 import ./words { Word }
-
-// Wide and tall enough that nothing wraps or scrolls.
-const large: (Int, Int) = (200, 70)
 
 // Returns the labels of the meanings that the casebook's English has.
 fn labels_in(casebook: [Example], rules: linguist.Rules) -> Set<Text> {
@@ -23,7 +20,7 @@ fn listed_meanings(edit officer: Player) -> Set<Text> {
   officer.press("\r")
   pieces =
     officer.look().cut("What does").1.rows[1..].join([]).filter(piece => piece.style != page.accent)
-  officer.press("\x1b")
+  officer.press(escape)
   Set.of(pieces.filter(piece => not piece.text.is_blank()).map(piece => "{piece.text.trim()}"))
 }
 
@@ -115,7 +112,7 @@ fn attempt(edit officer: Player, tiles: [Word]) -> Outcome {
   officer.lay(tiles)
   officer.press("\r")
   outcome = newcomer.read_verdict(officer)
-  if not outcome.is_cleared { officer.press("\r{"\x7f".repeat(tiles.size)}") }
+  if not outcome.is_cleared { officer.press("\r{backspace.repeat(tiles.size)}") }
   outcome
 }
 

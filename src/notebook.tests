@@ -4,13 +4,10 @@ import extra/tui { Style }
 import ./linguist
 import ./newcomer
 import ./page
-import ./player { Player, right }
+import ./player { Player, backspace, escape, large, right }
 import ./posting { Boat, Posting }
 import ./puzzle { Seed }
 import ./sight { Sight }
-
-// Wide and tall enough that nothing wraps or scrolls.
-const large: (Int, Int) = (200, 50)
 
 // How far to move the cursor, and which of the offered meanings to link its tile to.
 type Move = Int where 0 <= it <= 9
@@ -143,7 +140,7 @@ test "the meanings on offer are the same for every tile of an example" (
       )
     )
 
-    officer.press("\x1b{right}\r")
+    officer.press("{escape}{right}\r")
   }
 }
 
@@ -174,7 +171,7 @@ test "the desk shows only the player's links, and no verdict depends on them" (
     // First the right answer with two tiles too many, and then the right answer.
     guesser.lay(guesser.model_answer())
     idler.lay(idler.model_answer())
-    for (keys, stamp) in [("aa\r", "MIX-UP"), ("\r\x7f\x7f\r", "CLEARED")] {
+    for (keys, stamp) in [("aa\r", "MIX-UP"), ("\r{backspace}{backspace}\r", "CLEARED")] {
       guesser.press(keys)
       idler.press(keys)
       expect guesser.sees(stamp) and guesser.look() == idler.look()

@@ -19,8 +19,17 @@ pub const right = "\x1b[C"
 pub const left = "\x1b[D"
 pub const page_up = "\x1b[5~"
 pub const page_down = "\x1b[6~"
+pub const backspace = "\x7f"
+pub const delete = "\x1b[3~"
+pub const escape = "\x1b"
 pub const ctrl_h = "\x08"
 const home = "\x1b[H"
+
+// At the desk, these hand in the tray's first tile, ask for the answer and call the next arrival.
+pub const give_up_keys = "a\rs\r"
+
+// A screen on which nothing wraps or scrolls.
+pub const large: (Int, Int) = (200, 60)
 
 // The sizes of a small screen that README.md says can be played on.
 pub type Columns = Int where 40 <= it <= 80
@@ -69,7 +78,7 @@ pub fn Player.at_boat(
 // Calls the arrival with this number, on a screen where nothing wraps. Those on earlier boats are
 // given up, and the others are sent back.
 pub fn Player.at_arrival(posting: Posting, seed: Seed, number: Size) -> Player {
-  var officer = Player.at_boat(posting, posting.boat_after(number - 1), seed, (200, 40))
+  var officer = Player.at_boat(posting, posting.boat_after(number - 1), seed, large)
   officer.press("\t{"+".repeat(number - 1 - officer.state.desk.stamps.size)}")
   expect officer.sees("Arrival {number}.")
   officer
@@ -164,6 +173,6 @@ pub fn Player.clear_arrivals(edit self, count: Size) {
 pub fn Player.give_up_on(edit self, count: Size) {
   for _ in 0..count {
     @return_to_desk()
-    @press("a\rs\r")
+    @press(give_up_keys)
   }
 }

@@ -1,6 +1,6 @@
 import ./linguist
 import ./newcomer
-import ./player { Columns, Player, Rows, down, left, right, up }
+import ./player { Columns, Player, Rows, backspace, down, escape, large, left, right, up }
 import ./posting { Posting }
 import ./puzzle { Seed }
 
@@ -18,7 +18,8 @@ test "the report counts first tries, links and hints, and reveals the language" 
   var officer = Player.new()
   officer.link(:number(:two), :number(:three))
   officer.go_to(:conjunction)
-  officer.press("h\ta\rs\r")
+  officer.press("h")
+  officer.give_up_on(1)
   for _ in 1..6 { officer.clear_arrival() }
   expect officer.sees("5 of 6 cleared at the first try. 1 of 12 tiles linked rightly, with 1 hint.")
   expect officer.sees("✓and") and officer.sees("✗two") and officer.sees("didn't mark it")
@@ -36,9 +37,10 @@ test "the last arrival is a reminder to mark the idiom" {
 // Starts with `casebook_keys`, makes a mistake at so many arrivals, and clears the rest.
 fn rank_after(casebook_keys: Str, corrected: Size = 0, given_up: Size = 0) -> Text {
   var officer = Player.new()
-  officer.press("{casebook_keys}\t{"a\rs\r".repeat(given_up)}")
+  officer.press("{casebook_keys}\t")
+  officer.give_up_on(given_up)
   for at in given_up..6 {
-    if at - given_up < corrected { officer.press("a\r\r\x7f") }
+    if at - given_up < corrected { officer.press("a\r\r{backspace}") }
     officer.clear_arrival()
   }
 
@@ -50,7 +52,7 @@ test "the top rank needs the idiom marked, and no hints" {
   expect rank_after(mark) == "Ambassador at Large"
   expect rank_after("\ra{mark}") == "Ambassador at Large"
   expect rank_after("h{mark}") == "Chief Interpreter"
-  expect rank_after("h\x7f{mark}") == "Chief Interpreter"
+  expect rank_after("h{backspace}{mark}") == "Chief Interpreter"
   expect rank_after("h\ra{mark}") == "Chief Interpreter"
   expect rank_after("") == "Chief Interpreter"
   expect rank_after("i") == "Chief Interpreter"
@@ -72,7 +74,7 @@ fn side(is_first: Bool) -> Str {
 }
 
 fn check_revealed_language(posting: Posting, seed: Seed) {
-  var officer = Player.new(posting, seed, (200, 40))
+  var officer = Player.new(posting, seed, large)
   officer.give_up_on(posting.total().arrivals - 1)
   officer.press("\t")
   theory = newcomer.study(edit officer)[0]
@@ -155,7 +157,7 @@ test "the Grand Terminal has no past, and its report offers the ferry" {
   officer.press("\t")
   for _ in 0..10 {
     expect officer.sees("Povuzish") and officer.sees("Press a letter") and not officer.sees("-ed")
-    officer.press("a\rs\r")
+    officer.give_up_on(1)
   }
 
   expect officer.sees("Your rank: ") and not officer.sees("past")
@@ -166,14 +168,16 @@ test "the Grand Terminal has no past, and its report offers the ferry" {
 test "the report only credits a mark on the idiom's own example" {
   var officer = Player.new()
   marked = each(0..6)
-  officer.press("{down.repeat(marked)}i\t{"a\rs\r".repeat(6)}")
+  officer.press("{down.repeat(marked)}i")
+  officer.give_up_on(6)
   expect officer.look().prose().contains("You spotted it")
     == (marked == officer.state.puzzle.idiom_example())
 }
 
 test "Enter leaves the last answer but not the report, and n offers another shift" {
   var officer = Player.new(seed: 7)
-  officer.press("\t{"a\rs\r".repeat(5)}a\rs")
+  officer.give_up_on(5)
+  officer.press("a\rs")
   expect officer.sees("The chief inspector sighs")
   officer.press("\r".repeat(5))
   expect officer.sees("International Incident") and officer.sees("--posting footbridge --seed 7")
@@ -193,12 +197,12 @@ test "no key but n or q loses the report, however the shift ended" (
   set_time_limit(120s)
   var officer = Player.new(posting, seed, size)
   officer.give_up_on(posting.total().arrivals - 1)
-  if gives_up_last { officer.press("a\rs\r") } else { officer.clear_arrival() }
+  if gives_up_last { officer.give_up_on(1) } else { officer.clear_arrival() }
   report = officer.read_page()
   expect report.prose().contains("Your rank: ")
 
-  keys: List<Str> =
-    ["\r", "?", " ", "\t", "\x1b", "\x7f", up, down, left, right] + "a h i s y < > +".words().list()
+  keys: List<Str> = ["\r", "?", " ", "\t", escape, backspace, up, down, left, right]
+    + "a h i s y < > +".words().list()
   for choice in choices.first_items(30) { officer.press(keys[choice % keys.size]) }
 
   // The first of these closes the help, if it's open.

@@ -1,6 +1,8 @@
 // The wait that keeps a second Enter from handing in a returning traveler's row.
 import ./newcomer
-import ./player { Columns, Player, Rows, down, left, right }
+import ./player {
+  Columns, Player, Rows, backspace, delete, down, escape, give_up_keys, left, right,
+}
 import ./posting { Posting }
 
 fn with_row_sent_back(row: Str, size: (Int, Int) = (80, 24)) -> Player {
@@ -40,7 +42,7 @@ test "an unfinished row waits, however often Enter is pressed at the verdict bef
 test "a finished row waits after a shown answer, until Space is pressed" {
   var officer = with_row_sent_back("king sell goose", (40, 12))
   officer.clear_arrivals(4)
-  officer.press("a\rs\r\r")
+  officer.press("{give_up_keys}\r")
   expect officer.sees("Arrival 1.") and is_waiting(officer)
   expect row_of(edit officer) == "king sell goose"
   officer.press(" \r")
@@ -58,10 +60,10 @@ test "there's no wait for a traveler who steps up after +" {
 type Move = edit_row(u8) | space | look_around(u8) | send_back | try_again | clear | give_up
 type Moves = List<Move> where it.size <= 16
 
-const row_keys: [Str] = ["a", "\x7f", "\x1b[3~", left, right, "<", ">", ",", "."]
+const row_keys: [Str] = ["a", backspace, delete, left, right, "<", ">", ",", "."]
 
 // No tray is long enough to have a z.
-const idle_keys: [Str] = ["\t\t", "\t \x1b\x7f{right}\t", "? \r", "qn", down, "z"]
+const idle_keys: [Str] = ["\t\t", "\t {escape}{backspace}{right}\t", "? \r", "qn", down, "z"]
 
 test "Enter waits just when a verdict has brought up another traveler's row, until a key for that row" (
   posting: Posting,
@@ -94,10 +96,10 @@ test "Enter waits just when a verdict has brought up another traveler's row, unt
       }
       :clear | :give_up => {
         if move is :clear {
-          officer.press("\x7f\x1b[3~".repeat(before.answer().tiles.size))
+          officer.press("{backspace}{delete}".repeat(before.answer().tiles.size))
           officer.clear_arrival()
         } else {
-          officer.press("aa\rs\r")
+          officer.press("a{give_up_keys}")
         }
 
         if not officer.state.is_on_shift() { return }

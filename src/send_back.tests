@@ -1,6 +1,6 @@
 // Sending a traveler to the back of the queue, as the player sees it.
 import ./newcomer
-import ./player { Player, down, left }
+import ./player { Player, backspace, down, escape, left }
 import ./posting { Posting }
 
 fn at_desk(posting: Posting = :footbridge, size: (Int, Int) = (80, 24)) -> Player {
@@ -64,7 +64,7 @@ test "a mix-up still counts when its traveler returns, and against them alone" {
   expect officer.sees(" ●○○○○○ ")
   clear_in_order(edit officer, [3, 4, 5, 6])
   expect newcomer.read_desk(edit officer).answer == wrong
-  officer.press("\x7f")
+  officer.press(backspace)
   clear_in_order(edit officer, [1])
   expect officer.sees(" ●●●●●◐ ") and officer.sees("5 of 6")
 }
@@ -86,7 +86,7 @@ test "the reminder is for whoever is last to leave, and they can't be sent back"
 test "+ does nothing on any other screen" {
   (there, sign, back) = each(
     ("\t", "is in example", "\t"),
-    ("\t\r", "What does", "\x1b\t"),
+    ("\t\r", "What does", "{escape}\t"),
     ("?", "The casebook.", "\r"),
     ("q", "Leave your post?", "n"),
     ("a\r", "MIX-UP", "\r"),

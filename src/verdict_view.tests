@@ -1,7 +1,7 @@
 import ./fixtures { ferry_seeds }
 import ./linguist { Saying, Theory }
 import ./newcomer { DeskSight, Outcome }
-import ./player { Player, left, right }
+import ./player { Player, backspace, down, large, left, right }
 import ./posting { Boat, Posting }
 import ./puzzle { Seed }
 import ./sight { Sight }
@@ -24,7 +24,7 @@ test "a wrong answer is translated back, and can be mended" {
   expect officer.sees("MIX-UP") and officer.sees("Translated back: {swapped.english()}")
   expect officer.sees("Passport control warmly welcomes the {meant.goods.bare()}.")
 
-  officer.press("\r{"\x7f".repeat(8)}")
+  officer.press("\r{backspace.repeat(8)}")
   officer.clear_arrival()
   expect officer.state.desk.stamps == [:first_try, :corrected]
 }
@@ -52,12 +52,9 @@ test "a very long answer can be scrolled through" {
   var officer = at_second_arrival()
   officer.press("{"a".repeat(200)}\r")
   expect not officer.sees("(not a sentence)")
-  officer.press(player.down.repeat(100))
+  officer.press(down.repeat(100))
   expect officer.sees("sentence)")
 }
-
-// Wide enough that nothing wraps.
-const wide: (Int, Int) = (200, 40)
 
 // The idiom holds even while the casebook lacks it, so then its words are taken from the game.
 fn study_with_idiom(edit officer: Player) -> Theory {
@@ -158,7 +155,7 @@ fn keys_for(slip: Slip, seen: DeskSight) -> Text {
     :forward => right
     :slide_back => "<"
     :slide_forward => ">"
-    :remove => "\x7f"
+    :remove => backspace
   }
 }
 
@@ -169,7 +166,7 @@ test "a right answer that's been tampered with is translated back as it stands" 
   attempts: [Slips; 4],
 ) {
   set_time_limit(120s)
-  var officer = Player.at_boat(posting, boat, seed, wide)
+  var officer = Player.at_boat(posting, boat, seed, large)
   theory = study_with_idiom(edit officer)
   officer.press("\t")
   for slips in attempts {
@@ -205,7 +202,7 @@ test "any sentence is translated back and drawn as it was built" (
   shapes: [Statement; 4],
 ) {
   set_time_limit(120s)
-  var officer = Player.at_boat(posting, boat, seed, wide)
+  var officer = Player.at_boat(posting, boat, seed, large)
   theory = study_with_idiom(edit officer)
   verbs = Verb.all.filter(verb => theory.spell([:verb(verb)]) is not none)
   officer.press("\t")
@@ -241,8 +238,8 @@ test "every tile in the tray is translated back" {
 
 // Hands in these tiles for "The witch hides a cheese.", and returns the stories that are told.
 fn stories_for(answer: Str) -> List<Text> {
-  var officer = Player.new(seed: 7, size: wide)
-  officer.press("\t{"a\rs\r".repeat(2)}")
+  var officer = Player.new(seed: 7, size: large)
+  officer.give_up_on(2)
   officer.press(newcomer.read_desk(edit officer).keys_for(answer.words().map(face => "{face}")))
   officer.press("\r")
   told = officer.look().rows.flat_map(row => row.filter(piece => piece.style == story_style))
@@ -278,7 +275,7 @@ test "a literal idiom is only called perfect if nothing else is wrong" {
 test "the idiom's words are read as the idiom from the start, but a verdict keeps its meaning until it's in" {
   set_time_limit(120s)
   boat = each(Boat.all)
-  var officer = Player.at_boat(:ferry, boat, each(ferry_seeds), wide)
+  var officer = Player.at_boat(:ferry, boat, each(ferry_seeds), large)
   theory = study_with_idiom(edit officer)
   game = officer.state.puzzle
   idiom = game.language.idiom
@@ -297,7 +294,7 @@ test "the idiom's words are read as the idiom from the start, but a verdict keep
     expect not hand_in(edit officer, theory)
     expect officer.sees(idiom.sense.name) == is_in
     expect officer.sees("mystery") != is_in and officer.sees("You've hit on the idiom") != is_in
-    officer.press("\r{"\x7f".repeat(tiles.size)}")
+    officer.press("\r{backspace.repeat(tiles.size)}")
   }
 }
 

@@ -1,4 +1,7 @@
-import ./player { Columns, Player, Rows, ctrl_h, down, right, up }
+import ./player {
+  Columns, Player, Rows, backspace, ctrl_h, delete, down, escape, give_up_keys, large, left, right,
+  up,
+}
 import ./posting { Posting }
 import ./puzzle { Seed }
 import ./sight { Sight }
@@ -31,13 +34,13 @@ test "the help explains the boats, the past and a late idiom, with no need to sc
 }
 
 test "the help explains a verb's -s and some, and is all in sight from 80 by 24 up" {
-  var officer = Player.new(size: (80, each(24..30))), large = Player.new(size: (200, 60))
+  var officer = Player.new(size: (80, each(24..30))), roomy = Player.new(size: large)
   officer.press("?")
-  large.press("?")
+  roomy.press("?")
   told = officer.look_at_body().prose()
   expect told.contains("is king, sell, with -s or without")
     and told.contains("\"some\" has no tile")
-  expect told == large.look_at_body().prose()
+  expect told == roomy.look_at_body().prose()
 }
 
 test "q quits at once from the title, but asks first during a shift" {
@@ -45,7 +48,7 @@ test "q quits at once from the title, but asks first during a shift" {
   idle.press("q")
   expect idle.session.has_quit()
 
-  busy.press("\tqa\x1b")
+  busy.press("\tqa{escape}")
   expect not busy.session.has_quit() and busy.state.desk.answer().tiles.is_empty()
   busy.press("qq")
   expect busy.session.has_quit()
@@ -53,7 +56,9 @@ test "q quits at once from the title, but asks first during a shift" {
 
 test "after a shift, the next posting is offered with a clean notebook and a new seed" {
   var officer = Player.new()
-  officer.press("h\t{"a\rs\r".repeat(6)}\t")
+  officer.press("h")
+  officer.give_up_on(6)
+  officer.press("\t")
   expect officer.sees("International Incident")
   officer.press("n")
   expect officer.sees("▸ The Harbor") and officer.state.puzzle.seed != 1
@@ -62,7 +67,8 @@ test "after a shift, the next posting is offered with a clean notebook and a new
 
 test "the header has a mark for how each arrival went" {
   var officer = Player.new()
-  officer.press("\ta\rs\ra\r\r\x7f")
+  officer.give_up_on(1)
+  officer.press("a\r\r{backspace}")
   for _ in 0..2 { officer.clear_arrival() }
   expect officer.sees(" ✗◐●○○○ ")
 }
@@ -140,14 +146,14 @@ test "any keys can be pressed on a screen of any size" (
     "\r",
     "\r",
     "\t",
-    "\x1b",
-    "\x7f",
-    "\x1b[3~",
+    escape,
+    backspace,
+    delete,
     up,
     down,
-    player.left,
+    left,
     player.right,
-    "a\rs\r",
+    give_up_keys,
   ] + "a b c d e f h i m n s v z q ? < > + é".words().list()
   var officer = Player.new(level, size: size)
   for choice in choices.first_items(100) {
@@ -162,14 +168,14 @@ test "wherever keys lead, Ctrl-H does just what Backspace does" (
   choices: List<u8>,
 ) {
   set_time_limit(120s)
-  steps: List<Str> = ["\x1b", "\r", "\t", "a", "h", "s", "+", "?", "q", player.left, "a\rs\r"]
+  steps: List<Str> = [escape, "\r", "\t", "a", "h", "s", "+", "?", "q", left, give_up_keys]
 
   // A link and a row give Backspace something to do.
   var officer = Player.new(level, size: size)
   officer.press("h\tab")
   for choice in choices.first_items(30) {
     var usual = copy officer, other = copy officer
-    usual.press("\x7f")
+    usual.press(backspace)
     other.press(ctrl_h)
     expect other.screen == usual.screen
     expect other.state.desk == usual.state.desk and other.state.notes == usual.state.notes
@@ -194,9 +200,9 @@ fn characters_in(page: Sight) -> List<Text> {
 }
 
 fn Twins.expect_same_page(edit self) {
-  (small, large) = (@small.read_page(), @large.read_page())
-  expect tiles_with_notes(small) == tiles_with_notes(large)
-  expect characters_in(small) == characters_in(large)
+  (on_small, on_large) = (@small.read_page(), @large.read_page())
+  expect tiles_with_notes(on_small) == tiles_with_notes(on_large)
+  expect characters_in(on_small) == characters_in(on_large)
 }
 
 fn chosen_tile_with_note(officer: Player) -> List<(Text, Text)> {
@@ -212,17 +218,14 @@ test "a small screen loses nothing that a large one shows" (
   size: (Columns, Rows),
 ) {
   set_time_limit(120s)
-  var both = Twins {
-    small: Player.new(level, seed, size),
-    large: Player.new(level, seed, (200, 60)),
-  }
+  var both = Twins { small: Player.new(level, seed, size), large: Player.new(level, seed, large) }
 
   // Notes make tiles wider, so each tile gets one.
   for _ in 0..20 {
     both.press("\r")
     expect from_text(both.small, "What does").replace("─", "").words().list()
       == from_text(both.large, "What does").replace("─", "").words().list()
-    both.press("\x1bh")
+    both.press("{escape}h")
     expect chosen_tile_with_note(both.small) == chosen_tile_with_note(both.large)
     both.press(right)
   }
