@@ -4,8 +4,8 @@ import ./posting { Posting }
 import ./puzzle { Seed }
 
 test "tiles are laid by their letters, and can be rearranged" {
-  var officer = Player.new()
-  officer.press("\tabc<{left}{backspace}")
+  var officer = Player.at_desk()
+  officer.press("abc<{left}{backspace}")
   tray = desk.tray(officer.state.puzzle, :first, officer.arrival())
   expect officer.state.desk.answer().tiles == [tray[2], tray[1]]
   expect officer.sees("┃  {tray[2].label()}   {tray[1].label()}")
@@ -25,21 +25,21 @@ test "each key changes the answer as the help says" {
     (delete, "baker king ┃ spy"),
   )
 
-  var officer = Player.new(:terminal, 7)
-  officer.press("\tabcd{left}{left}{keys}")
+  var officer = Player.at_desk(:terminal, 7)
+  officer.press("abcd{left}{left}{keys}")
   expect officer.look().prose().contains("Your translation {expected} ─")
 }
 
 test "Ctrl-H removes the tile before the caret" {
   (keys, expected) = each(("", "baker king ┃"), (left, "baker ┃ spy"))
-  var officer = Player.new(seed: 2)
-  officer.press("\tabc{keys}{ctrl_h}")
+  var officer = Player.at_desk(seed: 2)
+  officer.press("abc{keys}{ctrl_h}")
   expect officer.look().prose().contains("Your translation {expected} ─")
 }
 
 test "an answer waits while the player looks at the casebook" {
-  var officer = Player.new()
-  officer.press("\tab\t")
+  var officer = Player.at_desk()
+  officer.press("ab\t")
   expect officer.sees(officer.state.puzzle.examples[0].english())
   officer.press("\t")
   expect officer.sees("Arrival 1") and officer.state.desk.answer().tiles.size == 2
@@ -57,8 +57,8 @@ test "the desk shows the player's links, and no true meanings" {
 }
 
 test "at 50 by 20, the sentence, the answer and the tray are all in sight" {
-  var officer = Player.new(:terminal, 7, (50, 20))
-  officer.press("\tab")
+  var officer = Player.at_desk(:terminal, 7, (50, 20))
+  officer.press("ab")
   expect officer.look().faces().first_items(5) == ["torash", "zunek", "skaruz", "baker", "king"]
   expect officer.sees("u not") and officer.sees("Tab casebook") and not officer.sees("scroll")
 
@@ -99,8 +99,8 @@ test "the largest language can be played on the smallest screens" {
 }
 
 test "a row is still there after the help, or after deciding not to quit" {
-  var officer = Player.new(seed: 2)
-  officer.press("\tabc")
+  var officer = Player.at_desk(seed: 2)
+  officer.press("abc")
   before = copy officer.screen
   expect officer.look().prose().contains("Your translation baker king spy ┃")
   for (there, sign, back) in [("?", "The casebook.", escape), ("q", "Leave your post?", "n")] {

@@ -1,8 +1,8 @@
 // The Night Ferry, as the player sees it.
 import ./linguist { Example }
-import ./newcomer { Outcome }
+import ./newcomer { hand_in }
 import ./page
-import ./player { Columns, Player, Rows, backspace, down, escape, large, up }
+import ./player { Columns, Player, Rows, down, escape, large, up }
 import ./puzzle { Seed }
 import ./statement { Statement }
 import ./words { Word }
@@ -107,47 +107,45 @@ test "on any screen, the casebook opens at the first new example and says which 
   }
 }
 
-// Hands these tiles in. After a mix-up, it goes back to the desk and takes them off again.
-fn attempt(edit officer: Player, tiles: [Word]) -> Outcome {
-  officer.lay(tiles)
-  officer.press("\r")
-  outcome = newcomer.read_verdict(officer)
-  if not outcome.is_cleared { officer.press("\r{backspace.repeat(tiles.size)}") }
-  outcome
-}
-
-// Returns the tiles for this statement, in the language that the desk wants.
-fn answer_for(officer: Player, said: Statement) -> List<Word> {
-  if officer.arrival().direction is :into_english { return linguist.english_rules().write(said) }
-  officer.state.puzzle.language.say(said)
+// Returns the row for this statement, in the language that the desk wants.
+fn row_for(officer: Player, said: Statement) -> Text {
+  officer.faces_of(
+    if officer.arrival().direction is :into_english {
+      linguist.english_rules().write(said)
+    } else {
+      officer.state.puzzle.language.say(said)
+    }
+  )
 }
 
 test "a wrong tense is a mix-up of its own, and a misplaced mark is no sentence" (seed: Seed) {
   set_time_limit(120s)
-  var officer = Player.at_boat(:ferry, :third, seed, large)
+  var officer = Player.at_desk(:ferry, seed, large, arrival: 9)
   language = copy officer.state.puzzle.language
   var stories = Map<Bool, Text>()
-  officer.press("\t")
   for _ in 0..4 {
     arrival = officer.arrival()
     meant = arrival.statement
     other = Statement { ..meant, is_past: not meant.is_past }
-    mistimed = attempt(edit officer, answer_for(officer, other))
+    mistimed = hand_in(edit officer, row_for(officer, other))
     expect not mistimed.is_cleared and mistimed.stories.size == 1
     expect mistimed.stories[0].contains("tense")
     stories[meant.is_past] = mistimed.stories[0]
+    officer.start_again()
 
-    right = answer_for(officer, meant)
     if arrival.direction is :into_english and meant.is_past {
       unmarked = language.say(meant).filter(tile => tile is not :past)
       expect mistimed.translated_back == language.spell_all(unmarked)
 
-      garbled = attempt(edit officer, [Word.past] + right.filter(tile => tile is not :past))
+      right = linguist.english_rules().write(meant)
+      misplaced = [Word.past] + right.filter(tile => tile is not :past)
+      garbled = hand_in(edit officer, officer.faces_of(misplaced))
       expect garbled.glosses.size == right.size and garbled.glosses[0] == language.spell(:past)
       expect garbled.translated_back == "{garbled.glosses.join(" ")} (not a sentence)"
+      officer.start_again()
     }
 
-    expect attempt(edit officer, right).is_cleared
+    expect hand_in(edit officer, row_for(officer, meant)).is_cleared
     officer.press("\r")
   }
 
@@ -155,8 +153,9 @@ test "a wrong tense is a mix-up of its own, and a misplaced mark is no sentence"
 }
 
 fn is_called_perfect(edit officer: Player, said: Statement) -> Bool {
-  outcome = attempt(edit officer, answer_for(officer, said))
+  outcome = hand_in(edit officer, row_for(officer, said))
   expect not outcome.is_cleared
+  officer.start_again()
   outcome.stories.any(story => story.contains("Word for word it's perfect"))
 }
 
@@ -188,7 +187,7 @@ test "the idiom can go either side of other goods, and is only perfect word for 
     expect not is_called_perfect(edit officer, Statement { ..literal, is_past: not meant.is_past })
   }
 
-  expect attempt(edit officer, answer_for(officer, right)).is_cleared
+  expect hand_in(edit officer, row_for(officer, right)).is_cleared
 }
 
 test "the screen alone is enough for a perfect shift in each of the first 100 seeds" {

@@ -118,9 +118,13 @@ pub data Outcome {
   stories: List<Text>,
 }
 
-// The screen has to be wide enough that the translation and each story take one line.
-pub fn read_verdict(officer: Player) -> Outcome {
+// Lays a row on an empty desk, hands it in and reads the verdict. The screen has to be wide enough
+// that the translation and each story take one line.
+pub fn hand_in(edit officer: Player, row: Str) -> Outcome {
+  lay(edit officer, row)
+  officer.press("\r")
   view = officer.look()
+  expect view.faces().join(" ") == row
   Outcome {
     is_cleared: officer.sees("CLEARED"),
     translated_back: view.cut("Translated back: ").1.line(0).trim_prefix(" Translated back: "),
@@ -129,12 +133,6 @@ pub fn read_verdict(officer: Player) -> Outcome {
       .filter(piece => piece.style == Style { color: :yellow })
       .map(piece => piece.text),
   }
-}
-
-pub fn hand_in(edit officer: Player, row: Str) -> Outcome {
-  lay(edit officer, row)
-  officer.press("\r")
-  read_verdict(officer)
 }
 
 // Answers the arrival at the desk, on which every theory has to agree, and calls the next.

@@ -75,12 +75,17 @@ pub fn Player.at_boat(
   player
 }
 
-// Calls the arrival with this number, on a screen where nothing wraps. Those on earlier boats are
-// given up, and the others are sent back.
-pub fn Player.at_arrival(posting: Posting, seed: Seed, number: Size) -> Player {
-  var officer = Player.at_boat(posting, posting.boat_after(number - 1), seed, large)
-  officer.press("\t{"+".repeat(number - 1 - officer.state.desk.stamps.size)}")
-  expect officer.sees("Arrival {number}.")
+// Goes to the desk, and calls the arrival with this number. Those on earlier boats are given up,
+// and the others are sent back.
+pub fn Player.at_desk(
+  posting: Posting = :footbridge,
+  seed: Seed = 1,
+  size: (Int, Int) = (80, 24),
+  arrival: Size = 1,
+) -> Player {
+  var officer = Player.at_boat(posting, posting.boat_after(arrival - 1), seed, size)
+  officer.press("\t{"+".repeat(arrival - 1 - officer.state.desk.stamps.size)}")
+  expect officer.sees("Arrival {arrival}.")
   officer
 }
 
@@ -143,6 +148,12 @@ pub fn Player.model_answer(self) -> List<Word> {
   judge.model_answer(@state.puzzle.language, @arrival())
 }
 
+// Returns the faces of these tiles in the language that the desk wants, as in "king sell goose".
+pub fn Player.faces_of(self, tiles: [Word]) -> Text {
+  if @arrival().direction is :into_english { return tiles.map(tile => tile.label()).join(" ") }
+  tiles.map(tile => @state.puzzle.language.spell(tile)).join(" ")
+}
+
 pub fn Player.lay(edit self, tiles: [Word]) {
   tray = desk.tray(@state.puzzle, @state.boat(), @arrival())
   for tile in tiles {
@@ -156,6 +167,11 @@ pub fn Player.clear_arrival(edit self) {
   @press("\r")
   expect @sees("CLEARED")
   @press("\r")
+}
+
+// Goes back to the desk after a mix-up, and takes the row off.
+pub fn Player.start_again(edit self) {
+  @press("\r{backspace.repeat(@state.desk.answer().tiles.size)}")
 }
 
 // A boat that comes in opens the casebook.

@@ -28,8 +28,7 @@ test "the report counts first tries, links and hints, and reveals the language" 
 }
 
 test "the last arrival is a reminder to mark the idiom" {
-  var officer = Player.new()
-  officer.press("\t")
+  var officer = Player.at_desk()
   for _ in 1..6 { officer.clear_arrival() }
   expect officer.sees("●●●●●○") and officer.sees("mark the idiom")
 }
@@ -153,8 +152,7 @@ test "the ferry's report fits 80 by 24, even with a hint on every tile" {
 }
 
 test "the Grand Terminal has no past, and its report offers the ferry" {
-  var officer = Player.new(:terminal, 7)
-  officer.press("\t")
+  var officer = Player.at_desk(:terminal, 7)
   for _ in 0..10 {
     expect officer.sees("Povuzish") and officer.sees("Press a letter") and not officer.sees("-ed")
     officer.give_up_on(1)

@@ -5,14 +5,6 @@ import ./player {
 }
 import ./posting { Posting }
 
-fn with_row_sent_back(row: Str, size: (Int, Int) = (80, 24)) -> Player {
-  var officer = Player.new(:footbridge, 2, size)
-  officer.press("\t")
-  newcomer.lay(edit officer, row)
-  officer.press("+")
-  officer
-}
-
 fn is_waiting(officer: Player) -> Bool {
   expect officer.sees("Space go on") != officer.sees("Enter hand in")
   officer.sees("Space go on")
@@ -23,7 +15,9 @@ fn row_of(edit officer: Player) -> Text {
 }
 
 test "an unfinished row waits, however often Enter is pressed at the verdict before it" {
-  var officer = with_row_sent_back("king sell")
+  var officer = Player.at_desk(seed: 2)
+  newcomer.lay(edit officer, "king sell")
+  officer.press("+")
   officer.clear_arrivals(5)
   for keys in ["\r\r\r\r", "\t\t\r"] {
     officer.press(keys)
@@ -40,7 +34,9 @@ test "an unfinished row waits, however often Enter is pressed at the verdict bef
 }
 
 test "a finished row waits after a shown answer, until Space is pressed" {
-  var officer = with_row_sent_back("king sell goose", (40, 12))
+  var officer = Player.at_desk(seed: 2, size: (40, 12))
+  newcomer.lay(edit officer, "king sell goose")
+  officer.press("+")
   officer.clear_arrivals(4)
   officer.press("{give_up_keys}\r")
   expect officer.sees("Arrival 1.") and is_waiting(officer)
@@ -52,8 +48,9 @@ test "a finished row waits after a shown answer, until Space is pressed" {
 }
 
 test "there's no wait for a traveler who steps up after +" {
-  var officer = with_row_sent_back("king sell goose", (40, 12))
-  officer.press("+++++\r")
+  var officer = Player.at_desk(seed: 2, size: (40, 12))
+  newcomer.lay(edit officer, "king sell goose")
+  officer.press("++++++\r")
   expect officer.sees("CLEARED")
 }
 
@@ -71,8 +68,8 @@ test "Enter waits just when a verdict has brought up another traveler's row, unt
   moves: Moves,
 ) {
   set_time_limit(120s)
-  var officer = Player.new(posting, 7, size), should_wait = false
-  officer.press("\ta+ab++a+")
+  var officer = Player.at_desk(posting, 7, size), should_wait = false
+  officer.press("a+ab++a+")
   for move in moves {
     before = copy officer.state.desk
     match move {
@@ -117,7 +114,7 @@ test "Enter waits just when a verdict has brought up another traveler's row, unt
 }
 
 test "a row comes back with its caret, and + passes it over for a traveler with no wait" {
-  var officer = Player.at_arrival(:footbridge, 2, 2)
+  var officer = Player.at_desk(seed: 2, arrival: 2)
   newcomer.lay(edit officer, "grumov")
   officer.press("{left}+++++")
   officer.clear_arrival()

@@ -1,13 +1,6 @@
 // Sending a traveler to the back of the queue, as the player sees it.
 import ./newcomer
 import ./player { Player, backspace, down, escape, left }
-import ./posting { Posting }
-
-fn at_desk(posting: Posting = :footbridge, size: (Int, Int) = (80, 24)) -> Player {
-  var officer = Player.new(posting, 7, size)
-  officer.press("\t")
-  officer
-}
 
 fn clear_in_order(edit officer: Player, numbers: [Int]) {
   for number in numbers {
@@ -38,7 +31,7 @@ test "a traveler who's sent back returns with the same sentence, and costs no ra
 }
 
 test "a row that was begun comes back as it was left, caret and all" {
-  var officer = at_desk()
+  var officer = Player.at_desk(seed: 7)
   officer.press("ab{left}")
   before = copy officer.screen
   for number in 2..=6 {
@@ -53,7 +46,7 @@ test "a row that was begun comes back as it was left, caret and all" {
 }
 
 test "a mix-up still counts when its traveler returns, and against them alone" {
-  var officer = at_desk()
+  var officer = Player.at_desk(seed: 7)
   officer.press("a")
   wrong = newcomer.read_desk(edit officer).answer
   officer.press("\r")
@@ -70,7 +63,7 @@ test "a mix-up still counts when its traveler returns, and against them alone" {
 }
 
 test "the reminder is for whoever is last to leave, and they can't be sent back" {
-  var officer = at_desk()
+  var officer = Player.at_desk(seed: 7)
   for (keys, number) in [("+", 2), ("+", 4), ("", 5), ("", 6), ("", 1)] {
     expect not officer.sees("This is the last arrival")
     officer.press(keys)
@@ -92,7 +85,7 @@ test "+ does nothing on any other screen" {
     ("a\r", "MIX-UP", "\r"),
   )
 
-  var officer = at_desk()
+  var officer = Player.at_desk(seed: 7)
   officer.press(there)
   expect officer.sees(sign)
   expect_plus_does_nothing(edit officer)
@@ -101,7 +94,7 @@ test "+ does nothing on any other screen" {
 }
 
 test "+ does nothing on the title, after a right answer, or once the answer is shown" {
-  var idle = Player.at_title(), cleared = at_desk(), stumped = at_desk()
+  var idle = Player.at_title(), cleared = Player.at_desk(seed: 7), stumped = Player.at_desk(seed: 7)
   expect_plus_does_nothing(edit idle)
   cleared.lay(cleared.model_answer())
   cleared.press("\r")
@@ -111,7 +104,7 @@ test "+ does nothing on the title, after a right answer, or once the answer is s
 }
 
 test "the whole queue can be sent back on the smallest screen" {
-  var officer = at_desk(:terminal, (40, 12))
+  var officer = Player.at_desk(:terminal, 7, (40, 12))
   expect officer.sees("+ later")
   officer.press("+".repeat(10))
   clear_in_order(edit officer, List.filled_by(10, at => at + 1))
@@ -119,7 +112,7 @@ test "the whole queue can be sent back on the smallest screen" {
 }
 
 test "a traveler from the ferry's last boat is the last of the shift" {
-  var officer = at_desk(:ferry)
+  var officer = Player.at_desk(:ferry, 7)
   officer.clear_arrivals(8)
   officer.press("\t")
   expect officer.sees("Arrival 9.")
@@ -129,7 +122,7 @@ test "a traveler from the ferry's last boat is the last of the shift" {
 }
 
 test "a traveler from an earlier boat returns before the next boat is in" {
-  var officer = at_desk(:ferry)
+  var officer = Player.at_desk(:ferry, 7)
   for (first, next_boat) in [(1, "second"), (5, "third")] {
     officer.press("++++")
     expect officer.sees("Arrival {first}.")
@@ -144,7 +137,7 @@ test "a traveler from an earlier boat returns before the next boat is in" {
 }
 
 test "on a desk that scrolls, the next traveler starts at the top, and the arrows still scroll" {
-  var officer = at_desk(:terminal, (40, 12))
+  var officer = Player.at_desk(:terminal, 7, (40, 12))
   officer.press(each("", "a".repeat(40)))
   for number in [2, 3, 4, 5, 6, 7, 8, 9, 10, 1, 2] {
     officer.press(down.repeat(20))
@@ -155,7 +148,7 @@ test "on a desk that scrolls, the next traveler starts at the top, and the arrow
 }
 
 test "the help explains +" {
-  var officer = at_desk()
+  var officer = Player.at_desk(seed: 7)
   officer.press("?")
   expect officer.look().prose().contains("Press + to send a traveler to the back of the queue")
 }

@@ -1,21 +1,21 @@
 // The "some" that keeps a color to its own goods, as the player sees it.
 import ./linguist
 import ./newcomer
-import ./player { Player }
+import ./player { Player, large }
 import ./statement { Amount, Phrase, Statement }
 import ./words { Color, Noun }
 
 const note = "The baker brings gold goats and some whales."
 
 test "a note says some whales, and they have no tile for it" {
-  var officer = Player.at_arrival(:harbor, 29, 4)
+  var officer = Player.at_desk(:harbor, 29, large, arrival: 4)
   expect officer.sees(note)
   outcome = newcomer.hand_in(edit officer, "susil syveth maeveth shaveth -yn nylis aewen -yn")
   expect outcome.is_cleared and outcome.translated_back == note
 }
 
 test "gold whales are still a mix-up" {
-  var officer = Player.at_arrival(:harbor, 29, 4)
+  var officer = Player.at_desk(:harbor, 29, large, arrival: 4)
   outcome =
     newcomer.hand_in(edit officer, "susil syveth maeveth shaveth -yn nylis maeveth aewen -yn")
   expect not outcome.is_cleared
@@ -23,7 +23,7 @@ test "gold whales are still a mix-up" {
 }
 
 test "the answer that's shown on giving up is translated back with its some" {
-  var officer = Player.at_arrival(:harbor, 29, 4)
+  var officer = Player.at_desk(:harbor, 29, large, arrival: 4)
   officer.press("a\rs")
   expect officer.look().faces().join(" ") == "susil syveth maeveth shaveth -yn nylis aewen -yn"
   expect officer.sees("Translated back: {note}")

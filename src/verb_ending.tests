@@ -1,20 +1,15 @@
 // The "-s" of "sells" in an English answer, as the player sees it.
 import ./desk
 import ./linguist
-import ./newcomer { Outcome }
-import ./player { Player }
+import ./newcomer { Outcome, hand_in }
+import ./player { Player, large }
 import ./posting { Posting }
 import ./puzzle { Seed }
 import ./words { Word }
 
-fn outcome_of(posting: Posting, seed: Seed, number: Size, row: Str) -> Outcome {
-  var officer = Player.at_arrival(posting, seed, number)
-  newcomer.hand_in(edit officer, row)
-}
-
 test "a right answer is cleared with -s on its verb" {
-  var officer = Player.at_arrival(:footbridge, 2, 1)
-  expect newcomer.hand_in(edit officer, "king sell -s goose") == Outcome {
+  var officer = Player.at_desk(:footbridge, 2, large)
+  expect hand_in(edit officer, "king sell -s goose") == Outcome {
     is_cleared: true,
     translated_back: "grumov skarov vekek",
     glosses: ["skarov", "grumov", "(none)", "vekek"],
@@ -27,27 +22,31 @@ test "a right answer is cleared with -s on its verb" {
 }
 
 test "a right answer doesn't need -s on its verb" {
-  expect outcome_of(:footbridge, 2, 1, "king sell goose").is_cleared
+  var officer = Player.at_desk(:footbridge, 2, large)
+  expect hand_in(edit officer, "king sell goose").is_cleared
 }
 
 test "a wrong answer with -s on its verb is told just what else is wrong" {
-  brought = outcome_of(:footbridge, 2, 1, "king bring -s goose")
+  var officer = Player.at_desk(:footbridge, 2, large)
+  brought = hand_in(edit officer, "king bring -s goose")
   expect not brought.is_cleared and brought.translated_back == "hobek skarov vekek"
   expect brought.stories.size == 1 and brought.stories[0].starts_with("It goes down as \"bring\"")
 
-  literal = outcome_of(:footbridge, 2, 3, "spy bring -s three moon -s")
+  officer = Player.at_desk(:footbridge, 2, large, arrival: 3)
+  literal = hand_in(edit officer, "spy bring -s three moon -s")
   expect not literal.is_cleared and literal.stories[0].starts_with("Word for word it's perfect")
 }
 
 test "a verb's -s doesn't stand in for a noun's" {
-  outcome = outcome_of(:footbridge, 2, 3, "spy bring -s three moon")
+  var officer = Player.at_desk(:footbridge, 2, large, arrival: 3)
+  outcome = hand_in(edit officer, "spy bring -s three moon")
   expect outcome.stories[0].starts_with("There's a number, but no plural ending")
-  expect outcome.translated_back
-    == outcome_of(:footbridge, 2, 3, "spy bring three moon").translated_back
+  officer.start_again()
+  expect outcome.translated_back == hand_in(edit officer, "spy bring three moon").translated_back
 }
 
 test "any other -s on a verb leaves the row no sentence" {
-  (posting, seed, number, row) = each(
+  (posting, seed, arrival, row) = each(
     (Posting.footbridge, 2, 1, "king sell -s -s goose"),
     (Posting.harbor, 29, 5, "witch -s sell -s three green volcano -s"),
     (Posting.terminal, 7, 5, "baker not hide -s goose -s and dragon"),
@@ -55,16 +54,10 @@ test "any other -s on a verb leaves the row no sentence" {
     (Posting.ferry, 7, 11, "pirate hide -s -ed tuba and hat"),
   )
 
-  outcome = outcome_of(posting, seed, number, row)
+  var officer = Player.at_desk(posting, seed, large, arrival)
+  outcome = hand_in(edit officer, row)
   expect not outcome.is_cleared and not outcome.glosses.has("(none)")
   expect outcome.translated_back == "{outcome.glosses.join(" ")} (not a sentence)"
-}
-
-fn verdict_on(take officer: Player, row: [Word]) -> Outcome {
-  officer.lay(row)
-  officer.press("\r")
-  expect officer.look().faces() == row.map(tile => tile.label())
-  newcomer.read_verdict(officer)
 }
 
 // An "-s" is tried after the verb of the right answer, and of that answer with a tile dropped,
@@ -77,7 +70,7 @@ test "a verb's -s changes nothing where English has it, and is no sentence anywh
   choice: u8,
 ) {
   set_time_limit(120s)
-  officer = Player.at_arrival(posting, seed, 2 * Int(round) % posting.total().arrivals + 1)
+  officer = Player.at_desk(posting, seed, large, 2 * Int(round) % posting.total().arrivals + 1)
   tray = desk.tray(officer.state.puzzle, officer.state.boat(), officer.arrival())
   right = officer.model_answer()
   (at, other) = (place % right.size, tray[choice % tray.size])
@@ -89,9 +82,10 @@ test "a verb's -s changes nothing where English has it, and is no sentence anywh
   ] {
     end = (plain.find_where(tile => tile is :verb(_)) else continue) + 1
     row = plain[..end] + [Word.ending(:all_nouns)] + plain[end..]
-    outcome = verdict_on(officer, row)
+    var with_ending = copy officer, without = copy officer
+    outcome = hand_in(edit with_ending, officer.faces_of(row))
     if linguist.verb_ending(row) == end {
-      var expected = verdict_on(officer, plain)
+      var expected = hand_in(edit without, officer.faces_of(plain))
       expected.glosses.insert(end, "(none)")
       expect outcome == expected
     } else {

@@ -8,15 +8,9 @@ import ./sight { Sight }
 import ./statement { Phrase, Statement }
 import ./words { Color, Noun, Verb, Word }
 
-fn at_second_arrival() -> Player {
-  var officer = Player.new()
-  officer.press("\t")
-  officer.clear_arrival()
-  officer
-}
-
 test "a wrong answer is translated back, and can be mended" {
-  var officer = at_second_arrival()
+  var officer = Player.at_desk()
+  officer.clear_arrival()
   meant = officer.arrival().statement
   swapped = Statement { ..meant, who: meant.goods, goods: meant.who }
   officer.lay(officer.state.puzzle.language.say(swapped))
@@ -24,7 +18,7 @@ test "a wrong answer is translated back, and can be mended" {
   expect officer.sees("MIX-UP") and officer.sees("Translated back: {swapped.english()}")
   expect officer.sees("Passport control warmly welcomes the {meant.goods.bare()}.")
 
-  officer.press("\r{backspace.repeat(8)}")
+  officer.start_again()
   officer.clear_arrival()
   expect officer.state.desk.stamps == [:first_try, :corrected]
 }
@@ -39,7 +33,8 @@ test "the player's links don't change the verdict" {
 }
 
 test "giving up shows a right answer" {
-  var officer = at_second_arrival()
+  var officer = Player.at_desk()
+  officer.clear_arrival()
   officer.press("a\r")
   expect officer.sees("(not a sentence)")
   officer.press("s")
@@ -49,7 +44,8 @@ test "giving up shows a right answer" {
 }
 
 test "a very long answer can be scrolled through" {
-  var officer = at_second_arrival()
+  var officer = Player.at_desk()
+  officer.clear_arrival()
   officer.press("{"a".repeat(200)}\r")
   expect not officer.sees("(not a sentence)")
   officer.press(down.repeat(100))
@@ -134,7 +130,7 @@ fn check_translation(view: Sight, theory: Theory, seen: DeskSight, laid: [Text])
 }
 
 // Hands in what's on the rack, checks the verdict, and returns whether the answer was right.
-fn hand_in(edit officer: Player, theory: Theory) -> Bool {
+fn check_verdict(edit officer: Player, theory: Theory) -> Bool {
   seen = newcomer.read_desk(edit officer)
   officer.press("\r")
   built = check_translation(officer.look(), theory, seen, seen.answer.map(tile => tile.face))
@@ -175,7 +171,7 @@ test "a right answer that's been tampered with is translated back as it stands" 
     answer = seen.tiles_for(theory, meant) else panic("the casebook doesn't teach it")
     officer.press(seen.keys_for(answer) + slips.map(slip => keys_for(slip, seen)).join(""))
     if officer.state.desk.answer().tiles.is_empty() { officer.press("a") }
-    if not hand_in(edit officer, theory) {
+    if not check_verdict(edit officer, theory) {
       officer.press("s")
       expect check_translation(officer.look(), theory, seen, answer) == meant
     }
@@ -221,7 +217,7 @@ test "any sentence is translated back and drawn as it was built" (
     officer.press(
       if seen.tiles_for(theory, said) is some(faces) { seen.keys_for(faces) } else { "a" }
     )
-    officer.press(if hand_in(edit officer, theory) { "\r" } else { "s\r" })
+    officer.press(if check_verdict(edit officer, theory) { "\r" } else { "s\r" })
   }
 }
 
@@ -231,24 +227,18 @@ test "every tile in the tray is translated back" {
   officer.press("\t")
   for _ in 0..2 {
     officer.press(newcomer.read_desk(edit officer).tray.map(tile => tile.key).join(""))
-    expect not hand_in(edit officer, theory)
+    expect not check_verdict(edit officer, theory)
     officer.press("s\r")
   }
 }
 
-// Hands in these tiles for "The witch hides a cheese.", and returns the stories that are told.
-fn stories_for(answer: Str) -> List<Text> {
-  var officer = Player.new(seed: 7, size: large)
-  officer.give_up_on(2)
-  officer.press(newcomer.read_desk(edit officer).keys_for(answer.words().map(face => "{face}")))
-  officer.press("\r")
-  told = officer.look().rows.flat_map(row => row.filter(piece => piece.style == story_style))
-  told.map(piece => piece.text)
-}
-
+// The arrival means "The witch hides a cheese."
 test "a literal idiom is only called perfect if nothing else is wrong" {
   moons = "so the porters wheel in three moons. The tide comes in through the duty-free shop. The traveler looks on, holding a cheese."
-  expect stories_for("witch hide three moon -s") == ["Word for word it's perfect, {moons}"]
+  var officer = Player.at_desk(:footbridge, 7, large, arrival: 3)
+  expect newcomer.hand_in(edit officer, "witch hide three moon -s").stories
+    == ["Word for word it's perfect, {moons}"]
+  officer.start_again()
 
   (answer, other_story) = each(
     ("witch bring three moon -s", "It goes down as \"bring\", so import duty is charged, twice."),
@@ -264,7 +254,7 @@ test "a literal idiom is only called perfect if nothing else is wrong" {
 
   // A wrong traveler is told of first.
   literal_story: Text = "You take the phrase at its word, {moons}"
-  expect stories_for(answer)
+  expect newcomer.hand_in(edit officer, answer).stories
     == if answer.starts_with("king") {
       [other_story, literal_story]
     } else {
@@ -289,23 +279,18 @@ test "the idiom's words are read as the idiom from the start, but a verdict keep
     Statement { ..meant, who: words },
     Statement { ..meant, who: meant.goods, goods: meant.who, more_goods: words },
   ] {
-    tiles = game.language.say(said)
-    officer.lay(tiles)
-    expect not hand_in(edit officer, theory)
+    officer.lay(game.language.say(said))
+    expect not check_verdict(edit officer, theory)
     expect officer.sees(idiom.sense.name) == is_in
     expect officer.sees("mystery") != is_in and officer.sees("You've hit on the idiom") != is_in
-    officer.press("\r{backspace.repeat(tiles.size)}")
+    officer.start_again()
   }
-}
-
-fn whales_for(row: Str) -> Outcome {
-  var officer = Player.at_arrival(:harbor, 7, 3)
-  newcomer.hand_in(edit officer, row)
 }
 
 // Here two whales are the idiom, and the traveler has three.
 test "a right answer that the language can't say gets the traveler's own sentence" {
-  expect whales_for("baker sell whale and two whale -s") == Outcome {
+  var officer = Player.at_desk(:harbor, 7, large, arrival: 3)
+  expect newcomer.hand_in(edit officer, "baker sell whale and two whale -s") == Outcome {
     is_cleared: true,
     translated_back: "eylis sylis-or nylis phisil",
     glosses: ["phisil", "eylis", "sylis", "suryn", "wyveth", "sylis", "-or/-yn"],
@@ -314,13 +299,14 @@ test "a right answer that the language can't say gets the traveler's own sentenc
 }
 
 test "a wrong answer that the language can't say is told so" {
-  outcome = whales_for("baker sell two whale -s")
+  var officer = Player.at_desk(:harbor, 7, large, arrival: 3)
+  outcome = newcomer.hand_in(edit officer, "baker sell two whale -s")
   expect not outcome.is_cleared
     and outcome.translated_back == "there's no way to say that in Oelisic"
 }
 
 test "the idiom's meaning can't be said in the plural, but each tile is translated back" {
-  var officer = Player.at_arrival(:footbridge, 2, 1)
+  var officer = Player.at_desk(:footbridge, 2, large)
   outcome = newcomer.hand_in(edit officer, "king sell snowman -s")
   expect officer.sees("MIX-UP")
     and outcome.glosses == ["skarov", "grumov", "mogak-og jurgov", "-og"]
@@ -331,7 +317,7 @@ test "the idiom's meaning can't be said in the plural, but each tile is translat
 }
 
 test "English with the words of an idiom that's still to come doesn't give its meaning away" {
-  var officer = Player.at_arrival(:ferry, 7, 1)
+  var officer = Player.at_desk(:ferry, 7, large)
   outcome = newcomer.hand_in(edit officer, "pirate want three whale -s")
   expect officer.sees("MIX-UP") and not officer.sees("tuba")
   expect outcome.translated_back == "there's no way to say that in Zagovish"

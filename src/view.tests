@@ -18,8 +18,8 @@ test "a posting is chosen on the title screen" {
 }
 
 test "help goes back to where it was asked for" {
-  var officer = Player.new()
-  officer.press("\ta?b")
+  var officer = Player.at_desk()
+  officer.press("a?b")
   expect officer.sees("The grammar.") and officer.sees("to the letter")
   officer.press("\r")
   expect officer.sees("Arrival 1") and officer.state.desk.answer().tiles.size == 1
