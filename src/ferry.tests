@@ -1,7 +1,6 @@
 // The Night Ferry, as the player sees it.
 import ./linguist { Example }
 import ./newcomer { hand_in }
-import ./page
 import ./player { Columns, Player, Rows, down, escape, large, up }
 import ./puzzle { Seed }
 import ./statement { Statement }
@@ -14,14 +13,6 @@ fn labels_in(casebook: [Example], rules: linguist.Rules) -> Set<Text> {
       example => rules.write(linguist.understand(example.english)).map(word => word.label())
     )
   )
-}
-
-fn listed_meanings(edit officer: Player) -> Set<Text> {
-  officer.press("\r")
-  pieces =
-    officer.look().cut("What does").1.rows[1..].join([]).filter(piece => piece.style != page.accent)
-  officer.press(escape)
-  Set.of(pieces.filter(piece => not piece.text.is_blank()).map(piece => "{piece.text.trim()}"))
 }
 
 fn tray_faces(edit officer: Player) -> Set<Text> {
@@ -38,10 +29,12 @@ test "the list of meanings and both trays have just what the examples so far sho
     expect casebook.size == count
     expect english.has("not") == (boat > 0) and english.has("-ed") == (boat > 1)
     expect ["blue", "gold", "green", "red"].any(color => english.has(color)) == (boat > 0)
-    expect listed_meanings(edit officer)
+
+    officer.press("\r")
+    expect Set.of(newcomer.read_meanings(officer).map(offer => offer.label))
       == labels_in(casebook, linguist.Rules { ..linguist.english_rules(), plurals: :by_life })
 
-    officer.press("\t")
+    officer.press("{escape}\t")
     for _ in 0..2 {
       expect tray_faces(edit officer) == english
       officer.give_up_on(1)

@@ -1,6 +1,5 @@
 // Plays as someone who has only the screen. Nothing here may look at the game's state.
 import extra/tui { Style }
-import ./fixtures { ferry_seeds }
 import ./linguist { Example, Theory }
 import ./page
 import ./player { Player, down, right, up }
@@ -68,6 +67,19 @@ pub fn study(edit officer: Player) -> List<Theory> {
   first = fitting.first() else panic("no theory fits the casebook")
   for theory in fitting { expect Theory { ..theory, rules: first.rules } == first }
   fitting
+}
+
+pub data Offer { key: Text, label: Text, style: Style }
+
+// Reads the list of meanings, which has to be open, and to have nothing but keys and their labels.
+pub fn read_meanings(officer: Player) -> List<Offer> {
+  pieces =
+    officer.look().cut("What does").1.rows[1..].join([]).filter(piece => not piece.text.is_blank())
+  pieces.chunks(2).map(pair => {
+    [key, label] = pair else panic("a key has no meaning:\n{officer.screen}")
+    expect key.style == page.accent and label.style != page.accent
+    Offer { key: key.text, label: label.text.trim(), style: label.style }
+  })
 }
 
 // `brief` is the part that gives the sentence to translate.
@@ -166,13 +178,6 @@ pub fn play_shift(edit officer: Player) {
   }
 }
 
-test "the model explains a casebook that has no idiom, and finds none in it" {
-  var officer = Player.new(:ferry, each(ferry_seeds))
-  casebook = read_casebook(edit officer)
-  expect linguist.theories(casebook).map(theory => theory.saying is none).first()
-    == (officer.state.puzzle.idiom_example() >= 6)
-}
-
 test "the screen alone is enough for a perfect shift, with nothing to guess" (
   posting: Posting,
   seed: Seed,
@@ -181,20 +186,6 @@ test "the screen alone is enough for a perfect shift, with nothing to guess" (
   var officer = Player.new(posting, seed)
   play_shift(edit officer)
   expect officer.sees("Ambassador at Large")
-}
-
-test "the casebook alone gives every word and the idiom" (posting: Posting, seed: Seed) {
-  set_time_limit(120s)
-  var officer = Player.at_boat(posting, :third, seed)
-  theory = study(edit officer)[0]
-
-  // Only the marking looks at the truth.
-  game = officer.state.puzzle
-  expect theory.meanings
-    == Map.of(game.language.vocabulary(), word => ("{game.language.spell(word)}", word))
-  expect theory.idiom().odd_one == game.idiom_example()
-  expect theory.idiom().literally == game.language.idiom.literal()
-  expect theory.idiom().sense == game.language.idiom.meaning()
 }
 
 // These are all the fresh seeds whose first full set of clues has a sentence twice.

@@ -2,7 +2,7 @@
 // links and from the English, and never from what a tile really means.
 import extra/tui { Style }
 import ./linguist
-import ./newcomer
+import ./newcomer { Offer }
 import ./page
 import ./player { Player, backspace, escape, large, right }
 import ./posting { Boat, Posting }
@@ -18,27 +18,13 @@ fn chosen_face(officer: Player) -> Text {
   (chosen else panic("the cursor is out of sight")).face
 }
 
-// Returns each meaning that's offered for a link, with its key and its style.
-fn offered_meanings(officer: Player) -> List<(Text, Text, Style)> {
-  var offered = List<(Text, Text, Style)>()
-  for row in officer.look().cut("What does").1.rows[1..] {
-    for at, piece in row {
-      if piece.style == page.accent {
-        offered.push((piece.text, row[at + 1].text.trim(), row[at + 1].style))
-      }
-    }
-  }
-
-  offered
-}
-
 // Makes these links by the keys, and returns the label that each tile should have under it.
 fn guess(edit officer: Player, guesses: Guesses) -> Map<Text, Text> {
   var links = Map<Text, Text>()
   for (steps, choice) in guesses {
     officer.press("{right.repeat(steps)}\r")
-    offered = offered_meanings(officer)
-    (key, label, _) = offered[choice % offered.size]
+    offered = newcomer.read_meanings(officer)
+    Offer { key, label, .. } = offered[choice % offered.size]
     links.retain((_, linked) => linked != label)
     links[chosen_face(officer)] = label
     officer.press(key)
@@ -122,23 +108,17 @@ test "the meanings on offer are the same for every tile of an example" (
   rules = newcomer.study(edit officer)[0].rules
   taken = guess(edit officer, guesses).values()
   officer.press("\r")
-  first = offered_meanings(officer)
+  first = newcomer.read_meanings(officer)
 
   for _ in 0..12 {
     (_, labels) = examples_in(officer, rules)
         .first_where(((view, _)) => view.tiles().any(tile => tile.style == page.chosen_tile))
       else panic("the cursor is out of sight")
-    expect offered_meanings(officer) == first.map(
-      ((key, label, _)) => (
-        key,
-        label,
-        if taken.has(label) {
-          page.faint
-        } else {
-          Style { bold: labels.has(label), underline: labels.has(label) }
-        },
-      )
-    )
+    expect newcomer.read_meanings(officer) == first.map(offer => {
+      is_likely = labels.has(offer.label)
+      free = Style { bold: is_likely, underline: is_likely }
+      Offer { ..offer, style: if taken.has(offer.label) { page.faint } else { free } }
+    })
 
     officer.press("{escape}{right}\r")
   }
