@@ -4,8 +4,6 @@ import ./judge { Verdict }
 import ./posting { Boat, Posting }
 import ./puzzle { Puzzle }
 import ./rack { Rack }
-import ./statement { Phrase }
-import ./words { Word }
 
 pub type Stamp = first_try | corrected | given_up
 
@@ -78,21 +76,8 @@ pub proof fn no_arrival_is_early(counter: Desk, game: Puzzle) {
 
   if counter.serves(game) and counter.stamps.size < counter.order.size {
     spec at = counter.order[counter.stamps.size]
-    is_taught_by_its_boat(game, at)
+    puzzle.is_taught_by_its_boat(game, at)
   }
-}
-
-proof fn is_taught_by_its_boat(game: Puzzle, at: Size) {
-  require at < game.arrivals.size
-  claim every word in game.language.sentence(game.arrivals[at].statement) {
-    any example in game.examples_by(game.posting.boat_after(at)) {
-      not example.mentions(game.language.idiom.meaning())
-        and game.language.sentence(example).has(word)
-    }
-  }
-
-  spec boat = game.posting.boat_after(at)
-  prove game.arrivals.first_items(game.posting.by(boat).arrivals)[at] == game.arrivals[at]
 }
 
 // Nobody is waiting until their boat is in, since the casebook doesn't have their words yet.
@@ -210,39 +195,4 @@ pub fn stops_at_next_traveler(take counter: Desk, game: Puzzle) -> Bool {
   called = copy counter
   counter.hand_in(game)
   called.stamps.size == served or counter == called
-}
-
-// Returns the tiles that an answer can be made from. They're the same for all of a boat's arrivals
-// in one direction, so they say nothing about the answer.
-pub fn tray(game: Puzzle, boat: Boat, current: Arrival) -> List<Word> {
-  // It has nothing from a boat that isn't in, apart from English's one plural ending.
-  claim every tile in result {
-    game.tiles_by(boat).has(tile) or game.meanings_by(boat).has(tile) or tile == :ending(:all_nouns)
-  }
-
-  if current.direction is :into_foreign { return game.tiles_by(boat) }
-  var tiles = game.meanings_by(boat)
-    .map(word => if word is :ending(_) { Word.ending(:all_nouns) } else { word })
-  tiles.dedup()
-  tiles
-}
-
-// Returns a verdict as the player may see it. The idiom holds from the start, but what it means is
-// a mystery until its boat is in.
-pub fn veiled(game: Puzzle, boat: Boat, verdict: Verdict) -> Verdict {
-  claim if not game.has_idiom_by(boat) and result.reading is :sentence(shown) {
-    not shown.mentions(game.language.idiom.meaning())
-  }
-
-  // Nothing else about it changes.
-  claim result == Verdict { ..verdict, reading: result.reading }
-  claim result == verdict
-    or (not game.has_idiom_by(boat)
-      and verdict.reading is :sentence(heard)
-      and heard.mentions(game.language.idiom.meaning()))
-
-  :sentence(heard) = verdict.reading else return verdict
-  if game.has_idiom_by(boat) { return verdict }
-  shown = heard.replacing(game.language.idiom.meaning(), Phrase { noun: :mystery })
-  Verdict { ..verdict, reading: :sentence(shown) }
 }

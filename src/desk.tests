@@ -1,5 +1,4 @@
-import ./posting { Posting }
-import ./puzzle { Seed }
+import ./words { Word }
 
 fn Desk.submit(edit self, game: Puzzle, tiles: [Word]) {
   @resume()
@@ -106,13 +105,4 @@ test "the desk matches a plain queue, however travelers are sent back" (
 
   expect counter.arrival(game) is none and counter.stamps == stamps
   expect stamps.size == game.arrivals.size
-}
-
-test "the tray has every tile that an answer needs" (posting: Posting, seed: Seed) {
-  game = Puzzle.new(posting, seed)
-  for at, current in game.arrivals {
-    offered = tray(game, posting.boat_after(at), current)
-    expect judge.model_answer(game.language, current)
-      .all(tile => offered.count(each => each == tile) == 1)
-  }
 }

@@ -45,7 +45,7 @@ pub fn show(edit state: App, current: Arrival, columns: Size, rows: Size) {
     body.show_to_edit(name, "{answer.tiles} {answer.caret}", [("↑↓", "scroll")] + key_help)
   }
 
-  handle_keys(edit state, desk.tray(state.puzzle, state.boat(), current))
+  handle_keys(edit state, state.puzzle.tray_by(state.boat(), current.direction))
 }
 
 // Returns the arrival with the answer so far, and the tray.
@@ -63,7 +63,7 @@ fn lay_out(state: App, current: Arrival, columns: Size, spacing: Spacing) -> (Pa
 
   footer.divider([run("Press a letter to lay its tile", faint)])
   var blocks = List<Block>()
-  for position, tile in desk.tray(state.puzzle, state.boat(), current) {
+  for position, tile in state.puzzle.tray_by(state.boat(), current.direction) {
     var block = answer_tile(state, current, tile)
     if spacing is :tight { block.rows.retain(row => not row.is_empty()) }
     blocks.push(block.with_key(tiles_view.letter(position)))

@@ -6,7 +6,7 @@ import ./puzzle { Seed }
 test "tiles are laid by their letters, and can be rearranged" {
   var officer = Player.at_desk()
   officer.press("abc<{left}{backspace}")
-  tray = desk.tray(officer.state.puzzle, :first, officer.arrival())
+  tray = officer.state.puzzle.tray_by(:first, officer.arrival().direction)
   expect officer.state.desk.answer().tiles == [tray[2], tray[1]]
   expect officer.sees("┃  {tray[2].label()}   {tray[1].label()}")
 }

@@ -1,4 +1,3 @@
-import ./desk
 import ./fixtures { english_tiles, foreign_tiles, testish }
 import ./grammar { english }
 import ./linguist
@@ -256,7 +255,7 @@ test "a row is only said to have all the right tiles if it has" (posting: Postin
   for arrival in game.arrivals {
     backwards = judge.model_answer(game.language, arrival).reversed()
     faulty: List<List<Word>> = [backwards[1..]]
-      + desk.tray(game, :third, arrival)
+      + game.tray_by(:third, arrival.direction)
         .flat_map(tile => [backwards + [tile], backwards[1..] + [tile]])
     for tiles in faulty {
       if is_told(game.language, arrival, tiles, "all the right tiles") {

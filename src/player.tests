@@ -3,7 +3,6 @@ import extra/term_ui as ui
 import extra/tui { Frame }
 import ./app { App }
 import ./arrivals { Arrival }
-import ./desk
 import ./judge
 import ./page
 import ./posting { Boat, Posting }
@@ -155,7 +154,7 @@ pub fn Player.faces_of(self, tiles: [Word]) -> Text {
 }
 
 pub fn Player.lay(edit self, tiles: [Word]) {
-  tray = desk.tray(@state.puzzle, @state.boat(), @arrival())
+  tray = @state.puzzle.tray_by(@state.boat(), @arrival().direction)
   for tile in tiles {
     @press(tiles_view.letter(tray.find(tile) else panic("it's not in the tray")))
   }

@@ -2,7 +2,7 @@
 part puzzle_spec
 
 import random
-import ./arrivals { Arrival }
+import ./arrivals { Arrival, Direction }
 import ./cast { Cast }
 import ./examples { has_repeat }
 import ./grammar { Grammar }
@@ -248,6 +248,20 @@ pub fn Puzzle.examples_by(self, boat: Boat) -> [Statement] {
   @examples[..@posting.by(boat).examples]
 }
 
+// An arrival needs only words that the examples show by the time its own boat is in.
+pub proof fn is_taught_by_its_boat(game: Puzzle, at: Size) {
+  require at < game.arrivals.size
+  claim every word in game.language.sentence(game.arrivals[at].statement) {
+    any example in game.examples_by(game.posting.boat_after(at)) {
+      not example.mentions(game.language.idiom.meaning())
+        and game.language.sentence(example).has(word)
+    }
+  }
+
+  spec boat = game.posting.boat_after(at)
+  prove game.arrivals.first_items(game.posting.by(boat).arrivals)[at] == game.arrivals[at]
+}
+
 pub fn Puzzle.has_idiom_by(self, boat: Boat) -> Bool {
   @examples_by(boat).any(example => example.mentions(@language.idiom.meaning()))
 }
@@ -274,4 +288,19 @@ pub fn Puzzle.meanings_by(self, boat: Boat) -> List<Word> {
   var meanings = @tiles_by(boat)
   if @has_idiom_by(boat) { meanings.push(:noun(@language.idiom.sense)) }
   meanings.sorted_by(word => (word.group(), word.label()))
+}
+
+// Returns the tiles that an answer can be made from. They're the same for all of a boat's arrivals
+// in one direction, so they say nothing about the answer.
+pub fn Puzzle.tray_by(self, boat: Boat, direction: Direction) -> List<Word> {
+  // It has nothing from a boat that isn't in, apart from English's one plural ending.
+  claim every tile in result {
+    @tiles_by(boat).has(tile) or @meanings_by(boat).has(tile) or tile == :ending(:all_nouns)
+  }
+
+  if direction is :into_foreign { return @tiles_by(boat) }
+  var tiles =
+    @meanings_by(boat).map(word => if word is :ending(_) { Word.ending(:all_nouns) } else { word })
+  tiles.dedup()
+  tiles
 }

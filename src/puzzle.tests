@@ -2,6 +2,7 @@ import codec
 import sha256
 import ./fixtures { ferry_seeds }
 import ./idiom { Idiom }
+import ./judge
 
 test "every sentence is heard as its translation says" (posting: Posting, seed: Seed) {
   puzzle = Puzzle.new(posting, seed)
@@ -35,6 +36,15 @@ test "a shift has the shape that NOTES.md gives it" (posting: Posting, seed: See
   for at, arrival in puzzle.arrivals {
     expect arrival.direction == if at % 2 == 0 { :into_english } else { :into_foreign }
     if at < 2 { expect puzzle.language.say(arrival.statement).size <= 4 }
+  }
+}
+
+test "the tray has every tile that an answer needs" (posting: Posting, seed: Seed) {
+  game = Puzzle.new(posting, seed)
+  for at, current in game.arrivals {
+    offered = game.tray_by(posting.boat_after(at), current.direction)
+    expect judge.model_answer(game.language, current)
+      .all(tile => offered.count(each => each == tile) == 1)
   }
 }
 

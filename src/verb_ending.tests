@@ -1,5 +1,4 @@
 // The "-s" of "sells" in an English answer, as the player sees it.
-import ./desk
 import ./linguist
 import ./newcomer { Outcome, hand_in }
 import ./player { Player, large }
@@ -71,7 +70,7 @@ test "a verb's -s changes nothing where English has it, and is no sentence anywh
 ) {
   set_time_limit(120s)
   officer = Player.at_desk(posting, seed, large, 2 * Int(round) % posting.total().arrivals + 1)
-  tray = desk.tray(officer.state.puzzle, officer.state.boat(), officer.arrival())
+  tray = officer.state.puzzle.tray_by(officer.state.boat(), officer.arrival().direction)
   right = officer.model_answer()
   (at, other) = (place % right.size, tray[choice % tray.size])
   for plain in [

@@ -8,6 +8,7 @@ import ./desk_view
 import ./page { run }
 import ./report_view
 import ./title_view
+import ./veil
 import ./verdict_view
 
 const banner = Style { color: :numbered(24), background: :numbered(231), reverse: true }
@@ -67,7 +68,7 @@ fn show_desk(edit state: App, columns: Size, rows: Size) {
     :judged(verdict) => verdict_view.show(
       edit state,
       current,
-      desk.veiled(state.puzzle, state.boat(), verdict),
+      veil.veiled(state.puzzle, state.boat(), verdict),
       columns,
     )
     :shown_answer => verdict_view.show_answer(edit state, current, columns)
