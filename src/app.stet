@@ -49,10 +49,10 @@ pub fn App.switch_screen(edit self) {
 
 pub fn App.boat(self) -> Boat { @desk.boat() }
 
-// Leaves a verdict. If that brings a boat in, the casebook opens at its first example.
-pub fn App.go_on(edit self) {
+// If leaving the verdict brings a boat in, the casebook opens at its first example.
+pub fn App.leave_verdict(edit self) {
   before = @boat()
-  @desk.go_on()
+  @desk.leave_verdict()
   if @boat() != before {
     @cursor = Cursor.at_start_of(@puzzle.posting, @boat())
     @screen = :casebook

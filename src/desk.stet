@@ -7,7 +7,8 @@ import ./rack { Rack }
 
 pub type Stamp = first_try | corrected | given_up
 
-// A row that a verdict has brought back is `paused`, and can't be handed in until it's resumed.
+// A row that a verdict has brought back is `paused`, and can't be handed in until the player goes
+// on with it.
 pub type Phase = building | paused | judged(Verdict) | shown_answer
 
 // An arrival is known by its position in the puzzle. `order` has those that have left, each with a
@@ -110,7 +111,8 @@ pub fn Desk.send_back(edit self) {
   @phase = :building
 }
 
-pub fn Desk.resume(edit self) {
+// Ends a pause, as "Space go on" offers.
+pub fn Desk.go_on(edit self) {
   claim self == if old @phase is :paused { Desk { ..old self, phase: :building } } else { old self }
 
   if @phase is :paused { @phase = :building }
@@ -152,7 +154,7 @@ pub fn Desk.give_up(edit self) {
 }
 
 // Goes back to a wrong answer to mend it, and otherwise calls the next arrival.
-pub fn Desk.go_on(edit self) {
+pub fn Desk.leave_verdict(edit self) {
   // An arrival only leaves once it's been answered rightly or given up, and its stamp says which.
   claim match old @phase {
     :building | :paused => @stamps == old @stamps
@@ -191,7 +193,7 @@ pub fn stops_at_next_traveler(take counter: Desk, game: Puzzle) -> Bool {
   claim result
 
   served = counter.stamps.size
-  counter.go_on()
+  counter.leave_verdict()
   called = copy counter
   counter.hand_in(game)
   called.stamps.size == served or counter == called

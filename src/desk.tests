@@ -1,7 +1,7 @@
 import ./words { Word }
 
 fn Desk.submit(edit self, game: Puzzle, tiles: [Word]) {
-  @resume()
+  @go_on()
   @answer() = Rack.new()
   for tile in tiles { @answer().add(tile) }
   @hand_in(game)
@@ -12,17 +12,17 @@ test "a stamp says how the arrival was dealt with" {
   var counter = Desk.new(:footbridge)
   counter.submit(game, judge.model_answer(game.language, game.arrivals[0]))
   counter.give_up()
-  counter.go_on()
+  counter.leave_verdict()
 
   counter.submit(game, [:conjunction])
-  counter.go_on()
+  counter.leave_verdict()
   expect counter.phase is :building and counter.answer().tiles == [:conjunction]
   counter.submit(game, judge.model_answer(game.language, game.arrivals[1]))
-  counter.go_on()
+  counter.leave_verdict()
 
   counter.submit(game, [:conjunction])
   counter.give_up()
-  counter.go_on()
+  counter.leave_verdict()
   expect counter.stamps == [:first_try, :corrected, :given_up] and counter.answer().tiles.is_empty()
 }
 
@@ -34,7 +34,7 @@ test "an empty answer isn't judged" {
 
 fn Desk.clear(edit self, game: Puzzle) {
   @submit(game, judge.model_answer(game.language, game.arrivals[@position()]))
-  @go_on()
+  @leave_verdict()
 }
 
 test "a traveler who's sent back from the ferry's first boat returns before the second" {
@@ -86,14 +86,14 @@ test "the desk matches a plain queue, however travelers are sent back" (
       :answer_wrongly => {
         counter.submit(game, [:conjunction])
         counter.send_back()
-        counter.go_on()
+        counter.leave_verdict()
         queue.insert(0, Traveler { ..first, row: counter.answer(), has_erred: true })
       }
       :give_up => {
         counter.submit(game, [:conjunction])
         counter.give_up()
         counter.send_back()
-        counter.go_on()
+        counter.leave_verdict()
         stamps.push(:given_up)
       }
       :answer_rightly => {

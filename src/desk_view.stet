@@ -85,7 +85,7 @@ fn gap(spacing: Spacing, edit sheet: Page) {
 fn handle_keys(edit state: App, tray: [Word]) {
   if ui.is_pressed(:enter) { state.desk.hand_in(state.puzzle) }
   if ui.is_pressed(:char('+')) { state.desk.send_back() }
-  if edit_row(edit state.desk.answer(), tray) or ui.is_pressed(:char(' ')) { state.desk.resume() }
+  if edit_row(edit state.desk.answer(), tray) or ui.is_pressed(:char(' ')) { state.desk.go_on() }
 }
 
 // Returns whether one of the row's keys was pressed, even if it had nothing to change.

@@ -37,7 +37,7 @@ test "Ctrl-H removes the tile before the caret" {
   expect officer.look().prose().contains("Your translation {expected} ─")
 }
 
-test "an answer waits while the player looks at the casebook" {
+test "an answer is kept while the player looks at the casebook" {
   var officer = Player.at_desk()
   officer.press("ab\t")
   expect officer.sees(officer.state.puzzle.examples[0].english())

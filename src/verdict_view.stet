@@ -37,7 +37,7 @@ pub fn show(edit state: App, current: Arrival, verdict: Verdict, columns: Size) 
   }
 
   if ui.is_pressed(:char('s')) { state.desk.give_up() }
-  if ui.is_pressed(:enter) { state.go_on() }
+  if ui.is_pressed(:enter) { state.leave_verdict() }
 }
 
 pub fn show_answer(edit state: App, current: Arrival, columns: Size) {
@@ -50,7 +50,7 @@ pub fn show_answer(edit state: App, current: Arrival, columns: Size) {
   model = judge.judge(language, current, judge.model_answer(language, current))
   translate_back(state, current, model, edit body)
   body.show_to_read("answer", [("Enter", "next"), ("Tab", "casebook")])
-  if ui.is_pressed(:enter) { state.go_on() }
+  if ui.is_pressed(:enter) { state.leave_verdict() }
 }
 
 fn source_text(state: App, current: Arrival) -> Text {

@@ -90,8 +90,8 @@ fn header(state: App) {
       [run(state.puzzle.language.name(), banner)],
     ]
 
-    waiting = state.puzzle.arrivals.size - state.desk.stamps.size
-    queue = state.desk.stamps.map(stamp => stamp_mark(stamp)).join("") + "○".repeat(waiting)
+    remaining = state.puzzle.arrivals.size - state.desk.stamps.size
+    queue = state.desk.stamps.map(stamp => stamp_mark(stamp)).join("") + "○".repeat(remaining)
     var corner = " {queue}  ? help  q quit "
     room = frame.columns - 1 - corner.char_count()
     while names.size > 1 and names.sum(name => tui.row_width(name)) > room { _ = names.remove(0) }
