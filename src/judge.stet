@@ -3,6 +3,7 @@ import ./arrivals { Arrival, Direction }
 import ./grammar { Garble, english }
 import ./language { Language }
 import ./statement { Statement }
+import ./verb_ending { is_with_verb_ending }
 import ./words { Word }
 
 pub type Reading = sentence(Statement) | garbled(Garble)
@@ -48,40 +49,17 @@ pub fn judge(language: Language, arrival: Arrival, tiles: [Word]) -> Verdict {
       and tiles[at] == :ending(:all_nouns)
   }
 
-  verb_ending = if arrival.direction is :into_english { find_verb_ending(tiles) } else { none }
+  ending_at = if arrival.direction is :into_english { verb_ending.find(tiles) } else { none }
   var glosses = tiles.map(tile => gloss(language, arrival.direction, tile))
-  if verb_ending is some(at) { glosses[at] = "(none)" }
-  reading = read(language, arrival.direction, without(tiles, verb_ending))
+  if ending_at is some(at) { glosses[at] = "(none)" }
+  reading = read(language, arrival.direction, tiles)
   Verdict {
     tiles,
     glosses,
-    verb_ending,
+    verb_ending: ending_at,
     reading,
     is_right: reading is :sentence(heard) and heard.means_same(arrival.statement),
   }
-}
-
-// The rest of the row needn't be a sentence, so that a mix-up there is told as it would be without
-// this tile.
-fn find_verb_ending(tiles: [Word]) -> Size? {
-  claim every said: Statement {
-    if tiles == grammar.sentence_tiles(english, said) { result is none }
-  }
-
-  claim every said: Statement {
-    if is_with_verb_ending(tiles, said) {
-      result is some(at) and tiles[..at] + tiles[at + 1..] == grammar.sentence_tiles(english, said)
-    }
-  }
-
-  at = match tiles {
-    [:noun(_), :verb(_), :ending(:all_nouns), ..] => 2
-    [:color(_), :noun(_), :verb(_), :ending(:all_nouns), ..] => 3
-    else => return none
-  }
-
-  is_doubled = tiles.get(at + 1) is some(:ending(_))
-  if is_doubled or tiles.has(:negation) or tiles.has(:past) { none } else { at }
 }
 
 fn without<T: Copy>(items: [T], position: Size?) -> List<T> {
@@ -106,24 +84,14 @@ spec fn is_reading(
   }
 }
 
-// English says "the king sells", but "the kings sell", "does not sell" and "sold".
-spec fn is_with_verb_ending(tiles: [Word], said: Statement) -> Bool {
-  said.who.amount is :one
-    and not said.is_past
-    and not said.is_denied
-    and tiles
-      == grammar.phrase_tiles(english, said.who)
-        + [:verb(said.verb), :ending(:all_nouns)]
-        + grammar.part_tiles(english, :goods, said)
-}
-
 spec fn meaning_of(language: Language, direction: Direction, said: Statement) -> Statement {
   if direction is :into_english { said } else { language.idiom.resolve(said) }
 }
 
+// Returns what the desk takes an answer to mean.
 pub fn read(language: Language, direction: Direction, tiles: [Word]) -> Reading {
   heard = (if direction is :into_english {
-    english.read(tiles)
+    english.read(without(tiles, verb_ending.find(tiles)))
   } else {
     language.hear(tiles)
   }) catch problem {

@@ -99,6 +99,11 @@ test "a model answer is right, and is wrong with any one tile left out" (
   }
 }
 
+test "reading an answer allows the verb's -s, as judging it does" {
+  expect read(testish(), :into_english, english_tiles("baker sell -s goat"))
+    == :sentence(english.read(english_tiles("baker sell goat")))
+}
+
 test "a verb's -s is for one traveler of any color, and only in English" {
   expect in_english("pano ruja kapra porta", "red baker bring -s goat").is_right
   expect in_english("du pano -ni kapra porta", "two baker -s bring -s goat").verb_ending is none

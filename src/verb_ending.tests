@@ -4,7 +4,6 @@ import ./newcomer { Outcome, hand_in }
 import ./player { Player, large }
 import ./posting { Posting }
 import ./puzzle { Seed }
-import ./words { Word }
 
 test "a right answer is cleared with -s on its verb" {
   var officer = Player.at_desk(:footbridge, 2, large)
