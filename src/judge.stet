@@ -69,7 +69,7 @@ fn without<T: Copy>(items: [T], position: Size?) -> List<T> {
 
 // These two leave out the verb's "-s".
 pub fn Verdict.meaningful_tiles(self) -> List<Word> { without(@tiles, @verb_ending) }
-pub fn Verdict.tile_for_tile(self) -> Text { without(@glosses, @verb_ending).join(" ") }
+pub fn Verdict.meaningful_glosses(self) -> List<Text> { without(@glosses, @verb_ending) }
 
 spec fn is_reading(
   language: Language,
@@ -113,43 +113,6 @@ fn gloss(language: Language, direction: Direction, tile: Word) -> Text {
   }
 
   language.spell(tile)
-}
-
-// Translates a whole answer back. It's none if the answer isn't a sentence, or if it's wrong and is
-// English that the language can't say, such as two snowmen or three real moons.
-pub fn Verdict.back_translation(self, language: Language, arrival: Arrival) -> Text? {
-  // A right answer always has a translation.
-  claim if @reading is :sentence(heard) and statement.has_same_meaning(heard, arrival.statement) {
-    result is not none
-  }
-
-  :sentence(heard) = @reading else return none
-  if arrival.direction is :into_foreign { return heard.english() }
-  language.spell_all(try foreign_translation(language, arrival.statement, heard))
-}
-
-// Where two whales are the idiom, "a whale and two whales" can't be said as it's put. If it's what
-// the traveler meant, their own sentence says the same.
-fn foreign_translation(language: Language, meant: Statement, heard: Statement) -> List<Word>? {
-  // No puzzle means the idiom's words literally, so this means just what the player said.
-  claim if result is some(row) and not meant.mentions(language.idiom.literal()) {
-    read(language, :into_foreign, row) is :sentence(shown)
-      and statement.has_same_meaning(heard, shown)
-  }
-
-  if foreign_sentence(language, heard) is some(tiles) { return tiles }
-  if heard.means_same(meant) { language.say(meant) } else { none }
-}
-
-fn foreign_sentence(language: Language, meant: Statement) -> List<Word>? {
-  // What's shown as a translation means just what the player said, and every tile can be spelled.
-  claim if result is some(row) {
-    read(language, :into_foreign, row) == :sentence(meant) and row.all(tile => language.has(tile))
-  }
-
-  if meant.mentions(language.idiom.literal()) { return none }
-  tiles = language.say(meant)
-  if tiles.all(tile => language.has(tile)) { tiles } else { none }
 }
 
 // Returns one of the right answers.

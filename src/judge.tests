@@ -1,7 +1,10 @@
+import ./back_translation
 import ./fixtures { english_tiles, foreign_tiles, testish }
 import ./idiom { Idiom }
 import ./posting { Posting }
 import ./puzzle { Puzzle, Seed }
+
+const unsayable = "there's no way to say that in Testish"
 
 fn with_note(wanted: Str) -> Arrival {
   Arrival { direction: :into_foreign, statement: english.read(english_tiles(wanted)) }
@@ -37,25 +40,25 @@ test "a wrong sentence is translated back as it was built" {
   verdict = in_testish("baker bring goat", "kapra -ni pano ruja porta ne")
   expect not verdict.is_right
   expect verdict.glosses == ["goat", "-s alive", "baker", "red", "bring", "not"]
-  expect verdict.back_translation(testish(), with_note("baker bring goat"))
+  expect back_translation.text(testish(), with_note("baker bring goat"), verdict)
     == "The goats do not bring a red baker."
 }
 
 test "wrong English is translated back too" {
   verdict = in_english("pano kapra porta", "goat -s sell snowman")
   expect verdict.glosses == ["kapra", "-ni/-ko", "venda", "tri luna-ko"]
-  expect verdict.back_translation(testish(), speaking("pano kapra porta"))
+  expect back_translation.text(testish(), speaking("pano kapra porta"), verdict)
     == "kapra-ni tri luna-ko venda"
-  expect in_english("pano kapra porta", "baker bring snowman -s")
-      .back_translation(testish(), speaking("pano kapra porta"))
-    is none
+  snowmen = in_english("pano kapra porta", "baker bring snowman -s")
+  expect back_translation.text(testish(), speaking("pano kapra porta"), snowmen) == unsayable
 }
 
 test "the tense is part of the meaning, and is translated back" {
   expect in_testish("baker not bring -ed goat", "pano kapra porta -ta ne").is_right
   verdict = in_english("pano kapra porta", "baker bring -ed goat")
   expect not verdict.is_right and verdict.glosses == ["pano", "porta", "-ta", "kapra"]
-  expect verdict.back_translation(testish(), speaking("pano kapra porta")) == "pano kapra porta-ta"
+  expect back_translation.text(testish(), speaking("pano kapra porta"), verdict)
+    == "pano kapra porta-ta"
 }
 
 // Those words always mean a snowman, so they aren't what the player built.
@@ -63,7 +66,7 @@ test "three real moons aren't translated back as the idiom" {
   given = each("pano tri luna -ko porta", "pano du luna -ko porta")
   verdict = in_english(given, "baker bring three moon -s")
   expect verdict.glosses == ["pano", "porta", "tri", "luna", "-ni/-ko"]
-  expect verdict.back_translation(testish(), speaking(given)) is none
+  expect back_translation.text(testish(), speaking(given), verdict) == unsayable
 }
 
 test "a right answer is translated back as it was put, unless that takes the idiom's words" {
@@ -75,14 +78,15 @@ test "a right answer is translated back as it was put, unless that takes the idi
   arrival = Arrival { ..with_note("baker bring three moon -s"), direction: :into_english }
   answer = each("baker bring two moon -s and moon", "baker bring -s two moon -s and moon")
   verdict = judge(language, arrival, english_tiles(answer))
-  expect verdict.is_right and verdict.back_translation(language, arrival) == expected
+  expect verdict.is_right and back_translation.text(language, arrival, verdict) == expected
 }
 
 test "a row that's no sentence isn't mended" {
   verdict = in_testish("baker bring goat", "pano porta porta kapra")
   expect verdict.reading == :garbled(:jumbled) and not verdict.is_right
   expect verdict.glosses == ["baker", "bring", "bring", "goat"]
-  expect verdict.back_translation(testish(), with_note("baker bring goat")) is none
+  expect back_translation.text(testish(), with_note("baker bring goat"), verdict)
+    == "baker bring bring goat (not a sentence)"
 }
 
 test "a model answer is right, and is wrong with any one tile left out" (

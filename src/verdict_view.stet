@@ -3,7 +3,9 @@ import extra/term_ui as ui
 import extra/tui { Style }
 import ./app { App }
 import ./arrivals { Arrival }
+import ./back_translation
 import ./judge { Verdict }
+import ./language { Language }
 import ./mixup
 import ./page { Block, Page, faint, run, strong }
 import ./pictures
@@ -20,7 +22,7 @@ pub fn show(edit state: App, current: Arrival, verdict: Verdict, columns: Size) 
   stamp = if verdict.is_right { run(" CLEARED ", approved) } else { run(" MIX-UP ", refused) }
   body.paragraph([stamp, run("  You were given: ", faint), run(source_text(state, current))])
   body.blank()
-  translate_back(state, current, verdict, edit body)
+  present_answer(state.puzzle.language, current, verdict, edit body)
   for what in mixup.find(state.puzzle.language, current, verdict) {
     body.blank()
     body.text(stories.tell(what, state.puzzle.language.idiom), story_style)
@@ -48,7 +50,7 @@ pub fn show_answer(edit state: App, current: Arrival, columns: Size) {
   body.paragraph([run("You were given: ", faint), run(source_text(state, current))])
   body.blank()
   model = judge.judge(language, current, judge.model_answer(language, current))
-  translate_back(state, current, model, edit body)
+  present_answer(language, current, model, edit body)
   body.show_to_read("answer", [("Enter", "next"), ("Tab", "casebook")])
   if ui.is_pressed(:enter) { state.leave_verdict() }
 }
@@ -61,9 +63,20 @@ fn source_text(state: App, current: Arrival) -> Text {
   }
 }
 
+// Adds the tiles that were handed in, their translation and a picture of what they say.
+fn present_answer(language: Language, current: Arrival, verdict: Verdict, edit body: Page) {
+  body.flow(glossed_tiles(language, current, verdict))
+  body.blank()
+  whole = back_translation.text(language, current, verdict)
+  body.paragraph([run("Translated back: ", faint), run(whole, strong)])
+  body.blank()
+  body.flow(
+    if verdict.reading is :sentence(heard) { pictures.scene(heard) } else { pictures.bafflement() }
+  )
+}
+
 // The notes under these tiles are the truth, and not the player's links.
-fn translate_back(state: App, current: Arrival, verdict: Verdict, edit body: Page) {
-  language = state.puzzle.language
+fn glossed_tiles(language: Language, current: Arrival, verdict: Verdict) -> List<Block> {
   var blocks = List<Block>()
   for position, tile in verdict.tiles {
     face = match current.direction {
@@ -74,16 +87,5 @@ fn translate_back(state: App, current: Arrival, verdict: Verdict, edit body: Pag
     blocks.push(Block { rows: [[face], [run(" {verdict.glosses[position]}")]] })
   }
 
-  body.flow(blocks)
-  body.blank()
-  whole = verdict.back_translation(language, current) else match verdict.reading {
-    :sentence(_) => "there's no way to say that in {language.name()}"
-    :garbled(_) => "{verdict.tile_for_tile()} (not a sentence)"
-  }
-
-  body.paragraph([run("Translated back: ", faint), run(whole, strong)])
-  body.blank()
-  body.flow(
-    if verdict.reading is :sentence(heard) { pictures.scene(heard) } else { pictures.bafflement() }
-  )
+  blocks
 }
