@@ -3,6 +3,7 @@ import ./arrivals { Arrival }
 import ./judge { Verdict }
 import ./posting { Boat, Posting }
 import ./puzzle { Puzzle }
+import ./puzzle_spec { shows_all }
 import ./rack { Rack }
 
 pub type Stamp = first_try | corrected | given_up
@@ -67,12 +68,7 @@ pub spec fn Desk.serves(self, game: Puzzle) -> Bool {
 // Each of a shift's arrivals needs only words that are in the casebook while it's at the desk.
 pub proof fn no_arrival_is_early(counter: Desk, game: Puzzle) {
   claim if counter.serves(game) and counter.arrival(game) is some(due) {
-    every word in game.language.sentence(due.statement) {
-      any example in game.examples_by(counter.boat()) {
-        not example.mentions(game.language.idiom.meaning())
-          and game.language.sentence(example).has(word)
-      }
-    }
+    shows_all(game.language, game.examples_by(counter.boat()), due.statement)
   }
 
   if counter.serves(game) and counter.stamps.size < counter.order.size {

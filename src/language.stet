@@ -25,6 +25,11 @@ pub fn Language.vocabulary(self) -> List<Word> {
   @spellings.by_word.keys().sorted_by(word => @spell(word))
 }
 
+// Returns whether it takes the idiom to say this.
+pub fn Language.uses_idiom(self, statement: Statement) -> Bool {
+  statement.mentions(@idiom.meaning())
+}
+
 pub fn Language.say(self, statement: Statement) -> List<Word> {
   claim result == @sentence(statement)
 

@@ -1,6 +1,4 @@
 // One game's language, examples and arrivals.
-part puzzle_spec
-
 import random
 import ./arrivals { Arrival, Direction }
 import ./cast { Cast }
@@ -8,8 +6,12 @@ import ./examples { has_repeat }
 import ./grammar { Grammar }
 import ./language { Language }
 import ./posting { Boat, Posting }
-import ./statement { Phrase, Statement }
-import ./words { Color, Noun, Word }
+import ./puzzle_spec {
+  can_be_worked_out, has_number_and_color, is_animals, is_trap, shows, shows_all, shows_apart,
+  shows_each_apart, uses_idiom, writes_alike,
+}
+import ./statement { Statement }
+import ./words { Color, Word }
 
 pub type Seed = Int where it >= 0
 
@@ -24,13 +26,7 @@ pub type Puzzle {
   claim @examples.size == @posting.total().examples and @arrivals.size == @posting.total().arrivals
 
   // Every word and ending that an arrival needs is in an example that's meant literally.
-  claim every arrival in @arrivals {
-    every word in @language.sentence(arrival.statement) {
-      any example in @examples {
-        not example.mentions(@language.idiom.meaning()) and @language.sentence(example).has(word)
-      }
-    }
-  }
+  claim every arrival in @arrivals { shows_all(@language, @examples, arrival.statement) }
 
   // No two examples are the same sentence.
   claim every i in 0..@examples.size {
@@ -38,7 +34,7 @@ pub type Puzzle {
   }
 
   // Just one example has the idiom.
-  claim @examples.count(example => example.mentions(@language.idiom.meaning())) == 1
+  claim @examples.count(example => uses_idiom(@language, example)) == 1
 
   // The idiom's words are never meant literally, so every sentence is heard as it was meant.
   claim every example in @examples { not example.mentions(@language.idiom.literal()) }
@@ -53,9 +49,7 @@ pub type Puzzle {
   }
 
   // Every word of the idiom's example has its plain meaning in another.
-  claim every example in @examples {
-    every word in @language.sentence(example) { shows(@language, @examples, word) }
-  }
+  claim every example in @examples { shows_all(@language, @examples, example) }
 
   // So has every tile in the tray, and no two of those are always seen together.
   claim every word, _ in @language.spellings.by_word { shows(@language, @examples, word) }
@@ -130,7 +124,7 @@ fn is_fair(
 
   idiom = language.idiom
   not has_repeat(examples)
-    and examples.count(example => example.mentions(idiom.meaning())) == 1
+    and examples.count(example => language.uses_idiom(example)) == 1
     and not examples.any(example => example.mentions(idiom.literal()))
     and not arrivals.any(arrival => arrival.statement.mentions(idiom.literal()))
     and not examples.any(example => colors_idiom(language, example))
@@ -149,8 +143,7 @@ fn is_fair(
 fn leaves_no_guess(language: Language, examples: [Statement], arrivals: [Arrival]) -> Bool {
   claim if result { can_be_worked_out(language, examples, arrivals) }
 
-  idiom = language.idiom
-  has_idiom = examples.any(example => example.mentions(idiom.meaning()))
+  has_idiom = examples.any(example => language.uses_idiom(example))
   has_colors = examples.any(example => example.all_goods().any(goods => goods.color is not none))
   has_past = examples.any(example => example.is_past)
   arrivals.all(arrival => is_taught(language, examples, arrival.statement))
@@ -166,9 +159,7 @@ fn leaves_no_guess(language: Language, examples: [Statement], arrivals: [Arrival
 fn is_shown(language: Language, examples: [Statement], word: Word) -> Bool {
   claim result == shows(language, examples, word)
 
-  examples.any(
-    example => not example.mentions(language.idiom.meaning()) and language.say(example).has(word)
-  )
+  examples.any(example => not language.uses_idiom(example) and language.say(example).has(word))
 }
 
 fn is_taught(language: Language, examples: [Statement], statement: Statement) -> Bool {
@@ -182,7 +173,7 @@ fn touches_idiom(language: Language, statement: Statement) -> Bool {
 }
 
 fn denies_past(language: Language, example: Statement) -> Bool {
-  example.is_past and example.is_denied and not example.mentions(language.idiom.meaning())
+  example.is_past and example.is_denied and not language.uses_idiom(example)
 }
 
 fn colors_idiom(language: Language, statement: Statement) -> Bool {
@@ -193,7 +184,7 @@ fn tells_words_apart(language: Language, examples: [Statement]) -> Bool {
   claim if result { shows_each_apart(language, examples) }
 
   sentences = examples
-    .filter(example => not example.mentions(language.idiom.meaning()))
+    .filter(example => not language.uses_idiom(example))
     .map(example => language.say(example))
   words = language.spellings.by_word
   words.all((a, _) => {
@@ -218,8 +209,7 @@ fn misleads(
   claim result == is_trap(language, examples, arrivals, rival)
 
   examples.all(
-    example => example.mentions(language.idiom.meaning())
-      or is_written_alike(language, rival, example)
+    example => language.uses_idiom(example) or is_written_alike(language, rival, example)
   ) and not arrivals.all(arrival => is_written_alike(language, rival, arrival.statement))
 }
 
@@ -235,7 +225,7 @@ fn declares_animals(example: Statement) -> Bool {
 
 // Returns the position of the example that has the idiom.
 pub fn Puzzle.idiom_example(self) -> Size {
-  @examples.find_where(example => example.mentions(@language.idiom.meaning()))
+  @examples.find_where(example => @language.uses_idiom(example))
     else panic("one example has the idiom")
 }
 
@@ -251,19 +241,18 @@ pub fn Puzzle.examples_by(self, boat: Boat) -> [Statement] {
 // An arrival needs only words that the examples show by the time its own boat is in.
 pub proof fn is_taught_by_its_boat(game: Puzzle, at: Size) {
   require at < game.arrivals.size
-  claim every word in game.language.sentence(game.arrivals[at].statement) {
-    any example in game.examples_by(game.posting.boat_after(at)) {
-      not example.mentions(game.language.idiom.meaning())
-        and game.language.sentence(example).has(word)
-    }
-  }
+  claim shows_all(
+    game.language,
+    game.examples_by(game.posting.boat_after(at)),
+    game.arrivals[at].statement,
+  )
 
   spec boat = game.posting.boat_after(at)
   prove game.arrivals.first_items(game.posting.by(boat).arrivals)[at] == game.arrivals[at]
 }
 
 pub fn Puzzle.has_idiom_by(self, boat: Boat) -> Bool {
-  @examples_by(boat).any(example => example.mentions(@language.idiom.meaning()))
+  @examples_by(boat).any(example => @language.uses_idiom(example))
 }
 
 // Returns the foreign tiles that have come by then, in the language's alphabetical order.
@@ -281,7 +270,7 @@ pub fn Puzzle.meanings_by(self, boat: Boat) -> List<Word> {
   claim every meaning in result {
     any example in @examples_by(boat) {
       @language.sentence(example).has(meaning)
-        or (meaning == :noun(@language.idiom.sense) and example.mentions(@language.idiom.meaning()))
+        or (meaning == :noun(@language.idiom.sense) and uses_idiom(@language, example))
     }
   }
 

@@ -3,6 +3,7 @@ import sha256
 import ./fixtures { ferry_seeds }
 import ./idiom { Idiom }
 import ./judge
+import ./statement { Phrase }
 
 test "every sentence is heard as its translation says" (posting: Posting, seed: Seed) {
   puzzle = Puzzle.new(posting, seed)

@@ -4,6 +4,7 @@ import extra/tui { Style }
 import ./app { App }
 import ./grammar { Role }
 import ./page { Block, Page, accent, faint, run, strong }
+import ./puzzle_spec { uses_idiom }
 import ./tiles_view
 import ./words { Word }
 
@@ -40,7 +41,7 @@ fn rank(state: App) -> Str {
       and state.notes.hinted.is_empty()
       and state.notes.suspect is some(marked)
       and state.puzzle.examples.get(marked) is some(example)
-      and example.mentions(state.puzzle.language.idiom.meaning()))
+      and uses_idiom(state.puzzle.language, example))
 
   total = state.desk.stamps.size
   cleared = state.desk.stamps.count(stamp => stamp is :first_try)

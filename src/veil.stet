@@ -2,13 +2,14 @@
 import ./judge { Verdict }
 import ./posting { Boat }
 import ./puzzle { Puzzle }
+import ./puzzle_spec { uses_idiom }
 import ./statement { Phrase }
 
 // Returns a verdict as the player may see it. The idiom holds from the start, but what it means is
 // a mystery until its boat is in.
 pub fn veiled(game: Puzzle, boat: Boat, verdict: Verdict) -> Verdict {
   claim if not game.has_idiom_by(boat) and result.reading is :sentence(shown) {
-    not shown.mentions(game.language.idiom.meaning())
+    not uses_idiom(game.language, shown)
   }
 
   // Nothing else about it changes.
@@ -16,7 +17,7 @@ pub fn veiled(game: Puzzle, boat: Boat, verdict: Verdict) -> Verdict {
   claim result == verdict
     or (not game.has_idiom_by(boat)
       and verdict.reading is :sentence(heard)
-      and heard.mentions(game.language.idiom.meaning()))
+      and uses_idiom(game.language, heard))
 
   :sentence(heard) = verdict.reading else return verdict
   if game.has_idiom_by(boat) { return verdict }
