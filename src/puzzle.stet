@@ -2,13 +2,14 @@
 import random
 import ./arrivals { Arrival, Direction }
 import ./cast { Cast }
-import ./examples { has_repeat }
+import ./examples
+import ./fairness
 import ./grammar { Grammar }
 import ./language { Language }
 import ./posting { Boat, Posting }
 import ./puzzle_spec {
   can_be_worked_out, has_number_and_color, is_animals, is_trap, shows, shows_all, shows_apart,
-  shows_each_apart, uses_idiom, writes_alike,
+  uses_idiom,
 }
 import ./statement { Statement }
 import ./words { Color, Word }
@@ -25,15 +26,12 @@ pub type Puzzle {
   // It has just what its posting brings.
   claim @examples.size == @posting.total().examples and @arrivals.size == @posting.total().arrivals
 
-  // Every word and ending that an arrival needs is in an example that's meant literally.
-  claim every arrival in @arrivals { shows_all(@language, @examples, arrival.statement) }
-
-  // No two examples are the same sentence.
+  // It's fair, by the two halves of fairness.stet. First, the shift is well formed. No two examples
+  // are the same sentence, and just one has the idiom.
   claim every i in 0..@examples.size {
     every j in 0..i { @examples[i] != @examples[j] }
   }
 
-  // Just one example has the idiom.
   claim @examples.count(example => uses_idiom(@language, example)) == 1
 
   // The idiom's words are never meant literally, so every sentence is heard as it was meant.
@@ -48,26 +46,10 @@ pub type Puzzle {
       }
   }
 
-  // Every word of the idiom's example has its plain meaning in another.
-  claim every example in @examples { shows_all(@language, @examples, example) }
-
-  // So has every tile in the tray, and no two of those are always seen together.
+  // Every tile of the language is in an example that's meant literally.
   claim every word, _ in @language.spellings.by_word { shows(@language, @examples, word) }
-  claim every a, _ in @language.spellings.by_word {
-    every b, _ in @language.spellings.by_word { a == b or shows_apart(@language, @examples, a, b) }
-  }
 
-  // Any grammar that fits the literal examples also gives the right tiles for every arrival.
-  claim every rival: Grammar { not is_trap(@language, @examples, @arrivals, rival) }
-
-  // Two rules are the same in every grammar, but the player doesn't know that. So the examples show
-  // whether a number or a color is nearer to its noun, and which ending an animal takes.
-  claim @posting.total().colors == 0 or any example in @examples {
-    has_number_and_color(example.goods) or has_number_and_color(example.more_goods)
-  }
-  claim any example in @examples { is_animals(example.goods) or is_animals(example.more_goods) }
-
-  // No boat's arrivals lean on an example that comes later.
+  // Second, each boat's arrivals can be worked out from the examples that are in by then.
   claim every boat: Boat {
     can_be_worked_out(
       @language,
@@ -75,6 +57,24 @@ pub type Puzzle {
       @arrivals.first_items(@posting.by(boat).arrivals),
     )
   }
+
+  // The rest follows, since everything is in by the last boat. Every word that an arrival or an
+  // example needs is shown, and no two words are always seen together.
+  claim every arrival in @arrivals { shows_all(@language, @examples, arrival.statement) }
+  claim every example in @examples { shows_all(@language, @examples, example) }
+  claim every a, _ in @language.spellings.by_word {
+    every b, _ in @language.spellings.by_word { a == b or shows_apart(@language, @examples, a, b) }
+  }
+
+  // Any grammar that fits the literal examples also gives the right tiles for every arrival.
+  claim every rival: Grammar { not is_trap(@language, @examples, @arrivals, rival) }
+
+  // The examples show whether a number or a color is nearer to its noun, and which ending an animal
+  // takes.
+  claim @posting.total().colors == 0 or any example in @examples {
+    has_number_and_color(example.goods) or has_number_and_color(example.more_goods)
+  }
+  claim any example in @examples { is_animals(example.goods) or is_animals(example.more_goods) }
 
 // The same posting and seed always give the same puzzle.
 pub fn Puzzle.new(posting: Posting, seed: Seed) -> Puzzle {
@@ -97,7 +97,7 @@ fn Puzzle.checked(
 ) -> Puzzle? {
   require examples.size == posting.total().examples, arrivals.size == posting.total().arrivals
 
-  if not is_fair(posting, language, examples, arrivals) { return none }
+  if not fairness.is_fair(posting, language, examples, arrivals) { return none }
 
   // By the last boat, everything is in.
   prove examples.first_items(posting.by(:third).examples) == examples
@@ -106,125 +106,10 @@ fn Puzzle.checked(
   Puzzle { posting, seed, language, examples, arrivals }
 }
 
-fn is_fair(
-  posting: Posting,
-  language: Language,
-  examples: [Statement],
-  arrivals: [Arrival],
-) -> Bool {
-  claim if result {
-    every boat: Boat {
-      can_be_worked_out(
-        language,
-        examples.first_items(posting.by(boat).examples),
-        arrivals.first_items(posting.by(boat).arrivals),
-      )
-    }
-  }
-
-  idiom = language.idiom
-  not has_repeat(examples)
-    and examples.count(example => language.uses_idiom(example)) == 1
-    and not examples.any(example => example.mentions(idiom.literal()))
-    and not arrivals.any(arrival => arrival.statement.mentions(idiom.literal()))
-    and not examples.any(example => colors_idiom(language, example))
-    and not arrivals.any(arrival => colors_idiom(language, arrival.statement))
-    and language.spellings.by_word.all((word, _) => is_shown(language, examples, word))
-    and (posting.total().colors == 0 or examples.any(example => counts_colored_goods(example)))
-    and posting.manifests.all(so_far => {
-      leaves_no_guess(
-        language,
-        examples.first_items(so_far.examples),
-        arrivals.first_items(so_far.arrivals),
-      )
-    })
-}
-
-fn leaves_no_guess(language: Language, examples: [Statement], arrivals: [Arrival]) -> Bool {
-  claim if result { can_be_worked_out(language, examples, arrivals) }
-
-  has_idiom = examples.any(example => language.uses_idiom(example))
-  has_colors = examples.any(example => example.all_goods().any(goods => goods.color is not none))
-  has_past = examples.any(example => example.is_past)
-  arrivals.all(arrival => is_taught(language, examples, arrival.statement))
-    and examples.all(example => is_taught(language, examples, example))
-    and tells_words_apart(language, examples)
-    and not Grammar.all().any(rival => misleads(language, examples, arrivals, rival))
-    and (has_idiom or not arrivals.any(arrival => touches_idiom(language, arrival.statement)))
-    and (not has_colors or examples.any(example => counts_colored_goods(example)))
-    and (not has_past or examples.any(example => denies_past(language, example)))
-    and examples.any(example => declares_animals(example))
-}
-
-fn is_shown(language: Language, examples: [Statement], word: Word) -> Bool {
-  claim result == shows(language, examples, word)
-
-  examples.any(example => not language.uses_idiom(example) and language.say(example).has(word))
-}
-
-fn is_taught(language: Language, examples: [Statement], statement: Statement) -> Bool {
-  language.say(statement).all(word => is_shown(language, examples, word))
-}
-
-fn touches_idiom(language: Language, statement: Statement) -> Bool {
-  [language.idiom.noun, language.idiom.sense].any(
-    noun => statement.who.noun == noun or statement.has_goods(noun)
-  )
-}
-
-fn denies_past(language: Language, example: Statement) -> Bool {
-  example.is_past and example.is_denied and not language.uses_idiom(example)
-}
-
-fn colors_idiom(language: Language, statement: Statement) -> Bool {
-  Color.all.any(color => statement.mentions(language.idiom.in_color(color)))
-}
-
-fn tells_words_apart(language: Language, examples: [Statement]) -> Bool {
-  claim if result { shows_each_apart(language, examples) }
-
-  sentences = examples
-    .filter(example => not language.uses_idiom(example))
-    .map(example => language.say(example))
-  words = language.spellings.by_word
-  words.all((a, _) => {
-    not sentences.any(tiles => tiles.has(a))
-      or words.all((b, _) => a == b or sentences.any(tiles => tiles.has(a) != tiles.has(b)))
-  })
-}
-
-fn is_written_alike(language: Language, rival: Grammar, statement: Statement) -> Bool {
-  claim result == writes_alike(language, rival, statement)
-
-  rival.write(language.idiom.apply(statement)) == language.say(statement)
-}
-
-// Returns whether a player could settle on this grammar, and then be refused at the desk.
-fn misleads(
-  language: Language,
-  examples: [Statement],
-  arrivals: [Arrival],
-  rival: Grammar,
-) -> Bool {
-  claim result == is_trap(language, examples, arrivals, rival)
-
-  examples.all(
-    example => language.uses_idiom(example) or is_written_alike(language, rival, example)
-  ) and not arrivals.all(arrival => is_written_alike(language, rival, arrival.statement))
-}
-
-fn counts_colored_goods(example: Statement) -> Bool {
-  example.all_goods().any(phrase => phrase.amount is :exactly(_) and phrase.color is not none)
-}
-
-fn declares_animals(example: Statement) -> Bool {
-  example.all_goods().any(
-    phrase => phrase.noun.sort is :cargo and phrase.noun.is_alive and phrase.amount is not :one
-  )
-}
-
 // Returns the position of the example that has the idiom.
 pub fn Puzzle.idiom_example(self) -> Size {
+  claim every at, example in @examples { uses_idiom(@language, example) == (at == result) }
+
   @examples.find_where(example => @language.uses_idiom(example))
     else panic("one example has the idiom")
 }

@@ -72,7 +72,7 @@ test "the same English would make a fair casebook if the decoy were the idiom" (
   spelled = swapped.spellings.by_word.swap_remove(:noun(swapped.idiom.sense))
     else panic("a decoy has a tile")
   swapped.spellings.by_word[:noun(puzzle.language.idiom.sense)] = spelled
-  expect is_fair(:ferry, swapped, puzzle.examples, puzzle.arrivals)
+  expect fairness.is_fair(:ferry, swapped, puzzle.examples, puzzle.arrivals)
 }
 
 test "the ferry's idiom is put into English beside other goods, and one note names the decoy" (
@@ -160,47 +160,6 @@ test "the seeds that other tests rely on have the idiom on each boat, and both m
 test "a seed repeats its puzzle, and another seed has another" {
   expect Puzzle.new(:harbor, 7).examples == Puzzle.new(:harbor, 7).examples
   expect Puzzle.new(:harbor, 7).examples != Puzzle.new(:harbor, 8).examples
-}
-
-test "the check refuses an untaught word, a missing idiom and a literal one" {
-  fair = Puzzle.new(:footbridge, 1)
-  first = fair.arrivals[0]
-  untaught = Arrival { ..first, statement: Statement { ..first.statement, is_denied: true } }
-  literal = Arrival {
-    ..first,
-    statement: Statement { ..first.statement, goods: fair.language.idiom.literal() },
-  }
-
-  var no_idiom = copy fair.examples
-  _ = no_idiom.remove(fair.idiom_example())
-
-  expect is_fair(:footbridge, fair.language, fair.examples, [first])
-  expect not is_fair(:footbridge, fair.language, fair.examples, [untaught])
-  expect not is_fair(:footbridge, fair.language, fair.examples, [literal])
-  expect not is_fair(:footbridge, fair.language, no_idiom, [first])
-}
-
-test "the check refuses an example that's shown twice" {
-  fair = Puzzle.new(:footbridge, 1)
-  repeated = fair.examples + [fair.examples[0]]
-  expect not is_fair(:footbridge, fair.language, repeated, fair.arrivals)
-}
-
-test "the check refuses an arrival, or the idiom's noun, that comes before its boat" {
-  fair = Puzzle.new(:ferry, each(ferry_seeds))
-  expect is_fair(:ferry, fair.language, fair.examples, fair.arrivals)
-  for (early, late) in [(3, 4), (7, 8)] {
-    var arrivals = copy fair.arrivals
-    arrivals.swap(early, late)
-    expect not is_fair(:ferry, fair.language, fair.examples, arrivals)
-  }
-
-  idiom = fair.language.idiom
-  for noun in [idiom.noun, idiom.sense] {
-    var first = fair.arrivals[0]
-    first.statement.goods = Phrase { noun }
-    expect is_fair(:ferry, fair.language, fair.examples, [first]) == (fair.idiom_example() < 6)
-  }
 }
 
 test "a run of seeds all give puzzles" {

@@ -1,4 +1,5 @@
-// What the examples can show a player, for the claims in puzzle.stet.
+// What the examples can show a player, for claims. fairness.stet has the checks that go by the same
+// names, and is proved against these.
 import ./arrivals { Arrival }
 import ./grammar { Grammar }
 import ./language { Language }
