@@ -28,13 +28,8 @@ pub fn show(edit state: App, columns: Size, rows: Size) {
     ])
   }
 
-  roomy = examples_page(state, columns, has_gaps: true)
-  body = if roomy.height() + footer.height() <= rows {
-    roomy
-  } else {
-    examples_page(state, columns, has_gaps: false)
-  }
-
+  room = rows - footer.height()
+  body = page.with_gaps_if_they_fit(room, has_gaps => examples_page(state, columns, has_gaps))
   body.show_around_focus()
   footer.show()
   if state.screen is :linking { linking_keys(edit state) } else { browsing_keys(edit state) }

@@ -42,6 +42,12 @@ pub fn Page.blank(edit self) { @rows.push([]) }
 pub fn Page.pin_next_row(edit self) { @pinned = @rows.size }
 pub fn Page.append(edit self, take below: Page) { @rows.append(below.rows) }
 
+// Lays a page out with its blank lines, unless they'd make it taller than `room`.
+pub fn with_gaps_if_they_fit(room: Int, lay_out: fn(Bool) -> Page) -> Page {
+  roomy = lay_out(true)
+  if roomy.height() <= room { roomy } else { lay_out(false) }
+}
+
 pub fn Page.paragraph(edit self, runs: [Run], indent: Size = 1) {
   for row in tui.wrap(runs, max(@width - indent - 1, 1)) {
     @rows.push([run(" ".repeat(indent))] + row)
@@ -175,4 +181,17 @@ test "a grid lines its blocks up, under a divider that spans the page" {
   sheet.grid(["one", "three", "five", "x"].map(word => Block { rows: [[run(word)]] }))
   expect sheet.rows.map(row => row.map(piece => piece.text).join(""))
     == ["─ Tiles ──────", " one   three", " five  x    "]
+}
+
+test "a page keeps its blank lines just when there's room for them" {
+  (room, height) = each((3, 3), (2, 2), (-1, 2))
+  sheet = with_gaps_if_they_fit(room, has_gaps => {
+    var draft = Page.new(12)
+    draft.text("one")
+    if has_gaps { draft.blank() }
+    draft.text("two")
+    draft
+  })
+
+  expect sheet.height() == height
 }

@@ -1,4 +1,4 @@
-// The opening screen, where a posting is chosen, and the instructions.
+// The opening screen, where a posting is chosen.
 import extra/term_ui as ui
 import ./app { App }
 import ./page { Block, Page, accent, faint, run }
@@ -65,49 +65,4 @@ fn show_scrolling(edit state: App, body: Page, room: Size) {
   body.show_from(top)
   if ui.is_pressed(:page_up) { state.title_top = body.top_near(top - room, room) }
   if ui.is_pressed(:page_down) { state.title_top = body.top_near(top + room, room) }
-}
-
-const instructions: [(Str, Str)] = [
-  (
-    "The casebook",
-    "Move over a tile, and every copy of it lights up. Whatever those translations have in common is what it means. Press Enter to link it to a meaning, or h for a hint. A link turns red, with a ?, wherever the translation doesn't bear it out.",
-  ),
-  (
-    "The grammar",
-    "The order isn't English, but it never changes. A tile with a hyphen is an ending. A plural needs one even after a number. Some languages have one for what's alive, and another for things. There's no \"a\" or \"the\".",
-  ),
-  (
-    "The idiom",
-    "One example has a phrase that means something other than its words. Mark it with i. Those exact words always mean that.",
-  ),
-  (
-    "The desk",
-    "Tab goes between the casebook and the desk. Lay tiles by their letters, and hand them in with Enter. English is built from tiles too, so \"two geese\" is two, goose, -s. Any answer that means the right thing will do, and a wrong one is carried out to the letter. Press + to send a traveler to the back of the queue, at no cost. They return with your row as you left it.",
-  ),
-  (
-    "The English",
-    "A verb may have -s just where English has it, so \"the king sells\" is king, sell, with -s or without. Like \"a\", \"some\" has no tile. In \"gold goats and some whales\", it says that only the goats are gold.",
-  ),
-  (
-    "The Night Ferry",
-    "Three boats each bring new examples and four arrivals, so the idiom may not have come yet. The third brings the past, marked by an ending straight after the verb, or by a word that opens the sentence. In English, \"hid\" is hide, -ed, and \"did not hide\" is not, hide, -ed.",
-  ),
-]
-
-fn help_page(columns: Size, has_gaps: Bool) -> Page {
-  var body = Page.new(columns)
-  for (topic, advice) in instructions {
-    if has_gaps and body.height() > 0 { body.blank() }
-    body.paragraph([run("{topic}. ", accent), run(advice)])
-  }
-
-  body
-}
-
-pub fn show_help(edit state: App, columns: Size, rows: Size) {
-  // The last row is for the keys.
-  roomy = help_page(columns, has_gaps: true)
-  body = if roomy.height() < rows { roomy } else { help_page(columns, has_gaps: false) }
-  body.show_to_read("help", [("Enter", "back")])
-  if ui.is_pressed(:enter) or ui.is_pressed(:escape) { state.is_reading_help = false }
 }

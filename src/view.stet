@@ -5,6 +5,7 @@ import ./app { App }
 import ./casebook_view
 import ./desk { Stamp }
 import ./desk_view
+import ./help_view
 import ./page { run }
 import ./report_view
 import ./title_view
@@ -39,7 +40,7 @@ pub fn show(edit state: App) {
 }
 
 fn show_screen(edit state: App, columns: Size, rows: Size) {
-  if state.is_reading_help { return title_view.show_help(edit state, columns, rows) }
+  if state.is_reading_help { return help_view.show(edit state, columns, rows) }
   match state.screen {
     :title => title_view.show(edit state, columns, rows)
     :casebook | :linking => casebook_view.show(edit state, columns, rows)
