@@ -184,7 +184,8 @@ pub fn Desk.leave_verdict(edit self) {
 }
 
 // Once Enter has called another traveler, pressing it again changes nothing. So however often it's
-// pressed at a verdict, it never hands in their row.
+// pressed at a verdict, it never hands in their row. Nothing calls this. It's here for its claim,
+// and is a function because a claim can't make calls that edit the desk.
 pub fn stops_at_next_traveler(take counter: Desk, game: Puzzle) -> Bool {
   claim result
 

@@ -25,18 +25,18 @@ fn is_in_translation(meaning: Word, statement: Statement) -> Bool {
 
 fn drawn(posting: Posting, seed: Int) -> (Cast, List<Statement>) {
   var rng = random.new(seed)
-  players = Cast.new(posting, edit rng)
-  (players, choose(players, edit rng))
+  cast = Cast.new(posting, edit rng)
+  (cast, choose(cast, edit rng))
 }
 
-fn literal_ones(players: Cast, examples: [Statement]) -> List<Statement> {
-  examples.filter(example => not example.mentions(players.language.idiom.meaning()))
+fn literal_ones(cast: Cast, examples: [Statement]) -> List<Statement> {
+  examples.filter(example => not example.mentions(cast.language.idiom.meaning()))
 }
 
 test "each tile has just one meaning that fits the translations" (posting: Posting, seed: Int) {
-  (players, examples) = drawn(posting, seed)
-  language = players.language
-  literal = literal_ones(players, examples)
+  (cast, examples) = drawn(posting, seed)
+  language = cast.language
+  literal = literal_ones(cast, examples)
   for tile in language.vocabulary() {
     expect literal.any(example => language.say(example).has(tile))
     fitting = language.vocabulary().filter(meaning => {
@@ -48,9 +48,9 @@ test "each tile has just one meaning that fits the translations" (posting: Posti
 }
 
 test "just one grammar fits the examples" (posting: Posting, seed: Int) {
-  (players, examples) = drawn(posting, seed)
-  actual = players.language.grammar
-  literal = literal_ones(players, examples)
+  (cast, examples) = drawn(posting, seed)
+  actual = cast.language.grammar
+  literal = literal_ones(cast, examples)
 
   // A posting with no colors, or no "not", has no rule for them to find.
   for order in Order.all {
@@ -69,10 +69,10 @@ test "just one grammar fits the examples" (posting: Posting, seed: Int) {
 }
 
 test "just one example doesn't match its translation word for word" (posting: Posting, seed: Int) {
-  (players, examples) = drawn(posting, seed)
+  (cast, examples) = drawn(posting, seed)
   expect examples.size == posting.total().examples
   expect examples.count(example => {
-    players.language.say(example).any(tile => not is_in_translation(tile, example))
+    cast.language.say(example).any(tile => not is_in_translation(tile, example))
   }) == 1
 }
 
@@ -96,7 +96,7 @@ fn testish_without(labels: Str) -> Language {
 }
 
 fn gaps_in(rows: [Str], language: Language? = none) -> Int {
-  players = Cast {
+  cast = Cast {
     posting: :terminal,
     language: language else testish_without("-ed"),
     travelers: [:baker, :witch],
@@ -106,7 +106,7 @@ fn gaps_in(rows: [Str], language: Language? = none) -> Int {
     colors: [:red],
   }
 
-  count_gaps(players, rows.map(row => english.read(english_tiles(row))))
+  count_gaps(cast, rows.map(row => english.read(english_tiles(row))))
 }
 
 test "it's a gap if no phrase has both a number and a color, or if no animals are declared" {
@@ -140,7 +140,7 @@ test "it's a gap if a word is never seen, or never apart from another" {
 
 // A game's language is too large for a drawn seed to meet a repeat, so this takes part of Testish.
 test "no sentence is chosen twice, even when there are few to choose from" (seed: Int) {
-  players = Cast {
+  cast = Cast {
     posting: :harbor,
     language: testish_without("moon sell red not -ed"),
     travelers: [:baker, :witch],
@@ -151,6 +151,6 @@ test "no sentence is chosen twice, even when there are few to choose from" (seed
   }
 
   var rng = random.new(seed)
-  printed = choose(players, edit rng).map(example => example.english())
+  printed = choose(cast, edit rng).map(example => example.english())
   expect Set.of(printed).size == Posting.harbor.total().examples
 }

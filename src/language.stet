@@ -43,6 +43,9 @@ pub spec fn Language.sentence(self, statement: Statement) -> [Word] {
 // Fails with a Garble if the tiles aren't a sentence.
 pub fn Language.hear(self, tiles: [Word]) -> Statement { @idiom.resolve(@grammar.read(tiles)) }
 
+// Nothing calls the next two functions. They're here for their claims, which prove that saying and
+// hearing undo each other.
+
 // Whatever is said is heard as it was meant, unless it's literally about the idiom's three moons.
 pub fn is_heard_as_meant(language: Language, statement: Statement) -> Bool {
   require not statement.mentions(language.idiom.literal())

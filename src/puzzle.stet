@@ -81,10 +81,10 @@ pub fn Puzzle.new(posting: Posting, seed: Seed) -> Puzzle {
   claim result.posting == posting and result.arrivals.size == posting.total().arrivals
 
   var rng = random.stream(seed, Int(posting))
-  players = Cast.new(posting, edit rng)
-  shown = examples.choose(players, edit rng)
-  queue = arrivals.choose(players, shown, edit rng)
-  Puzzle.checked(posting, seed, players.language, shown, queue) else panic("the puzzle is unfair")
+  cast = Cast.new(posting, edit rng)
+  shown = examples.choose(cast, edit rng)
+  queue = arrivals.choose(cast, shown, edit rng)
+  Puzzle.checked(posting, seed, cast.language, shown, queue) else panic("the puzzle is unfair")
 }
 
 // Returns none if the puzzle would be unfair.
