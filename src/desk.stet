@@ -70,11 +70,6 @@ pub proof fn no_arrival_is_early(counter: Desk, game: Puzzle) {
   claim if counter.serves(game) and counter.arrival(game) is some(due) {
     shows_all(game.language, game.examples_by(counter.boat()), due.statement)
   }
-
-  if counter.serves(game) and counter.stamps.size < counter.order.size {
-    spec at = counter.order[counter.stamps.size]
-    puzzle.is_taught_by_its_boat(game, at)
-  }
 }
 
 // Nobody is waiting until their boat is in, since the casebook doesn't have their words yet.

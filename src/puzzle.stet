@@ -131,9 +131,6 @@ pub proof fn is_taught_by_its_boat(game: Puzzle, at: Size) {
     game.examples_by(game.posting.boat_after(at)),
     game.arrivals[at].statement,
   )
-
-  spec boat = game.posting.boat_after(at)
-  prove game.arrivals.first_items(game.posting.by(boat).arrivals)[at] == game.arrivals[at]
 }
 
 pub fn Puzzle.has_idiom_by(self, boat: Boat) -> Bool {
