@@ -22,7 +22,8 @@ pub const backspace = "\x7f"
 pub const delete = "\x1b[3~"
 pub const escape = "\x1b"
 pub const ctrl_h = "\x08"
-const home = "\x1b[H"
+pub const home = "\x1b[H"
+pub const end = "\x1b[F"
 
 // At the desk, these hand in the tray's first tile, ask for the answer and call the next arrival.
 pub const give_up_keys = "a\rs\r"
