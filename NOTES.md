@@ -42,7 +42,7 @@ An answer:
 - In English that's no sentence, an "-s" is still the verb's own if the row begins with one traveler, a verb and just that one "-s", and has no "not" or "-ed" anywhere. It then never counts as a noun's ending in the wrong place.
 - Wrong English that the language can't say is translated back only tile for tile. That goes for two snowmen, and for the idiom's words meant literally, even before the idiom's boat is in.
 - An answer that takes the idiom literally is called perfect, word for word, only if that's its one mistake.
-- Every wrong answer has a story. Each noun that's added, dropped or changed has its own, and so has a wrong tense, one for each way round. Goods are blamed for their number or color only if that's wrong.
+- Every wrong answer has a story. Each noun that's added, dropped or changed is told of, and a wrong tense has a story for each way round. Goods are blamed for their number or color only if that's wrong.
 - "The form says nothing of…" is about the goods alone, so it can name a noun that the answer gave as the traveler.
 
 The Night Ferry:

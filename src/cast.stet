@@ -92,6 +92,8 @@ pub fn Cast.new(posting: Posting, edit rng: Rng) -> Cast {
   }
 
   var cast = Cast { posting, language, travelers, goods, animal, verbs, colors, decoy }
+
+  // One boat needs no timetable, and drawing one could change the puzzle that a seed gives.
   if posting.boats().size > 1 { cast.timetable = cast.draw_timetable(edit rng) }
   cast
 }
